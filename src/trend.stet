@@ -1,0 +1,133 @@
+// Decides whether a series of descriptor counts, one for each round after warm-up, shows a leak.
+//
+// Noise in such counts is one-sided: work in flight adds descriptors for a moment, while leaked
+// ones never go away. So the test follows the floor, which is the lowest count in a stretch of
+// rounds.
+
+// `:unclear` is neither a leak nor a pass. More rounds usually settle it.
+pub type Trend = steady | leaking | unclear
+
+// How many counts in the first half have to lie below the floor of the second. If the counts are
+// independent draws from any one distribution, k of them do so with a chance of about 1 in 2^k.
+const low_counts_for_leak = 12
+const low_counts_for_doubt = 6
+
+// The fewest rounds whose first half can hold that much evidence.
+pub const min_rounds = 2 * low_counts_for_leak
+
+// How many standard errors the mean has to rise by to be in doubt.
+const standard_errors_for_doubt = 2.5
+
+// How many rounds in a row have to set a record at the very end to be in doubt.
+const final_rounds_for_doubt = 3
+
+pub fn judge(counts: [Size]) -> Trend {
+  require counts.size >= min_rounds
+  spec size = counts.size
+
+  // A pool that holds steady passes, even if it took half of these rounds to fill.
+  claim if every i in size / 2..size { counts[i] == counts[size - 1] } { result is :steady }
+
+  // One that took three quarters of them still isn't called a leak.
+  claim if every i in size * 3 / 4..size { counts[i] == counts[size - 1] } {
+    result is not :leaking
+  }
+
+  // However noisy it is, a count that comes back down in the second half isn't called a leak.
+  claim every late in size / 2..size {
+    if every early in 0..size / 2 { counts[late] <= counts[early] } { result is not :leaking }
+  }
+
+  // A count that never falls, and that grew in the second half, doesn't pass.
+  claim if counts.is_sorted() and counts[size / 2] < counts[size - 1] { result is not :steady }
+
+  // However high the noise goes, a count doesn't pass if each quarter has a round that's lower than
+  // all of the next quarter.
+  claim if dips_below(counts, 0, size / 4, size / 2)
+      and dips_below(counts, size / 4, size / 2, size * 3 / 4)
+      and dips_below(counts, size / 2, size * 3 / 4, size) {
+    result is not :steady
+  }
+
+  if is_level(counts[counts.size / 2..]) { return :steady }
+  if is_leaking(counts) { return :leaking }
+  if may_be_growing(counts) { :unclear } else { :steady }
+}
+
+// Whether some count in `from..middle` is lower than every count in `middle..to`.
+spec fn dips_below(counts: [Size], from: Int, middle: Int, to: Int) -> Bool {
+  0 <= from <= middle <= to <= counts.size and any early in from..middle {
+    every late in middle..to { counts[early] < counts[late] }
+  }
+}
+
+fn is_leaking(counts: [Size]) -> Bool {
+  require counts.size >= min_rounds
+
+  half = counts.size / 2
+  floor_rises_each_quarter(counts)
+    and count_below(counts[..half], floor(counts[half..])) >= low_counts_for_leak
+    and keeps_its_pace(counts)
+}
+
+fn floor_rises_each_quarter(counts: [Size]) -> Bool {
+  require counts.size >= min_rounds
+
+  (second, third, fourth) = (counts.size / 4, counts.size / 2, counts.size * 3 / 4)
+  floor(counts[..second])
+    < floor(counts[second..third])
+    < floor(counts[third..fourth])
+    < floor(counts[fourth..])
+}
+
+// Whether the floor is still rising in the last quarter, at half its earlier pace or more. This is
+// what tells a leak from a pool that filled late.
+fn keeps_its_pace(counts: [Size]) -> Bool {
+  require counts.size >= min_rounds
+
+  last_quarter = floor(counts[counts.size * 3 / 4..])
+  over_six_eighths = last_quarter - floor(counts[..counts.size / 4])
+  over_one_eighth = floor(counts[counts.size * 7 / 8..]) - last_quarter
+  2 * 6 * over_one_eighth >= over_six_eighths
+}
+
+// Signs of growth that are too weak to call a leak, but too strong to pass.
+fn may_be_growing(counts: [Size]) -> Bool {
+  require counts.size >= min_rounds
+
+  (third, fourth) = (counts.size / 2, counts.size * 3 / 4)
+  final_floor = floor(counts[counts.size - final_rounds_for_doubt..])
+  counts.is_sorted()
+    or floor_rises_each_quarter(counts)
+    or seems_higher(counts[third..], than: counts[..third])
+    or seems_higher(counts[fourth..], than: counts[third..fourth])
+    or counts[..fourth].all(count => count < final_floor)
+}
+
+// The floor sees through rare large bursts, and the mean through constant jitter.
+fn seems_higher(late: [Size], than: [Size]) -> Bool {
+  require late.size > 0 and than.size > 0
+
+  standard_error = (variance_of_mean(late) + variance_of_mean(than)).sqrt()
+  count_below(than, floor(late)) >= low_counts_for_doubt
+    or mean(late) - mean(than) > standard_errors_for_doubt * standard_error
+}
+
+fn floor(counts: [Size]) -> Size {
+  require counts.size > 0
+  claim every i in 0..counts.size { result <= counts[i] }
+  claim any i in 0..counts.size { result == counts[i] }
+
+  counts.min() else panic("there's at least one count")
+}
+
+fn is_level(counts: [Size]) -> Bool { counts.all(count => count == counts[0]) }
+
+fn count_below(counts: [Size], level: Size) -> Size { counts.count(count => count < level) }
+
+fn mean(counts: [Size]) -> F64 { counts.sum(count => F64(count)) / F64(counts.size) }
+
+fn variance_of_mean(counts: [Size]) -> F64 {
+  center = mean(counts)
+  counts.sum(count => (F64(count) - center).powi(2)) / F64(counts.size).powi(2)
+}

@@ -1,0 +1,75 @@
+import random
+
+fn series(rounds: Size, count_at: fn(Int) -> Int) -> List<Size> {
+  List.filled_by(rounds, round => Size(count_at(round)))
+}
+
+// Descriptors that are open for a moment when a round is counted.
+type Noise = jitter | wide_jitter | bursts
+
+fn Noise.draw(self, edit rng: random.Rng) -> Int {
+  match self {
+    :jitter => rng.below(6)
+    :wide_jitter => rng.below(200)
+    :bursts => if rng.below(3) == 0 { rng.below(100) } else { 0 }
+  }
+}
+
+// Returns the trends of 200 runs, each with different noise on top of the same true counts.
+fn noisy_runs(rounds: Size, noise: Noise, count_at: fn(Int) -> Int) -> List<Trend> {
+  var rng = random.new(1)
+  List.filled_by(200, _ => judge(series(rounds, round => count_at(round) + noise.draw(edit rng))))
+}
+
+expect judge(series(24, _ => 0)) == :steady
+expect judge(series(24, round => 2 * round)) == :leaking
+expect judge(series(80, round => 100 - round)) == :steady
+
+test "a pool is never a leak, if it's full before the last quarter" {
+  full_at = each(0..=60)
+  per_round = each(1, 7)
+  trend = judge(series(80, round => per_round * min(round, full_at)))
+  expect trend == if full_at <= 40 { :steady } else { :unclear }
+}
+
+test "a pool that holds steady under noise is never a leak, and nearly always passes" {
+  trends = noisy_runs(each(24, 80, 320), each(Noise.all), _ => 16)
+  expect not trends.has(:leaking)
+  expect trends.count(trend => trend is :steady) >= 170
+}
+
+test "a noisy pool that fills late is never a leak" {
+  full_at = each(10, 30, 50)
+  expect not noisy_runs(80, each(Noise.jitter, Noise.bursts), round => min(round, full_at))
+    .has(:leaking)
+}
+
+test "descriptors that pile up until a collector closes them are never a leak" {
+  period = each(2..=40)
+  phase = each(0, 7, 19)
+  expect judge(series(80, round => (round + phase) % period)) != :leaking
+}
+
+test "a clean leak of one in ten rounds shows, whenever it began" {
+  phase = each(0..10)
+  expect judge(series(80, round => (round + phase) / 10)) == :leaking
+}
+
+test "a leak of one in ten rounds doesn't pass under noise, and shows with more rounds" {
+  noise = each(Noise.jitter, Noise.bursts)
+  expect not noisy_runs(80, noise, round => round / 10).has(:steady)
+  expect noisy_runs(320, noise, round => round / 10).all(trend => trend is :leaking)
+}
+
+test "a leak of one in twenty rounds doesn't pass, though it adds less than the noise does" {
+  expect not noisy_runs(80, each(Noise.jitter, Noise.bursts), round => round / 20).has(:steady)
+}
+
+test "a leak that begins in the last few rounds doesn't pass" {
+  expect judge(series(80, round => max(round - 78, 0))) == :unclear
+  expect not noisy_runs(80, :jitter, round => 6 * max(round - 76, 0)).has(:steady)
+}
+
+test "a level added to every count changes nothing" (counts: [u8; 24], level: u16) {
+  expect judge(series(24, i => Int(counts[i]) + level)) == judge(series(24, i => counts[i]))
+}
