@@ -1,0 +1,39 @@
+// Turns a history into one finding for each group of descriptors.
+import ./groups { Group }
+import ./history { History }
+import ./trend { Trend }
+import ./wildcards
+
+// `counts` is indexed by round, and begins with the baseline. `trend` is none if there are too few
+// rounds to judge. `example` is one of the group's descriptors that was open at the end.
+pub data Finding { group: Group, counts: List<Size>, trend: Trend?, example: Text? }
+
+pub fn find(history: History, warmup: Size) -> List<Finding> {
+  known =
+    history.baseline.flat_map(holder => holder.descriptors.map(open => copy open.group.folder))
+  counted_in = wildcards.merge(history.groups(), known)
+
+  // The highest number is likely the newest, so the last example of each group is kept.
+  var examples = Map<Group, Text>()
+  for holder in history.latest {
+    for open in holder.descriptors { examples[counted_in[open.group]] = open.target }
+  }
+
+  history.counts_by(holding => some(counted_in[holding.group])).map((group, counts) => {
+    Finding { group, counts, trend: trend_after(warmup, counts), example: examples.get(group) }
+  })
+}
+
+fn trend_after(warmup: Size, counts: [Size]) -> Trend? {
+  claim (result is none) == (counts.size - 1 - warmup < 24)
+
+  // Whatever happened during warm-up, a count that holds steady afterward passes.
+  claim if result is some(found)
+      and every round in warmup + 1..counts.size { counts[round] == counts[counts.size - 1] } {
+    found is :steady
+  }
+
+  if can_judge(counts.size - 1, warmup) { trend.judge(counts[warmup + 1..]) } else { none }
+}
+
+pub fn can_judge(rounds: Int, warmup: Size) -> Bool { rounds >= warmup + trend.min_rounds }

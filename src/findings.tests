@@ -1,0 +1,41 @@
+import ./samples { files, history_of, process }
+
+fn trends(found: [Finding]) -> List<(Text, Trend?)> {
+  found.map(finding => (finding.group.name(), finding.trend))
+}
+
+test "a leak in the workers is found beside a pool that filled during warm-up" {
+  history = history_of(30, round => [
+    process(1, files("/pool", 10 * min(round, 6))),
+    process(2, files("/cache", (round + 1) / 2)),
+    process(3, files("/cache", round / 2)),
+  ])
+  found = find(history, warmup: 6)
+  expect trends(found) == [("files in /pool", some(:steady)), ("files in /cache", some(:leaking))]
+  expect found[1].counts == List.filled_by(31, round => Size(round))
+  expect found[1].example == "/cache/14"
+}
+
+test "a group that shrinks doesn't hide one that grows" {
+  history = history_of(30, round => [process(1, files("/a", 30 - round) + files("/b", round))])
+  expect trends(find(history, warmup: 6))
+    == [("files in /a", some(:steady)), ("files in /b", some(:leaking))]
+}
+
+test "a leak into a new folder each round is one leak" {
+  history = history_of(30, round => {
+    [process(1, List.filled_by(round, job => files("/tmp/job-{job}", 1)[0]))]
+  })
+
+  expect trends(find(history, warmup: 6)) == [("files in /tmp/*", some(:leaking))]
+}
+
+test "moving to a new folder each round is no leak" {
+  history = history_of(30, round => [process(1, files("/tmp/job-{round}", min(round, 1)))])
+  expect trends(find(history, warmup: 6)) == [("files in /tmp/*", some(:steady))]
+}
+
+test "nothing is judged with fewer than 24 rounds after warm-up" {
+  history = history_of(each(0, 3, 29), round => [process(1, files("/a", 1 + round))])
+  expect trends(find(history, warmup: 6)) == [("files in /a", none)]
+}
