@@ -1,4 +1,5 @@
 // Turns a history into one finding for each group of descriptors.
+import ./forecast { Forecast }
 import ./groups { Group }
 import ./history { History }
 import ./trend { Trend }
@@ -6,7 +7,14 @@ import ./wildcards
 
 // `counts` is indexed by round, and begins with the baseline. `trend` is none if there are too few
 // rounds to judge. `example` is one of the group's descriptors that was open at the end.
-pub data Finding { group: Group, counts: List<Size>, trend: Trend?, example: Text? }
+// Only a leak has a `forecast`.
+pub data Finding {
+  group: Group,
+  counts: List<Size>,
+  trend: Trend?,
+  example: Text?,
+  forecast: Forecast? = none,
+}
 
 pub fn find(history: History, warmup: Size) -> List<Finding> {
   known =
@@ -19,9 +27,19 @@ pub fn find(history: History, warmup: Size) -> List<Finding> {
     for open in holder.descriptors { examples[counted_in[open.group]] = open.target }
   }
 
-  history.counts_by(holding => some(counted_in[holding.group])).map((group, counts) => {
-    Finding { group, counts, trend: trend_after(warmup, counts), example: examples.get(group) }
-  })
+  var findings = history
+    .counts_by(holding => some(counted_in[holding.group]))
+    .map((group, counts) => {
+      Finding { group, counts, trend: trend_after(warmup, counts), example: examples.get(group) }
+    })
+
+  leaks =
+    Set.of(findings.filter(finding => finding.trend is some(:leaking)).map(leak => leak.group))
+  var leak_of = copy counted_in
+  leak_of.retain((_, merged) => leaks.has(merged))
+  forecasts = forecast.for_leaks(history, warmup, leak_of)
+  for edit finding in findings { finding.forecast = forecasts.get(finding.group) }
+  findings
 }
 
 fn trend_after(warmup: Size, counts: [Size]) -> Trend? {

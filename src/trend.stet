@@ -61,6 +61,17 @@ spec fn dips_below(counts: [Size], from: Int, middle: Int, to: Int) -> Bool {
   }
 }
 
+// A gain of so many descriptors in so many rounds.
+pub data Rate { gain: Int, rounds: Size } where rounds > 0
+
+// How fast the floor rises, from the first quarter to the last.
+pub fn rate(counts: [Size]) -> Rate {
+  require counts.size >= min_rounds
+
+  fourth = counts.size * 3 / 4
+  Rate { gain: floor(counts[fourth..]) - floor(counts[..counts.size / 4]), rounds: fourth }
+}
+
 fn is_leaking(counts: [Size]) -> Bool {
   require counts.size >= min_rounds
 
@@ -85,9 +96,8 @@ fn floor_rises_each_quarter(counts: [Size]) -> Bool {
 fn keeps_its_pace(counts: [Size]) -> Bool {
   require counts.size >= min_rounds
 
-  last_quarter = floor(counts[counts.size * 3 / 4..])
-  over_six_eighths = last_quarter - floor(counts[..counts.size / 4])
-  over_one_eighth = floor(counts[counts.size * 7 / 8..]) - last_quarter
+  over_six_eighths = rate(counts).gain
+  over_one_eighth = floor(counts[counts.size * 7 / 8..]) - floor(counts[counts.size * 3 / 4..])
   2 * 6 * over_one_eighth >= over_six_eighths
 }
 

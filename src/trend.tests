@@ -73,3 +73,10 @@ test "a leak that begins in the last few rounds doesn't pass" {
 test "a level added to every count changes nothing" (counts: [u8; 24], level: u16) {
   expect judge(series(24, i => Int(counts[i]) + level)) == judge(series(24, i => counts[i]))
 }
+
+test "an even leak is called a leak, at exactly its rate" (start: u16, step: u8, extra: u8) {
+  per_round = Int(step) + 1
+  counts = series(min_rounds + extra, round => start + per_round * round)
+  expect judge(counts) == :leaking
+  expect rate(counts).gain == per_round * rate(counts).rounds
+}

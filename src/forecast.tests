@@ -1,0 +1,43 @@
+import ./findings
+import ./samples { files, history_of, process }
+
+// Returns the pid and the rounds left for each leak, after 100 rounds.
+fn forecasts(holders_at: fn(Int) -> List<Holder>) -> List<(Int, Int)?> {
+  findings.find(history_of(100, holders_at), warmup: 20)
+    .filter(finding => finding.trend is some(:leaking))
+    .map(leak => leak.forecast.map(forecast => (forecast.pid, Int(forecast.rounds_left))))
+}
+
+test "two a round, with 800 descriptors free, last 400 rounds" {
+  expect forecasts(round => [process(1, files("/pool", 24) + files("/cache", 2 * round))])
+    == [some((1, 400))]
+}
+
+test "the worker that runs out first is named, by its own limit" {
+  found = forecasts(round => [
+    process(1, files("/cache", 90), limit: 100),
+    process(2, files("/cache", 3 * round)),
+    process(3, files("/cache", round), limit: 150),
+  ])
+  expect found == [some((3, 50))]
+}
+
+test "two leaks in one process share its limit, and one in another process doesn't" {
+  found = forecasts(round => [
+    process(1, files("/a", round) + files("/b", round)),
+    process(2, files("/c", round)),
+  ])
+  expect found == [some((1, 412)), some((1, 412)), some((2, 924))]
+}
+
+test "a worker that started late is measured from its start" {
+  found = forecasts(round => {
+    if round < 30 { [process(1, files("/a", round))] } else { [process(2, files("/a", round))] }
+  })
+
+  expect found == [some((2, 924))]
+}
+
+test "workers that pile up, each with the same few files, reach no limit" {
+  expect forecasts(round => List.filled_by(round, pid => process(pid, files("/a", 2)))) == [none]
+}
