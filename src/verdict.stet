@@ -1,0 +1,65 @@
+// How a run went, and whether that's a pass.
+import ./findings { Finding }
+import ./history { History }
+
+pub type Exit = code(Int) | signal(Int)
+
+// Why a run ended before its last round.
+pub type Stop =
+  | interrupted
+  | cannot_start(reason: Text)
+  | server_died(Exit?)
+  | workload_failed(Exit)
+  | workload_hung(time_limit: Duration)
+  | unreadable(reason: Text)
+
+// `unsettled_rounds` is how many rounds were counted while descriptors were still changing.
+pub data Run { history: History, warmup: Size, unsettled_rounds: Size = 0, stop: Stop? = none }
+
+pub table Verdict | exit_code: u8 {
+  pass            | 0
+  leak            | 1
+  no_verdict      | 3
+}
+
+pub data Outcome { run: Run, findings: List<Finding>, verdict: Verdict }
+
+pub fn conclude(take run: Run) -> Outcome {
+  spec passes = result.verdict.exit_code == 0
+
+  // A run that was cut short, or had too few rounds, never passes.
+  claim if passes {
+    old run.stop is none and old run.history.rounds - old run.warmup >= 24
+  }
+
+  // Nor does one with any group in doubt.
+  claim if passes {
+    every finding in result.findings { finding.trend is some(:steady) }
+  }
+
+  // Any other run does.
+  claim if old run.stop is none
+      and old run.history.rounds - old run.warmup >= 24
+      and every finding in result.findings { finding.trend is some(:steady) } {
+    passes
+  }
+
+  // A leak is reported even if the server went on to die of it.
+  claim (result.verdict.exit_code == 1)
+    == any finding in result.findings { finding.trend is some(:leaking) }
+
+  found = findings.find(run.history, run.warmup)
+  verdict: Verdict = if found.any(finding => finding.trend is some(:leaking)) {
+    :leak
+  } else if run.stop is none
+      and run.can_be_judged()
+      and found.all(finding => finding.trend is some(:steady)) {
+    :pass
+  } else {
+    :no_verdict
+  }
+
+  Outcome { run, findings: found, verdict }
+}
+
+pub fn Run.can_be_judged(self) -> Bool { findings.can_judge(@history.rounds, @warmup) }
