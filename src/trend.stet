@@ -123,7 +123,7 @@ fn seems_higher(late: [Size], than: [Size]) -> Bool {
     or mean(late) - mean(than) > standard_errors_for_doubt * standard_error
 }
 
-fn floor(counts: [Size]) -> Size {
+pub fn floor(counts: [Size]) -> Size {
   require counts.size > 0
   claim every i in 0..counts.size { result <= counts[i] }
   claim any i in 0..counts.size { result == counts[i] }

@@ -1,0 +1,65 @@
+import ./groups { Group }
+import ./history { History }
+import ./samples { files, history_of, open_in, process }
+
+fn report_of(history: History, stop: Stop? = none) -> Text {
+  render(verdict.conclude(Run { history, warmup: 20, stop }))
+}
+
+test "the spec's example" {
+  cache = Group { kind: :deleted_file, folder: "/var/cache" }
+  history = history_of(100, round => {
+    [process(7, files("/db", min(2 * round, 24)) + open_in(cache, 2 * round))]
+  })
+
+  expect report_of(history) == """
+    Trend    Start  Warm  End  Over time             Descriptors
+    leaking      0    40  200  ▁▁▁▂▂▂▃▃▃▄▄▅▅▅▆▆▆▇▇█  deleted files in /var/cache
+    steady       0    24   24  ▁▃▆█████████████████  files in /db
+
+    Leak: deleted files in /var/cache grow by 2 a round.
+      Process 7 (server) has 224 open, and will hit its limit of 1,024 in about 400 rounds.
+      One of them is /var/cache/199
+
+    Counted 100 rounds, with 20 of them as warm-up.
+    FAIL: the server leaks descriptors.
+
+    """
+}
+
+test "a server that died early" {
+  history = history_of(2, round => [process(7, files("/db", round))])
+  expect report_of(history, :server_died(:signal(11))) == """
+    Trend     Start  Warm  End  Over time  Descriptors
+    unjudged      0     -    2  ▁▂▃        files in /db
+
+    Counted 2 rounds, with 2 of them as warm-up.
+    Stopped early: the server died (killed by SIGSEGV).
+    Too few rounds to judge: it takes 24 after a warm-up of 20.
+    NO VERDICT: this is not a pass.
+
+    """
+}
+
+test "doubts, and workers that were replaced, are pointed out" {
+  report = report_of(history_of(100, round => [process(round / 40, files("/db", round / 90))]))
+  expect report.contains("Unclear: files in /db may still be growing.")
+  expect report.contains("2 processes of the server's ended along the way")
+}
+
+test "a file's name can't add a line to the report" {
+  report = report_of(history_of(50, round => [process(7, files("/a\nPASS", round))]))
+  expect not report.lines().any(line => line.starts_with("PASS"))
+}
+
+test "every early stop is reported, with no pass" (stop: Stop) {
+  report = report_of(history_of(44, _ => [process(7, files("/db", 1))]), stop)
+  expect report.contains("\nStopped early: ")
+  expect report.ends_with("\nNO VERDICT: this is not a pass.\n")
+}
+
+expect describe_rate(Rate { gain: 150, rounds: 60 }) == "2.5 a round"
+expect describe_rate(Rate { gain: 600, rounds: 60 }) == "10 a round"
+expect describe_rate(Rate { gain: 40, rounds: 60 }) == "0.7 a round"
+expect describe_rate(Rate { gain: 6, rounds: 60 }) == "1 every 10 rounds"
+expect [7, 99, 409, 9960].map(number => roughly(number)) == [7, 99, 410, 10000]
