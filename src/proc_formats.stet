@@ -1,0 +1,57 @@
+// Parses the text files of /proc, which proc(5) describes.
+import ./groups { Kind, Socket }
+import ./history { ProcessId }
+
+// `is_zombie` is about the main thread, which can exit while other threads carry on.
+pub data Status { id: ProcessId, name: Text, parent: Int, is_zombie: Bool, threads: Int }
+
+pub fn Status.is_running(self) -> Bool { not @is_zombie or @threads > 1 }
+
+// Parses /proc/PID/stat. The name may have spaces and parentheses of its own.
+pub fn parse_status(text: Str) -> Status? {
+  (head, tail) = text.cut_last(')')
+  (pid, name) = head.cut_text(" (")
+  fields = (try tail).words().list()
+  if fields.size < 20 { return none }
+  Status {
+    id: ProcessId { pid: try pid.to_int(), start_time: try fields[19].to_int() },
+    name: try name,
+    parent: try fields[1].to_int(),
+    is_zombie: fields[0] is "Z" | "X",
+    threads: try fields[17].to_int(),
+  }
+}
+
+// Returns the soft limit on open files from /proc/PID/limits. Linux never lets it be unlimited.
+pub fn parse_file_limit(text: Str) -> Size? {
+  (_, rest) = text.cut_text("Max open files")
+  Size.of(try (try (try rest).words().first()).to_int())
+}
+
+// Adds the sockets in a table of /proc/net: unix, or else tcp, udp or their IPv6 forms.
+pub fn add_sockets(edit sockets: Map<Int, Socket>, kind: Kind, table: Str) {
+  inode_column = if kind is :unix_socket { 6 } else { 9 }
+  for line in table.lines() {
+    fields = line.words().list()
+
+    // This skips the heading, and the rest of a path that has a line break in it.
+    inode = fields.get(inode_column)?.to_int() else continue
+    path = if kind is :unix_socket { fields[inode_column + 1..].join(" ") } else { "" }
+    sockets[inode] = Socket { kind, path }
+  }
+}
+
+// Returns the processes below `ancestor`, at any depth.
+pub fn descendants(processes: [Status], ancestor: Int) -> List<Status> {
+  var children = Map<Int, List<Status>>()
+  for process in processes { children.get_or_insert(process.parent, []).push(process) }
+
+  // Each list is taken just once, so this ends even if reused pids seem to form a cycle.
+  var found = children.swap_remove(ancestor) else [], next = 0
+  while next < found.size {
+    found.append(children.swap_remove(found[next].id.pid) else [])
+    next += 1
+  }
+
+  found
+}
