@@ -1,0 +1,73 @@
+// Reads the links in /proc/PID/fd.
+//
+// Stet's file calls can list that folder, but don't open it, which they'd need to read a link
+// there. So GNU find reads them, for many processes in one run.
+import exec
+import system
+import ./groups { FileType, Link }
+
+pub data Unreadable { reason: Text }
+
+// This keeps a command line far below the system's limit.
+const pids_per_run = 1000
+
+// Returns the links of each process, in order of their numbers. One that has exited has none.
+pub fn of_processes(pids: [Int]) -> Map<Int, List<Link>> {
+  var links = Map<Int, List<Link>>()
+  for some_pids in pids.chunks(pids_per_run) { add_listing(edit links, run_lister(some_pids)) }
+  links
+}
+
+fn run_lister(pids: [Int]) -> List<u8> {
+  folders = pids.map(pid => "/proc/{pid}/fd")
+  command: Command =
+    "find {exec.any_argument(folders)} -mindepth 1 -maxdepth 1 -printf %p\\0%Y\\0%l\\0"
+
+  // Its errors are told apart by their words, so they mustn't be translated.
+  options = exec.Start {
+    settings: [exec.EnvVar { name: "LC_ALL", value: "C" }],
+    has_side_effects: false,
+  }
+
+  run = exec.run(command, options) catch e { fail Unreadable { reason: "{e}" } }
+  complaints = run.error.utf8_lossy().lines().map(line => copy line)
+  if complaints.first_where(line => not is_about_something_gone(line)) is some(reason) {
+    fail Unreadable { reason }
+  }
+
+  if run.status != :exited(if complaints.is_empty() { 0 } else { 1 }) {
+    fail Unreadable { reason: "find didn't finish" }
+  }
+
+  run.unchecked_output
+}
+
+// The server runs meanwhile, so a descriptor may close or a worker exit halfway through.
+fn is_about_something_gone(complaint: Str) -> Bool {
+  complaint.ends_with(": No such file or directory") or complaint.ends_with(": No such process")
+}
+
+fn add_listing(edit links: Map<Int, List<Link>>, listing: [u8]) {
+  fields = listing.split(0).map(field => system.decode_file_name(field))
+  for entry in fields[..fields.size - 1].chunks(3) {
+    (pid, link) = parse_entry(entry)
+      else fail Unreadable { reason: "find printed something unexpected" }
+
+    // There's no target if the descriptor was closed just after it was listed.
+    if not link.target.is_empty() { links.get_or_insert(pid, []).push(link) }
+  }
+}
+
+fn parse_entry(fields: [Text]) -> (Int, Link)? {
+  [path, letter, target] = fields else return none
+  ["", "proc", pid, "fd", number] = path.split('/').list() else return none
+  link = Link { number: try Size.of(try number.to_int()), target, file_type: file_type(letter) }
+  (try pid.to_int(), link)
+}
+
+table file_type(letter: Str) -> FileType {
+  "d"        => :folder
+  "p"        => :pipe
+  "b" or "c" => :device
+  else       => :other
+}
