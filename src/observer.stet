@@ -1,0 +1,116 @@
+// Looks in /proc for the server's processes, and what they have open.
+import io
+import system
+import unix
+import ./groups { Kind, Link, Socket }
+import ./history { Descriptor, Holder }
+import ./links
+import ./proc_formats { Status }
+
+pub port Observer {
+  // `:gone` means that the server itself isn't running, whatever its workers do. `:unreadable` may
+  // pass, as when a worker was halfway through exiting.
+  look(server_pid: Int) within 1m -> seen(List<Holder>) | gone | unreadable(Text)
+}
+
+pub data ProcFolder {}
+
+pub ProcFolder is Observer {
+  fn look(self, server_pid: Int) -> Observer.look {
+    holders = read_holders(server_pid) catch e {
+      return match e {
+        links.Unreadable(failure) => :unreadable(failure.reason)
+        io.Error(failure) => :unreadable("{failure.unquoted()}")
+      }
+    }
+
+    if holders is some(seen) { :seen(seen) } else { :gone }
+  }
+}
+
+fn read_holders(server_pid: Int) -> List<Holder>? {
+  server = try running_process(server_pid)
+
+  // The server's parent is the process that tracks its tree. That adopts orphans, so a worker is
+  // still below it after detaching itself.
+  family =
+    proc_formats.descendants(all_processes(), server.parent).filter(process => process.is_running())
+  thread_ids = family.map(process => live_thread(process))
+  open = links.of_processes(thread_ids)
+  sockets = read_sockets(server_pid, open)
+  var holders = List<Holder>()
+  for index, process in family {
+    limit = file_limit(thread_ids[index]) else continue
+    descriptors = (open.get(thread_ids[index]) else []).map(link => {
+      Descriptor { group: groups.group_of(link, sockets), target: link.target }
+    })
+
+    holders.push(Holder { id: process.id, name: process.name, limit, descriptors })
+  }
+
+  // A server that died meanwhile would seem to have given everything back.
+  if running_process(server_pid)?.id == server.id { holders } else { none }
+}
+
+fn all_processes() -> List<Status> {
+  io.list_names("/proc").filter_map(name => {
+    // Where /proc is mounted with hidepid=1, other users' processes are listed but closed.
+    status_of(try name.to_int()) catch io.Error { reason: :denied, .. } { none }
+  })
+}
+
+fn running_process(pid: Int) -> Status? {
+  status = try status_of(pid)
+  if status.is_running() { status } else { none }
+}
+
+fn status_of(pid: Int) -> Status? {
+  path: Path = "/proc/{pid}/stat"
+  proc_formats.parse_status(try read_unless_gone(pid, path)) else fail io.error(path, :invalid)
+}
+
+fn file_limit(pid: Int) -> Size? {
+  // The file is empty once the process has exited.
+  proc_formats.parse_file_limit(try read_unless_gone(pid, "/proc/{pid}/limits"))
+}
+
+// A process's descriptors are shown under any of its threads, except one that has exited.
+fn live_thread(process: Status) -> Int {
+  pid = process.id.pid
+  if not process.is_zombie { return pid }
+  threads = io.list_names("/proc/{pid}/task") catch io.Error { reason: :missing, .. } { return pid }
+  threads.filter_map(name => name.to_int()).first_where(thread => thread != pid) else pid
+}
+
+// The tables for IP are slow to read, so they're left alone once every socket is accounted for.
+fn read_sockets(server_pid: Int, open: Map<Int, List<Link>>) -> Map<Int, Socket> {
+  tables: List<(Text, Kind)> = [
+    ("unix", :unix_socket),
+    ("tcp", :tcp_socket),
+    ("tcp6", :tcp_socket),
+    ("udp", :udp_socket),
+    ("udp6", :udp_socket),
+  ]
+  inodes = open.values().flat_map(held => held.filter_map(link => groups.socket_inode(link.target)))
+  var sockets = Map<Int, Socket>()
+  for (name, kind) in tables {
+    if inodes.all(inode => sockets.has(inode)) { break }
+
+    // A kernel without IPv6 has no tables for it.
+    if read_unless_gone(server_pid, "/proc/{server_pid}/net/{name}") is some(table) {
+      proc_formats.add_sockets(edit sockets, kind, table)
+    }
+  }
+
+  sockets
+}
+
+// A read fails in other ways than `:missing` if the process exits after its file was opened.
+fn read_unless_gone(pid: Int, path: Path) -> Text? {
+  contents = io.read(path) catch e {
+    if e.reason is :missing or not io.exists("/proc/{pid}") { return none }
+    fail e
+  }
+
+  system.decode_file_name(contents)
+}

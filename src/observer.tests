@@ -1,0 +1,60 @@
+import exec { FakeExec, FakeStreams, Script, Scripts }
+import system { FakeDisk }
+
+with Exec, Scripts = FakeExec.new(),
+  Net = FakeStreams.new(),
+  Fs, Disk, FileInfo, FileControl = FakeDisk.new(),
+  Observer = ProcFolder {}
+
+fn add_process(pid: Int, parent: Int, state: Str = "S", threads: Int = 1) {
+  Fs.files["/proc/{pid}/stat"] =
+    "{pid} (app) {state} {parent} 0 0 0 0 0 0 0 0 0 0 0 0 0 20 0 {threads} 0 5".bytes
+  Fs.files["/proc/{pid}/limits"] = "Max open files {pid}00 9999 files".bytes
+}
+
+// In `listing`, a bar stands for a zero byte.
+fn set_links(listing: Str) {
+  Exec.register("find", Script { steps: [:stdout(listing.replace("|", "\0"))] })
+}
+
+fn folders_listed() -> List<Text> { Exec.calls[0].filter(word => word.starts_with("/proc/")) }
+
+test "the server, its workers and its orphans are read, and nobody else" {
+  add_process(10, parent: 1)   // This program.
+  add_process(11, parent: 10)  // The tracker of the server's tree.
+  add_process(12, parent: 11)  // The server.
+  add_process(13, parent: 12)
+  add_process(14, parent: 11)
+  add_process(15, parent: 12, state: "Z")
+  add_process(16, parent: 10)
+  Fs.files["/proc/12/net/unix"] = "0: 2 0 0 1 1 77 /run/app.sock\n".bytes
+  set_links("/proc/12/fd/3|s|socket:[77]|/proc/13/fd/3|s|socket:[78]|/proc/14/fd/0|f|/a/b|")
+
+  :seen(holders) = Observer.look(12) else panic("the server is running")
+  expect folders_listed() == ["/proc/12/fd", "/proc/14/fd", "/proc/13/fd"]
+  expect holders.map(holder => (Int(holder.limit), holder.descriptors[0].group.name()))
+    == [(1200, "Unix sockets in /run"), (1400, "files in /a"), (1300, "other sockets")]
+}
+
+test "a server is gone once it has exited, even if a worker hasn't" {
+  if each(true, false) { add_process(12, parent: 11, state: "Z") }
+  add_process(13, parent: 11)
+  expect Observer.look(12) is :gone
+}
+
+test "a server whose main thread has exited is read through another thread" {
+  add_process(12, parent: 11, state: "Z", threads: 2)
+  for thread in [12, 19] { Fs.files["/proc/12/task/{thread}/stat"] = [] }
+  Fs.files["/proc/19/limits"] = Fs.files["/proc/12/limits"]
+  set_links("/proc/19/fd/0|f|/a/b|")
+  expect Observer.look(12) is :seen([holder])
+    and holder.id.pid == 12
+    and holder.descriptors.size == 1
+}
+
+test "a file that can't be read isn't taken for a process that's gone" {
+  add_process(12, parent: 11)
+  set_links("")
+  Fs.denied = ["/proc/12/limits"]
+  expect Observer.look(12) is :unreadable(_)
+}
