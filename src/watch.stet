@@ -1,0 +1,107 @@
+// Runs the rounds: starts the server, repeats the workload, and counts after each round settles.
+import exec
+import tasks
+import ./commands
+import ./history { History, Holder }
+import ./observer { Observer }
+import ./verdict { Run, Stop }
+
+// A round has settled when two looks that are `settle` apart find the same descriptors.
+pub data Plan {
+  server: Text,
+  workload: Text,
+  rounds: Size,
+  warmup: Size,
+  settle: Duration,
+  settle_timeout: Duration,
+  workload_timeout: Duration,
+}
+
+// A client can notice that the server is dying a moment before /proc shows it.
+const time_to_die = 200ms
+
+type Reading { holders: List<Holder>, is_settled: Bool }
+
+pub fn watch(plan: Plan) -> Run {
+  claim after commands.start_server(_) returned _ { commands.stop called }
+
+  var run = Run { history: History.new([]), warmup: plan.warmup }
+  server = commands.start_server(plan.server) catch stop { return Run { ..run, stop } }
+  pid = Exec.pid(server)
+  run_rounds(edit run, server, pid, plan) catch stop { run.stop = root_cause(stop, server, pid) }
+  commands.stop(server)
+  run
+}
+
+fn run_rounds(edit run: Run, server: exec.Child, pid: Int, plan: Plan) {
+  run.history = History.new(read_when_settled(pid, plan).holders)
+  while run.history.rounds < plan.rounds {
+    run_workload(server, plan)
+    reading = read_when_settled(pid, plan)
+    run.history.add_round(reading.holders)
+    if not reading.is_settled { run.unsettled_rounds += 1 }
+  }
+}
+
+fn run_workload(server: exec.Child, plan: Plan) {
+  claim after commands.start_workload(_) returned _ { commands.stop called }
+
+  workload = commands.start_workload(plan.workload)
+
+  // A client of a named pipe would wait forever for a server that has died.
+  exit = tasks.limit_waits(plan.workload_timeout, () => {
+    tasks.cancel_when(
+      () => commands.wait(workload),
+      () => { _ = Exec.wait_without_reaping(server) },
+    )
+  })
+
+  commands.stop(workload)
+  match exit {
+    some(:code(0)) => {}
+    some(failure) => fail Stop.workload_failed(failure)
+    none => fail Stop.workload_hung(plan.workload_timeout)
+  }
+}
+
+// If the descriptors are still changing when time is up, the last look is used.
+fn read_when_settled(pid: Int, plan: Plan) -> Reading {
+  deadline = Clock.monotonic() + plan.settle_timeout
+  var previous = look(pid, plan)
+  loop {
+    pause(plan.settle)
+    holders = look(pid, plan)
+    is_settled = holders == previous
+    if is_settled or Clock.monotonic() >= deadline { return Reading { holders, is_settled } }
+    previous = holders
+  }
+}
+
+// Tries again for as long as a round may take to settle, since a failure may be a passing one.
+fn look(pid: Int, plan: Plan) -> List<Holder> {
+  deadline = Clock.monotonic() + plan.settle_timeout
+  loop {
+    reason = match Observer.look(pid) {
+      :seen(holders) => return holders
+      :gone => fail Stop.server_died(none)
+      :unreadable(why) => why
+      :timed_out | :canceled | :malformed | :cut_short(_) => "/proc didn't answer in time"
+    }
+
+    if Clock.monotonic() >= deadline { fail Stop.unreadable(reason) }
+    pause(plan.settle)
+  }
+}
+
+fn pause(time: Duration) {
+  if tasks.sleep(time) is not :woke { fail Stop.interrupted }
+}
+
+// An interruption or the server's death makes other things fail, and is the one to report.
+fn root_cause(stop: Stop, server: exec.Child, pid: Int) -> Stop {
+  if tasks.sleep(time_to_die) is not :woke { return :interrupted }
+  if stop is not :server_died(_) and Observer.look(pid) is not :gone { return stop }
+
+  // Its exit status comes once its workers have been stopped.
+  :server_died(tasks.limit_waits(2 * commands.grace, () => commands.wait(server)))
+}

@@ -1,0 +1,96 @@
+// These tests use fake commands, a fake /proc and simulated time. test/ has real ones.
+import exec { FakeExec, FakeStreams, Script, Scripts }
+import ./samples { files, process }
+
+const plan = Plan {
+  server: "serve",
+  workload: "work",
+  rounds: 30,
+  warmup: 6,
+  settle: 100ms,
+  settle_timeout: 2s,
+  workload_timeout: 1m,
+}
+
+// A server that holds the same three files until it dies.
+shared type FakeProc { dies_at: MonotonicTime? = none }
+
+FakeProc is Observer {
+  fn look(self, _server_pid: Int) -> Observer.look {
+    if @dies_at is some(time) and Clock.monotonic() >= time { :gone } else { holding(3) }
+  }
+}
+
+fn holding(count: Int) -> Observer.look { :seen([process(1, files("/a", count))]) }
+
+with Exec, Scripts = FakeExec.new(), Net = FakeStreams.new(), Observer = FakeProc {}
+
+fn set_commands(workload: Script = Script { steps: [:sleep(1s)] }, server_life: Duration = 24h) {
+  Exec.register("/bin/sh", Script { steps: [:sleep(server_life)], code: 9 }, ["serve"])
+  Exec.register("/bin/sh", workload, ["work"])
+  Observer.dies_at = Clock.monotonic() + server_life
+}
+
+test "the workload is run once for each round, and then the server is stopped" {
+  set_commands()
+  run = watch(plan)
+  expect run.stop is none and run.history.rounds == 30 and run.unsettled_rounds == 0
+  expect Exec.calls.map(words => copy words[2]) == ["serve"] + List<Text>.filled(30, "work")
+  expect Exec.signals.has(:term)
+}
+
+test "a count waits until two looks agree, and gets past a failed look" {
+  set_commands()
+  for answer in [holding(9), :unreadable("busy"), holding(7), holding(5), holding(5)] {
+    Observer.look.answer_next(answer)
+  }
+
+  expect watch(plan).history.baseline[0].descriptors.size == 5
+}
+
+test "a round that never settles is counted anyway, and noted" {
+  set_commands()
+  for count in [3, 3] + List.filled_by(21, i => 10 + i) {
+    Observer.look.answer_next(holding(count))
+  }
+
+  run = watch(plan)
+  expect run.stop is none and run.unsettled_rounds == 1
+}
+
+test "descriptors that stay unreadable end the run" {
+  set_commands()
+  for _ in 0..21 { Observer.look.answer_next(:unreadable("denied")) }
+  expect watch(plan).stop == Stop.unreadable("denied")
+}
+
+test "the server's death is reported whenever it comes" {
+  set_commands(server_life: 50ms + 137ms * each(0..30))
+  expect watch(plan).stop == Stop.server_died(:code(9))
+}
+
+test "a workload that's waiting for a dead server is stopped at once" {
+  set_commands(Script { steps: [:sleep(24h)] }, server_life: 1s)
+  started = Clock.monotonic()
+  expect watch(plan).stop == Stop.server_died(:code(9))
+  expect Clock.monotonic() - started < 2s
+}
+
+test "a workload that fails ends the run" {
+  set_commands(Script { code: 4 })
+  run = watch(plan)
+  expect run.stop == Stop.workload_failed(:code(4)) and run.history.rounds == 0
+}
+
+test "a workload that hangs is killed" {
+  set_commands(Script { steps: [:sleep(24h)], ignores_signals: true })
+  expect watch(plan).stop == Stop.workload_hung(1m)
+  expect Exec.signals.has(:kill)
+}
+
+test "an interruption is reported whenever it comes, and stops the server" {
+  set_commands()
+  delay = 50ms + 137ms * each(0..30)
+  run = tasks.cancel_when(() => watch(plan), () => { _ = tasks.sleep(delay) })
+  expect run.stop == Stop.interrupted and Exec.signals.has(:term)
+}
