@@ -1,0 +1,35 @@
+# Helpers for the scripts in test/, which start in an empty folder.
+support=$(cd "$(dirname "$0")/support" && pwd)
+server="exec python3 -S '$support/server.py'"
+client="python3 -S '$support/client.py'"
+here=$(pwd -P)
+
+fail() {
+  echo "FAILED: $*" >&2
+  cat report errors >&2
+  exit 1
+}
+
+# run CODE ARGUMENT... runs the program, and expects that exit code.
+run() {
+  expected=$1
+  shift
+  code=0
+  "$PROGRAM" --settle 10ms "$@" >report 2>errors || code=$?
+  [ "$code" = "$expected" ] || fail "exit code $code and not $expected, for $*"
+  nothing_is_left
+}
+
+says() {
+  grep -Eq -- "$1" report || fail "the report doesn't say: $1"
+}
+
+# Everything that the program starts inherits the mark, which this shell itself doesn't show.
+export STARTED_BY="fdwatch-test-$$"
+leftovers() {
+  env -u STARTED_BY grep -lsaFxz "STARTED_BY=$STARTED_BY" /proc/[0-9]*/environ || true
+}
+
+nothing_is_left() {
+  [ -z "$(leftovers)" ] || fail "still running: $(leftovers)"
+}

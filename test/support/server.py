@@ -1,0 +1,96 @@
+"""A server that mishandles descriptors in the ways that its arguments name.
+
+Usage: server.py HABIT...    It listens on ./app.sock, and runs each habit once for each request.
+"""
+import os
+import random
+import signal
+import socket
+import sys
+import time
+
+held = []
+in_flight = []
+random.seed(1)
+
+
+def open_in(folder, name):
+    os.makedirs(folder, exist_ok=True)
+    return os.open(os.path.join(folder, name), os.O_RDWR | os.O_CREAT)
+
+
+def pool(request):
+    if request <= 5:
+        held.extend(open_in("pool", str(request)) for _ in range(4))
+
+
+def cache(request):
+    for _ in range(2):
+        held.append(open_in("cache", "entry"))
+        os.unlink("cache/entry")
+
+
+def drip(request):
+    if request % 10 == 0:
+        held.append(open_in("spool", "dripped"))
+
+
+def noise(request):
+    while in_flight:
+        os.close(in_flight.pop())
+    in_flight.extend(open_in("spool", "busy") for _ in range(random.randrange(6)))
+
+
+def everything(request):
+    os.mkfifo(f"fifo-{request}")
+    held.extend([
+        open_in(f"jobs/{request}", "log"),
+        open_in(os.fsdecode(b"odd\n\xff"), "name"),
+        os.open(f"fifo-{request}", os.O_RDWR),
+        os.open("jobs", os.O_RDONLY),
+        os.open("/dev/null", os.O_RDONLY),
+        os.pipe(),
+        os.eventfd(0),
+        os.memfd_create("scratch"),
+        socket.socketpair(),
+        socket.create_server(("127.0.0.1", 0)),
+    ])
+
+
+def crash(request):
+    if request == 35:
+        os.kill(os.getpid(), signal.SIGKILL)
+
+
+def serve(listener, habits):
+    for request in range(1, 1_000_000):
+        with listener.accept()[0] as client:
+            for habit in habits:
+                globals()[habit](request)
+            client.sendall(b"ok")
+
+
+def detach():
+    """Returns in a grandchild that has lost its parent, left the session and ignores SIGTERM."""
+    if os.fork():
+        os.wait()
+        time.sleep(600)
+        os._exit(0)
+    os.setsid()
+    if os.fork():
+        os._exit(0)
+    signal.signal(signal.SIGTERM, signal.SIG_IGN)
+    signal.alarm(600)
+
+
+signal.alarm(600)  # It stops by itself, even if the program under test fails to stop it.
+habits = sys.argv[1:]
+listener = socket.socket(socket.AF_UNIX)
+if os.path.exists("app.sock"):
+    os.unlink("app.sock")
+listener.bind(os.path.abspath("app.sock"))
+listener.listen()
+if habits[:1] == ["detached"]:
+    detach()
+    habits = habits[1:]
+serve(listener, habits)
