@@ -49,6 +49,12 @@ pub fn group_of(link: Link, sockets: Map<Int, Socket>) -> Group {
   Group { kind: kind_of_object(link.target) }
 }
 
+// Whether it's a named pipe, or a Unix socket that has a name.
+pub fn is_endpoint(link: Link, sockets: Map<Int, Socket>) -> Bool {
+  inode = socket_inode(link.target) else return group_of(link, sockets).kind is :named_pipe
+  sockets.get(inode) is some(socket) and not socket.path.is_empty()
+}
+
 pub fn socket_inode(target: Str) -> Int? {
   (try (try target.strip_prefix("socket:[")).strip_suffix("]")).to_int()
 }

@@ -1,11 +1,12 @@
+const sockets = Map.of_pairs([
+  (1, Socket { kind: :unix_socket, path: "/run/app/api.sock" }),
+  (2, Socket { kind: :unix_socket }),
+  (3, Socket { kind: :unix_socket, path: "@/tmp/bus" }),
+  (4, Socket { kind: :unix_socket, path: "api.sock" }),
+  (5, Socket { kind: :tcp_socket }),
+])
+
 fn name_of(target: Str, file_type: FileType = :other) -> Text {
-  sockets = Map.of_pairs([
-    (1, Socket { kind: :unix_socket, path: "/run/app/api.sock" }),
-    (2, Socket { kind: :unix_socket }),
-    (3, Socket { kind: :unix_socket, path: "@/tmp/bus" }),
-    (4, Socket { kind: :unix_socket, path: "api.sock" }),
-    (5, Socket { kind: :tcp_socket }),
-  ])
   group_of(Link { number: 3, target, file_type }, sockets).name()
 }
 
@@ -32,6 +33,15 @@ test "anything else is grouped by its kind alone" {
   expect name_of("anon_inode:[eventpoll]") == "epoll instances"
   expect name_of("anon_inode:inotify") == "inotify instances"
   expect name_of(each("net:[4026531840]", "anon_inode:[io_uring]", "")) == "other descriptors"
+}
+
+test "only named sockets and named pipes are endpoints" {
+  targets: List<Text> = [
+    "socket:[1]", "socket:[2]", "socket:[3]", "socket:[5]", "pipe:[9]", "/jobs",
+  ]
+  expect targets.filter(
+    target => is_endpoint(Link { number: 3, target, file_type: :pipe }, sockets)
+  ) == ["socket:[1]", "socket:[3]", "/jobs"]
 }
 
 test "any target has a group" (target: Text, file_type: FileType) {

@@ -4,7 +4,8 @@ import ./groups { Group }
 // A pid can be reused, but not with the same start time.
 pub data ProcessId { pid: Int, start_time: Int }
 
-pub data Descriptor { group: Group, target: Text }
+// `is_endpoint` says whether a client could reach the server through it.
+pub data Descriptor { group: Group, target: Text, is_endpoint: Bool = false }
 
 // `limit` is the soft limit on open files. The descriptors are in order of their numbers.
 pub data Holder { id: ProcessId, name: Text, limit: Size, descriptors: List<Descriptor> }

@@ -1,8 +1,10 @@
 // The command line. Exits with 0 for a pass, 1 for a leak, 2 for a wrong option and 3 for no
 // verdict.
 import cli
+import io
 import sockets
 import ./commands
+import ./endpoint { Endpoint }
 import ./observer { Observer, ProcFolder }
 import ./report
 import ./verdict
@@ -11,18 +13,21 @@ import ./watch { Plan }
 // Runs a workload against a server again and again, and reports which kinds of open descriptors
 // keep growing.
 data Options {
-  server: ShellLine,            // the shell command that runs the server, in the foreground
-  workload: ShellLine,          // the shell command for one round of work
-  rounds: Rounds = 100,         // how many times to run the workload
-  warmup: Size?,                // how many of those rounds aren't judged (default: a fifth)
-  settle: Time = 100ms,         // how long descriptors have to stay the same to be counted
-  settle_timeout: Time = 2s,    // when to count them even if they're still changing
+  server: ShellLine,  // the shell command that runs the server, in the foreground
+  workload: ShellLine,  // the shell command for one round of work
+  ready: cli.File?,  // the server's socket or named pipe, to wait for before the first round
+  start_timeout: Time = 10s,  // how long to wait for the server to be ready
+  rounds: Rounds = 100,  // how many times to run the workload
+  warmup: Size?,  // how many of those rounds aren't judged (default: a fifth)
+  settle: Time = 100ms,  // how long descriptors have to stay the same to be counted
+  settle_timeout: Time = 2s,  // when to count them even if they're still changing
   workload_timeout: Time = 1m,  // how long one round of work may take
 }
 
 Options is cli.Cli {
   server as "-s --server COMMAND"
   workload as "-w --workload COMMAND"
+  ready as "--ready PATH"
   rounds as "-n --rounds"
 }
 
@@ -34,6 +39,7 @@ fn Options.plan(self) -> Plan {
   Plan {
     server: @server,
     workload: @workload,
+    start_timeout: @start_timeout,
     rounds: @rounds,
     warmup: @warmup else @rounds / 5,
     settle: @settle,
@@ -47,16 +53,20 @@ const time_to_wind_up = commands.grace * 10
 
 fn main() -> u8 {
   options = cli.read<Options>("fdwatch") catch e { return cli.report(e) }
+  ready = options.ready.map(file => Endpoint.before_start(file.path())) catch e {
+    return io.report(2, "fdwatch: --ready: {e}")
+  }
+
   (exit_code, received) = sockets.until_signal([:int, :term, :hup, :quit], time_to_wind_up, () => {
-    with Observer = ProcFolder {} { watch_and_report(options.plan()) }
+    with Observer = ProcFolder {} { watch_and_report(options.plan(), ready) }
   })
 
   if received is some(signal) { Signals.exit_with_signal(signal) }
   exit_code
 }
 
-fn watch_and_report(plan: Plan) -> u8 {
-  outcome = verdict.conclude(watch.watch(plan))
+fn watch_and_report(plan: Plan, ready: Endpoint?) -> u8 {
+  outcome = verdict.conclude(watch.watch(plan, ready))
   Console.print(report.render(outcome).trim_end())
   outcome.verdict.exit_code
 }

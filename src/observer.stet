@@ -42,7 +42,11 @@ fn read_holders(server_pid: Int) -> List<Holder>? {
   for index, process in family {
     limit = file_limit(thread_ids[index]) else continue
     descriptors = (open.get(thread_ids[index]) else []).map(link => {
-      Descriptor { group: groups.group_of(link, sockets), target: link.target }
+      Descriptor {
+        group: groups.group_of(link, sockets),
+        target: link.target,
+        is_endpoint: groups.is_endpoint(link, sockets),
+      }
     })
 
     holders.push(Holder { id: process.id, name: process.name, limit, descriptors })

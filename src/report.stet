@@ -151,6 +151,7 @@ fn describe_stop(stop: Stop) -> Text {
   match stop {
     :interrupted => "the run was interrupted"
     :cannot_start(reason) => "the shell couldn't be started ({reason})"
+    :never_ready(reason) => "the server didn't become ready ({reason})"
     :server_died(none) => "the server died"
     :server_died(some(:code(0))) =>
       "the server died (exit code 0). It has to stay in the foreground"

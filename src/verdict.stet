@@ -8,6 +8,7 @@ pub type Exit = code(Int) | signal(Int)
 pub type Stop =
   | interrupted
   | cannot_start(reason: Text)
+  | never_ready(reason: Text)
   | server_died(Exit?)
   | workload_failed(Exit)
   | workload_hung(time_limit: Duration)

@@ -2,6 +2,7 @@
 import exec
 import tasks
 import ./commands
+import ./endpoint { Endpoint }
 import ./history { History, Holder }
 import ./observer { Observer }
 import ./verdict { Run, Stop }
@@ -10,6 +11,7 @@ import ./verdict { Run, Stop }
 pub data Plan {
   server: Text,
   workload: Text,
+  start_timeout: Duration,
   rounds: Size,
   warmup: Size,
   settle: Duration,
@@ -20,17 +22,51 @@ pub data Plan {
 // A client can notice that the server is dying a moment before /proc shows it.
 const time_to_die = 200ms
 
+const poll_interval = 50ms
+
 type Reading { holders: List<Holder>, is_settled: Bool }
 
-pub fn watch(plan: Plan) -> Run {
+// `ready` is the socket or named pipe to wait for before the first round, if the user named one.
+pub fn watch(plan: Plan, ready: Endpoint? = none) -> Run {
   claim after commands.start_server(_) returned _ { commands.stop called }
 
   var run = Run { history: History.new([]), warmup: plan.warmup }
   server = commands.start_server(plan.server) catch stop { return Run { ..run, stop } }
   pid = Exec.pid(server)
-  run_rounds(edit run, server, pid, plan) catch stop { run.stop = root_cause(stop, server, pid) }
+  {
+    wait_until_ready(pid, plan, ready)
+    run_rounds(edit run, server, pid, plan)
+  } catch stop {
+    run.stop = root_cause(stop, server, pid)
+  }
+
   commands.stop(server)
   run
+}
+
+fn wait_until_ready(pid: Int, plan: Plan, ready: Endpoint?) {
+  deadline = Clock.monotonic() + plan.start_timeout
+  while Clock.monotonic() < deadline {
+    holders = look(pid, plan)
+    if ready is some(named) {
+      if named.has_appeared() { return }
+    } else if holders.any(holder => holder.descriptors.any(open => open.is_endpoint)) {
+      return
+    }
+
+    pause(poll_interval)
+  }
+
+  if ready is some(named) {
+    fail Stop.never_ready(
+      "no new socket or named pipe at {named.path.display()} after {plan.start_timeout}"
+    )
+  }
+
+  // A server that's waiting to open its named pipe has no descriptor for it yet.
+  Log.line(
+    "fdwatch: the server has no Unix socket or named pipe open. Going on anyway (see --ready)"
+  )
 }
 
 fn run_rounds(edit run: Run, server: exec.Child, pid: Int, plan: Plan) {

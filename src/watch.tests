@@ -1,10 +1,14 @@
 // These tests use fake commands, a fake /proc and simulated time. test/ has real ones.
 import exec { FakeExec, FakeStreams, Script, Scripts }
+import file_details
+import system { FakeDisk }
+import ./history { Descriptor }
 import ./samples { files, process }
 
 const plan = Plan {
   server: "serve",
   workload: "work",
+  start_timeout: 10s,
   rounds: 30,
   warmup: 6,
   settle: 100ms,
@@ -12,7 +16,7 @@ const plan = Plan {
   workload_timeout: 1m,
 }
 
-// A server that holds the same three files until it dies.
+// A server that holds the same three descriptors until it dies.
 shared type FakeProc { dies_at: MonotonicTime? = none }
 
 FakeProc is Observer {
@@ -21,9 +25,14 @@ FakeProc is Observer {
   }
 }
 
-fn holding(count: Int) -> Observer.look { :seen([process(1, files("/a", count))]) }
+fn holding(count: Int) -> Observer.look {
+  :seen([process(1, files("/a", count).map(open => Descriptor { ..open, is_endpoint: true }))])
+}
 
-with Exec, Scripts = FakeExec.new(), Net = FakeStreams.new(), Observer = FakeProc {}
+with Exec, Scripts = FakeExec.new(),
+  Net = FakeStreams.new(),
+  Observer = FakeProc {},
+  Fs, Disk, FileInfo, FileControl = FakeDisk.new()
 
 fn set_commands(workload: Script = Script { steps: [:sleep(1s)] }, server_life: Duration = 24h) {
   Exec.register("/bin/sh", Script { steps: [:sleep(server_life)], code: 9 }, ["serve"])
@@ -41,7 +50,7 @@ test "the workload is run once for each round, and then the server is stopped" {
 
 test "a count waits until two looks agree, and gets past a failed look" {
   set_commands()
-  for answer in [holding(9), :unreadable("busy"), holding(7), holding(5), holding(5)] {
+  for answer in [holding(9), holding(9), :unreadable("busy"), holding(7), holding(5), holding(5)] {
     Observer.look.answer_next(answer)
   }
 
@@ -50,7 +59,7 @@ test "a count waits until two looks agree, and gets past a failed look" {
 
 test "a round that never settles is counted anyway, and noted" {
   set_commands()
-  for count in [3, 3] + List.filled_by(21, i => 10 + i) {
+  for count in [3, 3, 3] + List.filled_by(21, i => 10 + i) {
     Observer.look.answer_next(holding(count))
   }
 
@@ -93,4 +102,31 @@ test "an interruption is reported whenever it comes, and stops the server" {
   delay = 50ms + 137ms * each(0..30)
   run = tasks.cancel_when(() => watch(plan), () => { _ = tasks.sleep(delay) })
   expect run.stop == Stop.interrupted and Exec.signals.has(:term)
+}
+
+test "the first round waits for the server to open an endpoint" {
+  set_commands(Script {})
+  for _ in 0..100 { Observer.look.answer_next(holding(0)) }
+  expect watch(plan).history.baseline[0].descriptors.size == 3
+}
+
+test "the first round waits for the named pipe that the user gave" {
+  set_commands()
+  ready = Endpoint.before_start("requests")
+  (run, _) = tasks.all(
+    () => watch(plan, ready),
+    () => {
+      _ = tasks.sleep(9s)
+      expect Exec.calls.size == 1
+      file_details.make_pipe("requests", 0o600)
+    },
+  )
+  expect run.stop is none
+}
+
+test "a plain file isn't an endpoint, and no round is run without one" {
+  set_commands()
+  Fs.files["requests"] = []
+  expect watch(plan, Endpoint.before_start("requests")).stop is some(:never_ready(_))
+  expect Exec.calls.size == 1
 }
