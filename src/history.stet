@@ -10,6 +10,9 @@ pub data Descriptor { group: Group, target: Text, is_endpoint: Bool = false }
 // `limit` is the soft limit on open files. The descriptors are in order of their numbers.
 pub data Holder { id: ProcessId, name: Text, limit: Size, descriptors: List<Descriptor> }
 
+// A leak stalls a little short of the limit, since work needs a few descriptors of its own.
+pub fn Holder.is_nearly_full(self) -> Bool { @limit - @descriptors.size < max(8, @limit / 20) }
+
 pub data Holding { process: ProcessId, group: Group }
 
 type Change { round: Size, holding: Holding, amount: Int }

@@ -76,6 +76,11 @@ fn run_rounds(edit run: Run, server: exec.Child, pid: Int, plan: Plan) {
     reading = read_when_settled(pid, plan)
     run.history.add_round(reading.holders)
     if not reading.is_settled { run.unsettled_rounds += 1 }
+
+    // From here on a leak would level off, and look like a pool that has filled.
+    if reading.holders.first_where(holder => holder.is_nearly_full()) is some(full) {
+      fail Stop.out_of_descriptors(full.id.pid, full.descriptors.size, full.limit)
+    }
   }
 }
 

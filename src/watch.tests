@@ -130,3 +130,10 @@ test "a plain file isn't an endpoint, and no round is run without one" {
   expect watch(plan, Endpoint.before_start("requests")).stop is some(:never_ready(_))
   expect Exec.calls.size == 1
 }
+
+test "a run ends when a process has fewer than a twentieth of its descriptors left" {
+  set_commands()
+  for count in [3, 3, 3, 973, 973, 974, 974] { Observer.look.answer_next(holding(count)) }
+  run = watch(plan)
+  expect run.stop == Stop.out_of_descriptors(1, 974, 1024) and run.history.rounds == 2
+}

@@ -41,6 +41,14 @@ def noise(request):
     in_flight.extend(open_in("spool", "busy") for _ in range(random.randrange(6)))
 
 
+def careless(request):
+    """Leaks until it can't, and then carries on without a word."""
+    try:
+        held.extend(open_in("hoard", "item") for _ in range(10))
+    except OSError:
+        pass
+
+
 def everything(request):
     os.mkfifo(f"fifo-{request}")
     held.extend([
