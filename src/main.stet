@@ -18,11 +18,12 @@ data Options {
   ready: cli.File?,  // the server's socket or named pipe, to wait for before the first round
   start_timeout: Time = 10s,  // how long to wait for the server to be ready
   rounds: Rounds = 100,  // how many times to run the workload
+  max_rounds: Size?,  // how far to double them while unclear (default: 8 times)
   warmup: Size?,  // how many of those rounds aren't judged (default: a fifth)
   settle: Time = 100ms,  // how long descriptors have to stay the same to be counted
   settle_timeout: Time = 2s,  // when to count them even if they're still changing
   workload_timeout: Time = 1m,  // how long one round of work may take
-}
+} where (max_rounds else rounds) >= rounds, "--max-rounds is below --rounds"
 
 Options is cli.Cli {
   server as "-s --server COMMAND"
@@ -41,6 +42,7 @@ fn Options.plan(self) -> Plan {
     workload: @workload,
     start_timeout: @start_timeout,
     rounds: @rounds,
+    max_rounds: @max_rounds else (8 * @rounds),
     warmup: @warmup else @rounds / 5,
     settle: @settle,
     settle_timeout: @settle_timeout,

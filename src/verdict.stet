@@ -64,4 +64,10 @@ pub fn conclude(take run: Run) -> Outcome {
   Outcome { run, findings: found, verdict }
 }
 
+// Whether only unclear groups stand between this run and a verdict.
+pub fn Run.is_undecided(self) -> Bool {
+  trends = findings.find(@history, @warmup).filter_map(finding => finding.trend)
+  trends.has(:unclear) and not trends.has(:leaking)
+}
+
 pub fn Run.can_be_judged(self) -> Bool { findings.can_judge(@history.rounds, @warmup) }

@@ -13,6 +13,7 @@ pub data Plan {
   workload: Text,
   start_timeout: Duration,
   rounds: Size,
+  max_rounds: Int,
   warmup: Size,
   settle: Duration,
   settle_timeout: Duration,
@@ -71,16 +72,26 @@ fn wait_until_ready(pid: Int, plan: Plan, ready: Endpoint?) {
 
 fn run_rounds(edit run: Run, server: exec.Child, pid: Int, plan: Plan) {
   run.history = History.new(read_when_settled(pid, plan).holders)
-  while run.history.rounds < plan.rounds {
-    run_workload(server, plan)
-    reading = read_when_settled(pid, plan)
-    run.history.add_round(reading.holders)
-    if not reading.is_settled { run.unsettled_rounds += 1 }
+  for _ in 0..plan.rounds { run_round(edit run, server, pid, plan) }
 
-    // From here on a leak would level off, and look like a pool that has filled.
-    if reading.holders.first_where(holder => holder.is_nearly_full()) is some(full) {
-      fail Stop.out_of_descriptors(full.id.pid, full.descriptors.size, full.limit)
-    }
+  // Twice the warm-up leaves a slow pool behind, and twice the rounds bring out a slow leak.
+  while run.history.rounds <= plan.max_rounds / 2 and run.is_undecided() {
+    so_far = run.history.rounds
+    Log.line("fdwatch: unclear after {so_far} rounds, so going on to {2 * so_far}")
+    run.warmup *= 2
+    for _ in 0..so_far { run_round(edit run, server, pid, plan) }
+  }
+}
+
+fn run_round(edit run: Run, server: exec.Child, pid: Int, plan: Plan) {
+  run_workload(server, plan)
+  reading = read_when_settled(pid, plan)
+  run.history.add_round(reading.holders)
+  if not reading.is_settled { run.unsettled_rounds += 1 }
+
+  // From here on a leak would level off, and look like a pool that has filled.
+  if reading.holders.first_where(holder => holder.is_nearly_full()) is some(full) {
+    fail Stop.out_of_descriptors(full.id.pid, full.descriptors.size, full.limit)
   }
 }
 

@@ -10,6 +10,7 @@ const plan = Plan {
   workload: "work",
   start_timeout: 10s,
   rounds: 30,
+  max_rounds: 120,
   warmup: 6,
   settle: 100ms,
   settle_timeout: 2s,
@@ -136,4 +137,27 @@ test "a run ends when a process has fewer than a twentieth of its descriptors le
   for count in [3, 3, 3, 973, 973, 974, 974] { Observer.look.answer_next(holding(count)) }
   run = watch(plan)
   expect run.stop == Stop.out_of_descriptors(1, 974, 1024) and run.history.rounds == 2
+}
+
+// Has the next run see these counts: two looks for each round, after one that finds it ready.
+fn set_counts(rounds: Size, count_at: fn(Int) -> Int) {
+  Observer.look.answer_next(holding(1))
+  for look in 0..2 * (rounds + 1) { Observer.look.answer_next(holding(1 + count_at(look / 2))) }
+}
+
+test "a pool that outlasts warm-up gets more rounds, and passes" {
+  set_commands()
+  set_counts(60, round => min(round, 22))
+  run = watch(plan)
+  expect (run.history.rounds, run.warmup) == (60, 12)
+  expect verdict.conclude(run).verdict == :pass
+}
+
+test "a slow leak gets more rounds until it shows, or they're used up" {
+  set_commands()
+  (max_rounds, rounds, expected) =
+    each((120, 120, verdict.Verdict.leak), (119, 60, verdict.Verdict.no_verdict))
+  set_counts(Size(rounds), round => round / 13)
+  run = watch(Plan { ..plan, max_rounds })
+  expect run.history.rounds == rounds and verdict.conclude(run).verdict == expected
 }

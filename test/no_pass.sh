@@ -35,4 +35,5 @@ run 3 -s "$server" -w "sleep 600 &" --workload-timeout 500ms
 says "the workload was still running after 500ms"
 
 run 2 -s "$server" -w "$client" -n 0
+run 2 -s "$server" -w "$client" --max-rounds 99
 run 2 -s " " -w "$client"
