@@ -1,0 +1,10 @@
+#!/bin/sh
+# Twenty thousand descriptors are counted while others come and go, along with their processes.
+set -e
+. "$(dirname "$0")/support/helpers.sh"
+
+# These are too few rounds to judge, so the outcome does not depend on the noise.
+run 3 -s "exec python3 -S '$support/crowd.py'" -w true -n 20 --settle-timeout 300ms
+says "^Counted 20 rounds"
+says "^unjudged( +20,[01][0-9][0-9]){3} .* files in $here/data$"
+if grep -q "^Stopped early" report; then fail "the run was cut short"; fi
