@@ -60,11 +60,7 @@ fn table_of(found: [Finding], warmup: Size) -> Text {
 
 // Each bar is the lowest count in its share of the rounds.
 fn chart(counts: [Size]) -> Text {
-  width = min(counts.size, chart_width)
-  floors = List.filled_by(width, bar => {
-    trend.floor(counts[bar * counts.size / width..(bar + 1) * counts.size / width])
-  })
-
+  floors = trend.by_stretch(counts, chart_width, stretch => trend.floor(stretch))
   low = trend.floor(floors)
   spread = (floors.max() else panic("there's always a baseline")) - low
 
@@ -143,7 +139,7 @@ fn describe_run(run: Run) -> List<Text> {
 
 fn describe_doubts(found: [Finding]) -> List<Text> {
   found.filter(finding => finding.trend is some(:unclear)).map(finding => {
-    "Unclear: {finding.group.name()} may still be growing. Try more rounds, or a longer warm-up."
+    "Unclear: {finding.group.name()} may still be growing, or are too noisy to tell. Try more rounds, or a longer warm-up."
   })
 }
 

@@ -43,7 +43,7 @@ test "a server that died early" {
 
 test "doubts, and workers that were replaced, are pointed out" {
   report = report_of(history_of(100, round => [process(round / 40, files("/db", round / 90))]))
-  expect report.contains("Unclear: files in /db may still be growing.")
+  expect report.contains("Unclear: files in /db may still be growing,")
   expect report.contains("2 processes of the server's ended along the way")
 }
 

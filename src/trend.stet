@@ -17,6 +17,14 @@ pub const min_rounds = 2 * low_counts_for_leak
 
 // How many standard errors the mean has to rise by to be in doubt.
 const standard_errors_for_doubt = 2.5
+const stretches_for_mean = 8
+
+// A leak has to gain this many times what its floor loses along the way.
+const gain_per_setback = 4
+const stretches_for_setbacks = 16
+
+// There's no pass while the floor loses more than a leak of one in this many rounds would gain.
+const rounds_per_slow_leak = 10
 
 // How many rounds in a row have to set a record at the very end to be in doubt.
 const final_rounds_for_doubt = 3
@@ -79,6 +87,7 @@ fn is_leaking(counts: [Size]) -> Bool {
   floor_rises_each_quarter(counts)
     and count_below(counts[..half], floor(counts[half..])) >= low_counts_for_leak
     and keeps_its_pace(counts)
+    and rate(counts).gain >= gain_per_setback * setbacks(counts)
 }
 
 fn floor_rises_each_quarter(counts: [Size]) -> Bool {
@@ -101,26 +110,54 @@ fn keeps_its_pace(counts: [Size]) -> Bool {
   2 * 6 * over_one_eighth >= over_six_eighths
 }
 
-// Signs of growth that are too weak to call a leak, but too strong to pass.
+// Signs of growth that are too weak to call a leak but too strong to pass, or noise that could hide
+// it.
 fn may_be_growing(counts: [Size]) -> Bool {
   require counts.size >= min_rounds
 
   (third, fourth) = (counts.size / 2, counts.size * 3 / 4)
   final_floor = floor(counts[counts.size - final_rounds_for_doubt..])
   counts.is_sorted()
+    or setbacks(counts) > counts.size / rounds_per_slow_leak
     or floor_rises_each_quarter(counts)
     or seems_higher(counts[third..], than: counts[..third])
     or seems_higher(counts[fourth..], than: counts[third..fourth])
     or counts[..fourth].all(count => count < final_floor)
 }
 
-// The floor sees through rare large bursts, and the mean through constant jitter.
+// The floor sees through rare large bursts, and the mean through constant jitter. Neighboring
+// rounds may be alike, so both signs ask for more than independent counts would need.
 fn seems_higher(late: [Size], than: [Size]) -> Bool {
   require late.size > 0 and than.size > 0
 
-  standard_error = (variance_of_mean(late) + variance_of_mean(than)).sqrt()
-  count_below(than, floor(late)) >= low_counts_for_doubt
-    or mean(late) - mean(than) > standard_errors_for_doubt * standard_error
+  late_means = by_stretch(late, stretches_for_mean, stretch => mean_count(stretch))
+  early_means = by_stretch(than, stretches_for_mean, stretch => mean_count(stretch))
+  standard_error = (variance_of_mean(late_means) + variance_of_mean(early_means)).sqrt()
+  count_below(than, floor(late)) >= max(low_counts_for_doubt, than.size / 7)
+    or mean(late_means) - mean(early_means) > standard_errors_for_doubt * standard_error
+}
+
+// How far the floor falls and rises again, in all, from one stretch of rounds to the next. A leak
+// never lowers it, so this measures the noise that the floor doesn't see through, such as a pool
+// that grows and shrinks.
+fn setbacks(counts: [Size]) -> Int {
+  floors = by_stretch(counts, stretches_for_setbacks, stretch => floor(stretch))
+  var falls = 0, rises = 0
+  for i in 1..floors.size {
+    step = floors[i] - floors[i - 1]
+    if step < 0 { falls -= step } else { rises += step }
+  }
+
+  min(falls, rises)
+}
+
+// Measures each of up to `most` stretches of rounds, which are as even as can be, and never empty.
+pub fn by_stretch<T>(counts: [Size], most: Size, measure: fn([Size]) -> T) -> List<T> {
+  stretches = min(counts.size, most)
+  List.filled_by(
+    stretches,
+    i => measure(counts[i * counts.size / stretches..(i + 1) * counts.size / stretches]),
+  )
 }
 
 pub fn floor(counts: [Size]) -> Size {
@@ -135,9 +172,11 @@ fn is_level(counts: [Size]) -> Bool { counts.all(count => count == counts[0]) }
 
 fn count_below(counts: [Size], level: Size) -> Size { counts.count(count => count < level) }
 
-fn mean(counts: [Size]) -> F64 { counts.sum(count => F64(count)) / F64(counts.size) }
+fn mean_count(counts: [Size]) -> F64 { mean(counts.map(count => F64(count))) }
 
-fn variance_of_mean(counts: [Size]) -> F64 {
-  center = mean(counts)
-  counts.sum(count => (F64(count) - center).powi(2)) / F64(counts.size).powi(2)
+fn mean(values: [F64]) -> F64 { values.sum() / F64(values.size) }
+
+fn variance_of_mean(values: [F64]) -> F64 {
+  center = mean(values)
+  values.sum(value => (value - center).powi(2)) / F64(values.size).powi(2)
 }

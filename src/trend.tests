@@ -4,21 +4,30 @@ fn series(rounds: Size, count_at: fn(Int) -> Int) -> List<Size> {
   List.filled_by(rounds, round => Size(count_at(round)))
 }
 
-// Descriptors that are open for a moment when a round is counted.
-type Noise = jitter | wide_jitter | bursts
+// Descriptors that happen to be open when a round is counted. An elastic pool has 20 slots, each of
+// which stays as it is for ten rounds or so.
+type Noise = jitter | wide_jitter | bursts | elastic_pool
 
-fn Noise.draw(self, edit rng: random.Rng) -> Int {
-  match self {
+fn Noise.draw(self, rounds: Size, edit rng: random.Rng) -> List<Int> {
+  var slots = List.filled_by(20, _ => rng.below(2))
+  List.filled_by(rounds, _ => match self {
     :jitter => rng.below(6)
     :wide_jitter => rng.below(200)
     :bursts => if rng.below(3) == 0 { rng.below(100) } else { 0 }
-  }
+    :elastic_pool => {
+      for _ in 0..2 { slots[rng.below(20)] = rng.below(2) }
+      slots.sum()
+    }
+  })
 }
 
 // Returns the trends of 200 runs, each with different noise on top of the same true counts.
 fn noisy_runs(rounds: Size, noise: Noise, count_at: fn(Int) -> Int) -> List<Trend> {
   var rng = random.new(1)
-  List.filled_by(200, _ => judge(series(rounds, round => count_at(round) + noise.draw(edit rng))))
+  List.filled_by(200, _ => {
+    extra = noise.draw(rounds, edit rng)
+    judge(series(rounds, round => count_at(round) + extra[round]))
+  })
 }
 
 expect judge(series(24, _ => 0)) == :steady
@@ -32,10 +41,22 @@ test "a pool is never a leak, if it's full before the last quarter" {
   expect trend == if full_at <= 40 { :steady } else { :unclear }
 }
 
-test "a pool that holds steady under noise is never a leak, and nearly always passes" {
-  trends = noisy_runs(each(24, 80, 320), each(Noise.all), _ => 16)
-  expect not trends.has(:leaking)
-  expect trends.count(trend => trend is :steady) >= 170
+test "a pool that holds steady under noise is never a leak" {
+  expect not noisy_runs(each(24, 80, 320), each(Noise.all), _ => 16).has(:leaking)
+}
+
+test "it nearly always passes, given enough rounds for its noise" {
+  (noise, rounds) = each(
+    (Noise.bursts, 160),
+    (Noise.jitter, 160),
+    (Noise.elastic_pool, 640),
+    (Noise.wide_jitter, 640),
+  )
+  expect noisy_runs(Size(rounds), noise, _ => 16).count(trend => trend is :steady) >= 170
+}
+
+test "noise that could hide a slow leak doesn't pass" {
+  expect not noisy_runs(80, :wide_jitter, round => round / 10).has(:steady)
 }
 
 test "a noisy pool that fills late is never a leak" {
