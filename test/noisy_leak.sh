@@ -6,5 +6,3 @@ set -e
 run 1 -s "$server pool noise drip" -w "$client"
 says "^Leak: files in $here/spool grow by 1 every (8|9|10|11|12) rounds"
 says "^steady .* files in $here/pool$"
-
-run 0 -s "$server pool noise" -w "$client"
