@@ -18,8 +18,8 @@ data Options {
   ready: cli.File?,  // the server's socket or named pipe, to wait for before the first round
   start_timeout: Time = 10s,  // how long to wait for the server to be ready
   rounds: Rounds = 100,  // how many times to run the workload
-  max_rounds: Size?,  // how far to double them while unclear (default: 8 times)
-  warmup: Size?,  // how many of those rounds aren't judged (default: a fifth)
+  max_rounds: Rounds?,  // how far to double the rounds while unclear, 8 times by default
+  warmup: Size?,  // how many rounds aren't judged, a fifth by default
   settle: Time = 100ms,  // how long descriptors have to stay the same to be counted
   settle_timeout: Time = 2s,  // when to count them even if they're still changing
   workload_timeout: Time = 1m,  // how long one round of work may take
@@ -33,7 +33,7 @@ Options is cli.Cli {
 }
 
 type ShellLine = Text where not it.is_blank(), "can't be blank"
-type Rounds = Size where it >= 1, "has to be at least 1"
+type Rounds = Int where 1 <= it <= Size.largest()
 type Time = Duration where it > 0s, "has to be more than 0s"
 
 fn Options.plan(self) -> Plan {

@@ -29,7 +29,7 @@ type Reading { holders: List<Holder>, is_settled: Bool }
 
 // `ready` is the socket or named pipe to wait for before the first round, if the user named one.
 pub fn watch(plan: Plan, ready: Endpoint? = none) -> Run {
-  claim after commands.start_server(_) returned _ { commands.stop called }
+  claim after commands.start_server(_) returned started { commands.stop(started) called }
 
   var run = Run { history: History.new([]), warmup: plan.warmup }
   server = commands.start_server(plan.server) catch stop { return Run { ..run, stop } }
@@ -96,7 +96,7 @@ fn run_round(edit run: Run, server: exec.Child, pid: Int, plan: Plan) {
 }
 
 fn run_workload(server: exec.Child, plan: Plan) {
-  claim after commands.start_workload(_) returned _ { commands.stop called }
+  claim after commands.start_workload(_) returned started { commands.stop(started) called }
 
   workload = commands.start_workload(plan.workload)
 
