@@ -16,3 +16,29 @@
 4. Every descriptor of the server and its workers is counted, in exactly one group, and nobody else's is.
 5. Everything that the program started is stopped at the end, even after an interruption.
 6. A forecast is about the process that holds the leak, and that process's own limit.
+
+## Other rules that a user would notice
+- A leak that was established before the run was cut short is still reported, with exit code 1.
+- The run ends with no pass when a process has fewer than 8 descriptors free, or fewer than a
+  twentieth of its limit. A leak would level off there, and look like a pool.
+- Workers are all of the server's descendants, even detached ones, and the shell that runs it. A
+  descriptor that several of them share counts once for each.
+- A worker that exits isn't the server's death. The report says how many did, since they take their
+  leaks with them.
+- A forecast uses the soft limit, and all the leaks in that process together. It's rounded to two
+  digits. There's none if the leak only grows because processes pile up.
+- Eight or more subfolders of one folder, which hold the same kind of descriptor and weren't in use
+  before the first round, are one group, such as `/tmp/*`.
+- A Unix socket is grouped by the folder that it, or its listener, is bound in. A socket that isn't
+  in the kernel's tables for Unix, TCP or UDP is among the "other sockets".
+- A file whose name really ends in " (deleted)" is taken for a deleted one.
+- A round that hasn't settled by `--settle-timeout` is counted as it stands, and the report says how
+  many were. Descriptors that stay unreadable for that long end the run with no pass.
+- A socket that was at the `--ready` path before the server started doesn't count, but an old named
+  pipe does. If nothing appears there by `--start-timeout`, there's no pass. Without `--ready`, the
+  rounds begin then anyway, with a warning.
+- A round lasts until all of the workload's processes have exited, even those in the background, but
+  only the shell's exit code counts.
+- Both commands get no input. Their output is discarded, and their errors go to standard error.
+- Stopping is SIGTERM, and SIGKILL two seconds later. A second Ctrl-C kills everything at once, with
+  no report.
