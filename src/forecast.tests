@@ -41,3 +41,12 @@ test "a worker that started late is measured from its start" {
 test "workers that pile up, each with the same few files, reach no limit" {
   expect forecasts(round => List.filled_by(round, pid => process(pid, files("/a", 2)))) == [none]
 }
+
+test "a worker that begins to leak late, but fast, is the first to run out" {
+  began = each(30, 60, 80)
+  found = forecasts(round => [
+    process(1, files("/a", round)),
+    process(2, files("/a", 8 * max(round - began, 0))),
+  ])
+  expect found == [some((2, 128 - (100 - began)))]
+}

@@ -27,6 +27,14 @@ test "the spec's example" {
     """
 }
 
+test "a leak that began partway through the judged rounds is reported at its own rate" {
+  history =
+    history_of(200, round => [process(7, files("/db", 4) + files("/a", max(round - 70, 0)))])
+  report = render(verdict.conclude(Run { history, warmup: 40 }))
+  expect report.contains("Leak: files in /a grow by 1 a round.")
+  expect report.contains("has 134 open, and will hit its limit of 1,024 in about 890 rounds.")
+}
+
 test "a server that died early" {
   history = history_of(2, round => [process(7, files("/db", round))])
   expect report_of(history, :server_died(:signal(11))) == """

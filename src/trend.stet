@@ -72,12 +72,64 @@ spec fn dips_below(counts: [Size], from: Int, middle: Int, to: Int) -> Bool {
 // A gain of so many descriptors in so many rounds.
 pub data Rate { gain: Int, rounds: Size } where rounds > 0
 
-// How fast the floor rises, from the first quarter to the last.
+// How fast the count is growing by now, whenever it began to. That's the slope of the straight line
+// that no count is below, and that's as high as it can be where the last quarter begins.
 pub fn rate(counts: [Size]) -> Rate {
   require counts.size >= min_rounds
 
+  // The first half may have had a pool filling too, but a floor that wanders takes all the rounds
+  // to even out.
+  first = if setbacks(counts) == 0 { counts.size / 2 } else { 0 }
   fourth = counts.size * 3 / 4
-  Rate { gain: floor(counts[fourth..]) - floor(counts[..counts.size / 4]), rounds: fourth }
+
+  // The line rests on a count on each side of `fourth`. Each pass lowers it there, until it can't.
+  var from = fourth - 1
+  loop {
+    to = flattest_end(counts, from, fourth)
+    earlier = steepest_start(counts, first, fourth, to)
+    steepest = slope(counts, earlier, to)
+    if not steepest.is_above(slope(counts, from, to)) { return steepest }
+    from = earlier
+  }
+}
+
+// Of the rounds from `fourth` on, the one that the count rises to most slowly.
+fn flattest_end(counts: [Size], from: Int, fourth: Int) -> Int {
+  require 0 <= from < fourth < counts.size
+
+  var best = fourth
+  for to in fourth..counts.size {
+    if slope(counts, from, best).is_above(slope(counts, from, to)) { best = to }
+  }
+
+  best
+}
+
+// Of the rounds in `first..fourth`, the one that the count rises from most quickly.
+fn steepest_start(counts: [Size], first: Int, fourth: Int, to: Int) -> Int {
+  require 0 <= first < fourth <= to < counts.size
+
+  var best = first
+  for from in first..fourth {
+    if slope(counts, from, to).is_above(slope(counts, best, to)) { best = from }
+  }
+
+  best
+}
+
+fn slope(counts: [Size], from: Int, to: Int) -> Rate {
+  require 0 <= from < to < counts.size
+
+  Rate { gain: counts[to] - counts[from], rounds: to - from }
+}
+
+fn Rate.is_above(self, other: Rate) -> Bool { @gain * other.rounds > other.gain * @rounds }
+
+// How far the floor rises, from the first quarter to the last.
+fn overall_gain(counts: [Size]) -> Int {
+  require counts.size >= min_rounds
+
+  floor(counts[counts.size * 3 / 4..]) - floor(counts[..counts.size / 4])
 }
 
 fn is_leaking(counts: [Size]) -> Bool {
@@ -87,7 +139,7 @@ fn is_leaking(counts: [Size]) -> Bool {
   floor_rises_each_quarter(counts)
     and count_below(counts[..half], floor(counts[half..])) >= low_counts_for_leak
     and keeps_its_pace(counts)
-    and rate(counts).gain >= gain_per_setback * setbacks(counts)
+    and overall_gain(counts) >= gain_per_setback * setbacks(counts)
 }
 
 fn floor_rises_each_quarter(counts: [Size]) -> Bool {
@@ -105,7 +157,7 @@ fn floor_rises_each_quarter(counts: [Size]) -> Bool {
 fn keeps_its_pace(counts: [Size]) -> Bool {
   require counts.size >= min_rounds
 
-  over_six_eighths = rate(counts).gain
+  over_six_eighths = overall_gain(counts)
   over_one_eighth = floor(counts[counts.size * 7 / 8..]) - floor(counts[counts.size * 3 / 4..])
   2 * 6 * over_one_eighth >= over_six_eighths
 }

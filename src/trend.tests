@@ -101,3 +101,50 @@ test "an even leak is called a leak, at exactly its rate" (start: u16, step: u8,
   expect judge(counts) == :leaking
   expect rate(counts).gain == per_round * rate(counts).rounds
 }
+
+fn as_float(measured: Rate) -> F64 { F64(measured.gain) / F64(measured.rounds) }
+
+test "a leak is measured from where it began, or last sped up" {
+  began = each(0..60)
+  before = each(0, 1)
+  counts = series(80, round => before * (round / 5) + 5 * max(round - began, 0))
+  expect 5.0 <= as_float(rate(counts)) <= 5.0 + F64(before) / 4.0
+}
+
+test "a pool that filled in the first half isn't counted as part of a leak" {
+  full_at = each(0..=40)
+  expect as_float(rate(series(80, round => round + 3 * min(round, full_at)))) == 1.0
+}
+
+test "a leak that comes in steps is measured exactly, wherever they fall" {
+  period = each(2..=13)
+  phase = each(0..13)
+  measured = rate(series(80, round => (round + phase) / period * 3))
+  expect measured.gain * period == 3 * measured.rounds
+}
+
+test "a leak that began partway is measured to within a tenth, under noise" {
+  noise = each(Noise.jitter, Noise.bursts)
+  began = each(0, 30, 70, 100)
+  var rng = random.new(1)
+  for _ in 0..200 {
+    extra = noise.draw(160, edit rng)
+    expect 0.9 <= as_float(rate(series(160, round => max(round - began, 0) + extra[round]))) <= 1.1
+  }
+}
+
+test "the rate is the one that trying every pair of rounds finds" (drawn: [u8; 24]) {
+  counts = series(24, round => drawn[round])
+  first = if setbacks(counts) == 0 { 12 } else { 0 }
+  var flattest = F64.infinity()
+  for to in 18..24 {
+    var steepest = -F64.infinity()
+    for from in first..18 {
+      steepest = max(steepest, F64(counts[to] - counts[from]) / F64(to - from))
+    }
+
+    flattest = min(flattest, steepest)
+  }
+
+  expect as_float(rate(counts)) == flattest
+}
