@@ -3,6 +3,7 @@
 // Noise in such counts is one-sided: work in flight adds descriptors for a moment, while leaked
 // ones never go away. So the test follows the floor, which is the lowest count in a stretch of
 // rounds.
+part proofs/trend
 
 // `:unclear` is neither a leak nor a pass. More rounds usually settle it.
 pub type Trend = steady | leaking | unclear
@@ -69,6 +70,11 @@ spec fn dips_below(counts: [Size], from: Int, middle: Int, to: Int) -> Bool {
   }
 }
 
+// Whether every round adds as much as the one before it.
+spec fn grows_evenly(counts: [Size]) -> Bool {
+  every i in 2..counts.size { counts[i] - counts[i - 1] == counts[1] - counts[0] }
+}
+
 // A gain of so many descriptors in so many rounds.
 pub data Rate { gain: Int, rounds: Size } where rounds > 0
 
@@ -76,6 +82,22 @@ pub data Rate { gain: Int, rounds: Size } where rounds > 0
 // that no count is below, and that's as high as it can be where the last quarter begins.
 pub fn rate(counts: [Size]) -> Rate {
   require counts.size >= min_rounds
+  spec size = counts.size
+
+  // Whatever came before, it's no less than what each round of the last quarter added.
+  claim every least: Int {
+    if every i in size * 3 / 4..size { counts[i] - counts[i - 1] >= least } {
+      result.gain >= least * result.rounds
+    }
+  }
+
+  // A count that never falls, and grows evenly in the second half, is measured exactly.
+  claim if counts.is_sorted() and grows_evenly(counts[size / 2..]) {
+    result.gain == (counts[size - 1] - counts[size - 2]) * result.rounds
+  }
+
+  // Whatever is called a leak is growing.
+  claim if judge(counts) is :leaking { result.gain > 0 }
 
   // The first half may have had a pool filling too, but a floor that wanders takes all the rounds
   // to even out.
@@ -85,9 +107,12 @@ pub fn rate(counts: [Size]) -> Rate {
   // The line rests on a count on each side of `fourth`. Each pass lowers it there, until it can't.
   var from = fourth - 1
   loop {
+    invariant first <= from < fourth
+
     to = flattest_end(counts, from, fourth)
     earlier = steepest_start(counts, first, fourth, to)
     steepest = slope(counts, earlier, to)
+    proof steepest_line(counts, first, earlier, to)
     if not steepest.is_above(slope(counts, from, to)) { return steepest }
     from = earlier
   }
@@ -96,6 +121,7 @@ pub fn rate(counts: [Size]) -> Rate {
 // Of the rounds from `fourth` on, the one that the count rises to most slowly.
 fn flattest_end(counts: [Size], from: Int, fourth: Int) -> Int {
   require 0 <= from < fourth < counts.size
+  claim fourth <= result < counts.size
 
   var best = fourth
   for to in fourth..counts.size {
@@ -108,9 +134,14 @@ fn flattest_end(counts: [Size], from: Int, fourth: Int) -> Int {
 // Of the rounds in `first..fourth`, the one that the count rises from most quickly.
 fn steepest_start(counts: [Size], first: Int, fourth: Int, to: Int) -> Int {
   require 0 <= first < fourth <= to < counts.size
+  claim first <= result < fourth
+  claim every from in first..fourth { is_no_steeper(counts, from, result, to) }
 
   var best = first
   for from in first..fourth {
+    invariant first <= best < fourth
+    invariant every tried in first..from { is_no_steeper(counts, tried, best, to) }
+
     if slope(counts, from, to).is_above(slope(counts, best, to)) { best = from }
   }
 
@@ -193,9 +224,14 @@ fn seems_higher(late: [Size], than: [Size]) -> Bool {
 // never lowers it, so this measures the noise that the floor doesn't see through, such as a pool
 // that grows and shrinks.
 fn setbacks(counts: [Size]) -> Int {
+  require counts.size >= min_rounds
+  claim if floor_never_falls(counts) { result == 0 }
+
   floors = by_stretch(counts, stretches_for_setbacks, stretch => floor(stretch))
   var falls = 0, rises = 0
   for i in 1..floors.size {
+    invariant rises >= 0 and if floor_never_falls(counts) { falls == 0 }
+
     step = floors[i] - floors[i - 1]
     if step < 0 { falls -= step } else { rises += step }
   }
