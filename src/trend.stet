@@ -63,6 +63,64 @@ pub fn judge(counts: [Size]) -> Trend {
   if may_be_growing(counts) { :unclear } else { :steady }
 }
 
+// A count that grows by the same amount in every round is called a leak, in the fewest rounds.
+pub proof fn even_leak_shows(counts: [Size]) {
+  require counts.size >= 24, grows_evenly(counts), counts[0] < counts[1]
+  claim judge(counts) is :leaking
+
+  even_leak_has_signs(counts)
+  signs_make_a_leak(counts)
+}
+
+// What a server has really leaked by round `i` is `(start + i * gain) / rounds`, with no rounding.
+pub spec data Leak { start: Int, gain: Int, rounds: Int }
+
+// How far a count is above what has been leaked, in units of `1 / leak.rounds`.
+pub spec fn noise_in(count: Size, round: Int, leak: Leak) -> Int {
+  count * leak.rounds - (leak.start + round * leak.gain)
+}
+
+// Whether noise only ever adds to the leak, and each stretch of a 32nd of the rounds has a quiet
+// one, where it adds at most a 40th of what leaks in all of them. The others may have any amount.
+pub spec fn is_noisy_leak(counts: [Size], leak: Leak) -> Bool {
+  counts.size >= 32
+    and leak.gain > 0
+    and leak.rounds > 0
+    and (every i in 0..counts.size { noise_in(counts[i], i, leak) >= 0 })
+    and every from in 0..=counts.size - counts.size / 32 { has_quiet_round(counts, from, leak) }
+}
+
+pub spec fn has_quiet_round(counts: [Size], from: Int, leak: Leak) -> Bool {
+  0 <= from <= counts.size - counts.size / 32 and any i in from..from + counts.size / 32 {
+    40 * noise_in(counts[i], i, leak) <= counts.size * leak.gain
+  }
+}
+
+// However slow a leak is, and however high the noise goes, enough rounds show it.
+pub proof fn noisy_leak_shows(counts: [Size], leak: Leak) {
+  require is_noisy_leak(counts, leak)
+  claim judge(counts) is :leaking
+
+  noisy_leak_has_signs(counts, leak)
+  signs_make_a_leak(counts)
+}
+
+// For example, a leak of one in ten rounds shows within the 640 that are judged by default, if
+// nothing else in its group is open in one round out of every 20.
+pub proof fn one_in_ten_shows(counts: [Size], start: Size) {
+  require counts.size == 640
+  require every i in 0..640 { counts[i] >= (start + i) / 10 }
+  require every from in 0..=620 {
+    any i in from..from + 20 { counts[i] == (start + i) / 10 }
+  }
+
+  claim judge(counts) is :leaking
+
+  leak = Leak { start: start - 9, gain: 1, rounds: 10 }
+  prove every from in 0..=620 { has_quiet_round(counts, from, leak) }
+  noisy_leak_shows(counts, leak)
+}
+
 // Whether some count in `from..middle` is lower than every count in `middle..to`.
 spec fn dips_below(counts: [Size], from: Int, middle: Int, to: Int) -> Bool {
   0 <= from <= middle <= to <= counts.size and any early in from..middle {

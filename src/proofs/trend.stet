@@ -99,3 +99,183 @@ proof fn adds_evenly(counts: [Size], from: Int, to: Int) {
 
   if from < to { adds_evenly(counts, from, to - 1) }
 }
+
+// All that `judge` asks of a leak.
+spec fn has_signs_of_leak(counts: [Size]) -> Bool {
+  size = counts.size
+  size >= min_rounds
+    and dips_below(counts, 0, size / 4, size / 2)
+    and dips_below(counts, size / 4, size / 2, size * 3 / 4)
+    and dips_below(counts, size / 2, size * 3 / 4, size)
+    and floor_never_falls(counts)
+    and counts[..size / 2].count(count => count < floor(counts[size / 2..])) >= 12
+    and 12 * (floor(counts[size * 7 / 8..]) - floor(counts[size * 3 / 4..]))
+      >= floor(counts[size * 3 / 4..]) - floor(counts[..size / 4])
+}
+
+proof fn signs_make_a_leak(counts: [Size]) {
+  require has_signs_of_leak(counts)
+  claim judge(counts) is :leaking
+}
+
+proof fn even_leak_has_signs(counts: [Size]) {
+  require counts.size >= min_rounds, grows_evenly(counts), counts[0] < counts[1]
+  claim has_signs_of_leak(counts)
+
+  size = counts.size
+  step = counts[1] - counts[0]
+  prove every i in 0..size {
+    every j in i + 1..size { counts[i] < counts[j] }
+  } by {
+    adds_evenly(counts, i, j)
+  }
+
+  prove counts.is_sorted()
+  sorted_never_falls(counts)
+  prove counts[0] < counts[size / 4] < counts[size / 2] < counts[size * 3 / 4]
+  prove floor(counts[..size / 4]) == counts[0]
+  prove floor(counts[size / 2..]) == counts[size / 2]
+  prove floor(counts[size * 3 / 4..]) == counts[size * 3 / 4]
+  prove floor(counts[size * 7 / 8..]) == counts[size * 7 / 8]
+  prove counts[..size / 2].count(count => count < floor(counts[size / 2..])) == size / 2
+  adds_evenly(counts, 0, size * 3 / 4)
+  adds_evenly(counts, size * 3 / 4, size * 7 / 8)
+  scaling_keeps_order(size * 3 / 4, 12 * (size * 7 / 8 - size * 3 / 4), step)
+}
+
+proof fn noisy_leak_has_signs(counts: [Size], leak: Leak) {
+  require is_noisy_leak(counts, leak)
+  claim has_signs_of_leak(counts)
+
+  size = counts.size
+  noisy_leak_dips(counts, leak, 0, size / 4, size / 2)
+  noisy_leak_dips(counts, leak, size / 4, size / 2, size * 3 / 4)
+  noisy_leak_dips(counts, leak, size / 2, size * 3 / 4, size)
+  prove every next in 1..16 { holds_up(counts, next) } by {
+    noisy_leak_dips(counts, leak, (next - 1) * size / 16, next * size / 16, (next + 1) * size / 16)
+  }
+
+  noisy_leak_has_low_counts(counts, leak, 12, 12 * (size / 32))
+  noisy_leak_keeps_pace(counts, leak)
+}
+
+// The first quiet round from `from` on.
+spec fn quiet_round(counts: [Size], from: Int, leak: Leak) -> Int {
+  claim if has_quiet_round(counts, from, leak) {
+    from <= result < from + counts.size / 32
+      and 40 * noise_in(counts[result], result, leak) <= counts.size * leak.gain
+  }
+
+  decreases counts.size - from
+
+  if not (0 <= from < counts.size) { return from }
+  if 40 * noise_in(counts[from], from, leak) <= counts.size * leak.gain { return from }
+  quiet_round(counts, from + 1, leak)
+}
+
+// A quiet round is lower than any that's more than a 40th of the rounds later.
+proof fn quiet_round_is_lower(
+  early_count: Size,
+  early: Int,
+  late_count: Size,
+  late: Int,
+  size: Int,
+  leak: Leak,
+) {
+  require leak.gain > 0, leak.rounds > 0, 40 * (late - early) > size
+  require 40 * noise_in(early_count, early, leak) <= size * leak.gain,
+    noise_in(late_count, late, leak) >= 0
+  claim early_count < late_count
+
+  prove 40 * (late - early) * leak.gain > size * leak.gain
+  prove early_count * leak.rounds < late_count * leak.rounds
+}
+
+proof fn noisy_leak_dips(counts: [Size], leak: Leak, from: Int, middle: Int, to: Int) {
+  require is_noisy_leak(counts, leak),
+    0 <= from,
+    from + counts.size / 16 <= middle <= to <= counts.size
+  claim dips_below(counts, from, middle, to)
+
+  prove has_quiet_round(counts, from, leak)
+
+  early = quiet_round(counts, from, leak)
+  prove every late in middle..to { counts[early] < counts[late] } by {
+    quiet_round_is_lower(counts[early], early, counts[late], late, counts.size, leak)
+  }
+}
+
+// Each of the first few stretches has a count that's below the floor of the second half.
+proof fn noisy_leak_has_low_counts(counts: [Size], leak: Leak, stretches: Int, end: Int) {
+  require is_noisy_leak(counts, leak), 0 <= stretches <= 12, end == stretches * (counts.size / 32)
+  claim 0 <= end <= counts.size * 3 / 8
+  claim counts[..end].count(count => count < floor(counts[counts.size / 2..])) >= stretches
+  decreases stretches
+
+  prove 0 <= end <= counts.size * 3 / 8 by { cases stretches }
+
+  if stretches > 0 {
+    from = end - counts.size / 32
+    noisy_leak_has_low_counts(counts, leak, stretches - 1, from)
+    prove has_quiet_round(counts, from, leak)
+    early = quiet_round(counts, from, leak)
+    prove every late in counts.size / 2..counts.size { counts[early] < counts[late] } by {
+      quiet_round_is_lower(counts[early], early, counts[late], late, counts.size, leak)
+    }
+
+    prove counts[from..end][early - from] < floor(counts[counts.size / 2..])
+    prove counts[from..end].count(count => count < floor(counts[counts.size / 2..])) >= 1
+  }
+}
+
+proof fn floor_is_above_leak(counts: [Size], leak: Leak, from: Int, to: Int) {
+  require is_noisy_leak(counts, leak), 0 <= from < to <= counts.size
+  claim noise_in(floor(counts[from..to]), from, leak) >= 0
+
+  prove every i in from..to { noise_in(counts[i], from, leak) >= 0 } by {
+    prove noise_in(counts[i], i, leak) >= 0
+    prove from * leak.gain <= i * leak.gain
+  }
+}
+
+proof fn noisy_leak_keeps_pace(counts: [Size], leak: Leak) {
+  spec size = counts.size
+
+  require is_noisy_leak(counts, leak)
+
+  claim 12 * (floor(counts[size * 7 / 8..]) - floor(counts[size * 3 / 4..]))
+    >= floor(counts[size * 3 / 4..]) - floor(counts[..size / 4])
+
+  prove has_quiet_round(counts, size * 3 / 4, leak)
+  quiet = quiet_round(counts, size * 3 / 4, leak)
+  prove floor(counts[size * 3 / 4..]) <= counts[quiet]
+  floor_is_above_leak(counts, leak, 0, size / 4)
+  floor_is_above_leak(counts, leak, size * 7 / 8, size)
+  pace_of_line(
+    floor(counts[..size / 4]),
+    counts[quiet],
+    quiet,
+    floor(counts[size * 7 / 8..]),
+    size * 7 / 8,
+    size,
+    leak,
+  )
+}
+
+proof fn pace_of_line(
+  first_count: Size,
+  quiet_count: Size,
+  quiet: Int,
+  last_count: Size,
+  last: Int,
+  size: Int,
+  leak: Leak,
+) {
+  require leak.gain > 0, leak.rounds > 0, 13 * (40 * quiet + size) <= 12 * 40 * last
+  require noise_in(first_count, 0, leak) >= 0, noise_in(last_count, last, leak) >= 0
+  require 40 * noise_in(quiet_count, quiet, leak) <= size * leak.gain
+  claim 13 * quiet_count <= 12 * last_count + first_count
+
+  prove 13 * (40 * quiet + size) * leak.gain <= 12 * 40 * last * leak.gain
+  prove 13 * quiet_count * leak.rounds <= (12 * last_count + first_count) * leak.rounds
+}
