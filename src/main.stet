@@ -68,6 +68,13 @@ fn main() -> u8 {
 }
 
 fn watch_and_report(plan: Plan, ready: Endpoint?) -> u8 {
+  // Exit code 0 takes a whole run, with at least 24 rounds after the warm-up that was asked for.
+  claim if result == 0 {
+    any watch.watch(_, _) returned run {
+      run.stop is none and run.history.rounds >= max(plan.rounds, plan.warmup + 24)
+    }
+  }
+
   outcome = verdict.conclude(watch.watch(plan, ready))
   Console.print(report.render(outcome).trim_end())
   outcome.verdict.exit_code

@@ -31,6 +31,23 @@ type Reading { holders: List<Holder>, is_settled: Bool }
 pub fn watch(plan: Plan, ready: Endpoint? = none) -> Run {
   claim after commands.start_server(_) returned started { commands.stop(started) called }
 
+  // A run has a record of an early stop unless it had all its rounds, and any more that doubt asks
+  // for.
+  claim if result.stop is none { result.history.rounds >= plan.rounds }
+  claim if result.stop is none {
+    2 * result.history.rounds > plan.max_rounds or not result.is_undecided()
+  }
+
+  // So has one in which a round had no work, or a workload didn't succeed.
+  claim if result.stop is none { commands.start_workload.calls.size == result.history.rounds }
+  claim if result.stop is none { every_workload_succeeded() }
+
+  // Once the server has been seen gone, that's the reason given, unless the user interrupts.
+  claim if Observer.look returned :gone { result.stop is some(:server_died(_) | :interrupted) }
+
+  // No round of the warm-up that was asked for is judged.
+  claim result.warmup >= plan.warmup
+
   var run = Run { history: History.new([]), warmup: plan.warmup }
   server = commands.start_server(plan.server) catch stop { return Run { ..run, stop } }
   pid = Exec.pid(server)
@@ -45,7 +62,13 @@ pub fn watch(plan: Plan, ready: Endpoint? = none) -> Run {
   run
 }
 
+spec fn every_workload_succeeded() -> Bool {
+  every commands.wait(_) returned exit { exit is some(:code(0)) }
+}
+
 fn wait_until_ready(pid: Int, plan: Plan, ready: Endpoint?) {
+  claim if Observer.look returned :gone { fails Stop.server_died(_) }
+
   deadline = Clock.monotonic() + plan.start_timeout
   while Clock.monotonic() < deadline {
     holders = look(pid, plan)
@@ -71,6 +94,16 @@ fn wait_until_ready(pid: Int, plan: Plan, ready: Endpoint?) {
 }
 
 fn run_rounds(edit run: Run, server: exec.Child, pid: Int, plan: Plan) {
+  claim if Observer.look returned :gone { fails Stop.server_died(_) }
+  claim run.warmup >= old run.warmup
+  claim if succeeds { run.history.rounds >= plan.rounds }
+  claim if succeeds {
+    2 * run.history.rounds > plan.max_rounds or not run.is_undecided()
+  }
+
+  claim if succeeds { commands.start_workload.calls.size == run.history.rounds }
+  claim if succeeds { every_workload_succeeded() }
+
   run.history = History.new(read_when_settled(pid, plan).holders)
   for _ in 0..plan.rounds { run_round(edit run, server, pid, plan) }
 
@@ -84,6 +117,13 @@ fn run_rounds(edit run: Run, server: exec.Child, pid: Int, plan: Plan) {
 }
 
 fn run_round(edit run: Run, server: exec.Child, pid: Int, plan: Plan) {
+  claim if Observer.look returned :gone { fails Stop.server_died(_) }
+  claim run.warmup == old run.warmup
+  claim if succeeds { run.history.rounds == old run.history.rounds + 1 }
+  claim if succeeds {
+    commands.start_workload.calls.size == 1 and every_workload_succeeded()
+  }
+
   run_workload(server, plan)
   reading = read_when_settled(pid, plan)
   run.history.add_round(reading.holders)
@@ -118,6 +158,8 @@ fn run_workload(server: exec.Child, plan: Plan) {
 
 // If the descriptors are still changing when time is up, the last look is used.
 fn read_when_settled(pid: Int, plan: Plan) -> Reading {
+  claim if Observer.look returned :gone { fails Stop.server_died(_) }
+
   deadline = Clock.monotonic() + plan.settle_timeout
   var previous = look(pid, plan)
   loop {
@@ -131,6 +173,8 @@ fn read_when_settled(pid: Int, plan: Plan) -> Reading {
 
 // Tries again for as long as a round may take to settle, since a failure may be a passing one.
 fn look(pid: Int, plan: Plan) -> List<Holder> {
+  claim if Observer.look returned :gone { fails Stop.server_died(_) }
+
   deadline = Clock.monotonic() + plan.settle_timeout
   loop {
     reason = match Observer.look(pid) {
