@@ -25,6 +25,8 @@
   descriptor that several of them share counts once for each.
 - A worker that exits isn't the server's death. The report says how many did, since they take their
   leaks with them.
+- A group whose floor both falls and rises doesn't pass while it ranges over more than one level for
+  every 25 judged rounds, so a noisy server takes more rounds than a quiet one.
 - A leak's rate is its pace where the last quarter of the judged rounds begins, however late it began
   or sped up before that. A change of pace within the last quarter isn't in the rate or the forecast.
 - A forecast uses the soft limit, and all the leaks in that process together. It's rounded to two

@@ -1,4 +1,5 @@
 // Made-up servers, for the tests of several modules.
+import random
 import ./groups { Group }
 import ./history { Descriptor, History, Holder, ProcessId }
 
@@ -18,4 +19,21 @@ pub fn history_of(rounds: Size, holders_at: fn(Int) -> List<Holder>) -> History 
   var history = History.new(holders_at(0))
   for round in 1..=rounds { history.add_round(holders_at(round)) }
   history
+}
+
+// Descriptors that happen to be open when a round is counted. An elastic pool has 20 slots, each of
+// which stays as it is for ten rounds or so.
+pub type Noise = jitter | wide_jitter | bursts | elastic_pool
+
+pub fn Noise.draw(self, rounds: Size, edit rng: random.Rng) -> List<Int> {
+  var slots = List.filled_by(20, _ => rng.below(2))
+  List.filled_by(rounds, _ => match self {
+    :jitter => rng.below(6)
+    :wide_jitter => rng.below(200)
+    :bursts => if rng.below(3) == 0 { rng.below(100) } else { 0 }
+    :elastic_pool => {
+      for _ in 0..2 { slots[rng.below(20)] = rng.below(2) }
+      slots.sum()
+    }
+  })
 }

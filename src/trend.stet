@@ -27,6 +27,10 @@ const stretches_for_setbacks = 16
 // There's no pass while the floor loses more than a leak of one in this many rounds would gain.
 const rounds_per_slow_leak = 10
 
+// Nor while it wanders over more than one level for every this many rounds. A pool that happened to
+// shrink by that much would hide most of such a leak.
+const rounds_per_level_wandered = 25
+
 // How many rounds in a row have to set a record at the very end to be in doubt.
 const final_rounds_for_doubt = 3
 
@@ -260,6 +264,7 @@ fn may_be_growing(counts: [Size]) -> Bool {
   final_floor = floor(counts[counts.size - final_rounds_for_doubt..])
   counts.is_sorted()
     or setbacks(counts) > counts.size / rounds_per_slow_leak
+    or wandering(counts) > counts.size / rounds_per_level_wandered
     or floor_rises_each_quarter(counts)
     or seems_higher(counts[third..], than: counts[..third])
     or seems_higher(counts[fourth..], than: counts[third..fourth])
@@ -295,6 +300,15 @@ fn setbacks(counts: [Size]) -> Int {
   }
 
   min(falls, rises)
+}
+
+// How far the highest floor is above the lowest, if the floor both falls and rises.
+fn wandering(counts: [Size]) -> Int {
+  require counts.size >= min_rounds
+
+  if setbacks(counts) == 0 { return 0 }
+  floors = by_stretch(counts, stretches_for_setbacks, stretch => floor(stretch))
+  (floors.max() else panic("there are 16 stretches")) - floor(floors)
 }
 
 // Measures each of up to `most` stretches of rounds, which are as even as can be, and never empty.

@@ -1,24 +1,8 @@
 import random
+import ./samples { Noise }
 
 fn series(rounds: Size, count_at: fn(Int) -> Int) -> List<Size> {
   List.filled_by(rounds, round => Size(count_at(round)))
-}
-
-// Descriptors that happen to be open when a round is counted. An elastic pool has 20 slots, each of
-// which stays as it is for ten rounds or so.
-type Noise = jitter | wide_jitter | bursts | elastic_pool
-
-fn Noise.draw(self, rounds: Size, edit rng: random.Rng) -> List<Int> {
-  var slots = List.filled_by(20, _ => rng.below(2))
-  List.filled_by(rounds, _ => match self {
-    :jitter => rng.below(6)
-    :wide_jitter => rng.below(200)
-    :bursts => if rng.below(3) == 0 { rng.below(100) } else { 0 }
-    :elastic_pool => {
-      for _ in 0..2 { slots[rng.below(20)] = rng.below(2) }
-      slots.sum()
-    }
-  })
 }
 
 // Returns the trends of 200 runs, each with different noise on top of the same true counts.

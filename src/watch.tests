@@ -1,9 +1,12 @@
 // These tests use fake commands, a fake /proc and simulated time. test/ has real ones.
 import exec { FakeExec, FakeStreams, Script, Scripts }
 import file_details
+import random
 import system { FakeDisk }
 import ./history { Descriptor }
-import ./samples { files, process }
+import ./samples { Noise, files, process }
+import ./trend
+import ./verdict { Verdict }
 
 const plan = Plan {
   server: "serve",
@@ -155,9 +158,83 @@ test "a pool that outlasts warm-up gets more rounds, and passes" {
 
 test "a slow leak gets more rounds until it shows, or they're used up" {
   set_commands()
-  (max_rounds, rounds, expected) =
-    each((120, 120, verdict.Verdict.leak), (119, 60, verdict.Verdict.no_verdict))
+  (max_rounds, rounds, expected) = each((120, 120, Verdict.leak), (119, 60, Verdict.no_verdict))
   set_counts(Size(rounds), round => round / 13)
   run = watch(Plan { ..plan, max_rounds })
   expect run.history.rounds == rounds and verdict.conclude(run).verdict == expected
+}
+
+// A run with the default options is judged up to four times, and noise gets a new chance each time.
+// This is a plain model of that course, for one group. It returns the verdict and the rounds.
+fn course_of(counts: [Size]) -> (Verdict, Int) {
+  for (warmup, rounds) in [(20, 100), (40, 200), (80, 400), (160, 800)] {
+    match trend.judge(counts[warmup + 1..rounds + 1]) {
+      :steady => return (:pass, rounds)
+      :leaking => return (:leak, rounds)
+      :unclear => {}
+    }
+  }
+
+  (:no_verdict, 800)
+}
+
+fn noisy_counts(noise: Noise, edit rng: random.Rng, count_at: fn(Int) -> Int) -> List<Size> {
+  extra = noise.draw(801, edit rng)
+  List.filled_by(801, round => Size(count_at(round) + extra[round]))
+}
+
+// Returns the verdicts of 1,000 runs, each with different noise on top of the same true counts.
+fn noisy_courses(noise: Noise, count_at: fn(Int) -> Int) -> List<Verdict> {
+  var rng = random.new(1)
+  List.filled_by(1000, _ => course_of(noisy_counts(noise, edit rng, round => count_at(round))).0)
+}
+
+test "a noisy run takes the course that the model does" {
+  set_time_limit(120s)
+  set_commands()
+  per_ten_rounds = each(0, 1)
+  var rng = random.new(u64(each(1..=3)))
+  counts = noisy_counts(each(Noise.all), edit rng, round => round * per_ten_rounds / 10)
+  (expected, rounds) = course_of(counts)
+  set_counts(Size(rounds), round => counts[round])
+  run = watch(Plan { ..plan, rounds: 100, max_rounds: 800, warmup: 20 })
+  expect (verdict.conclude(run).verdict, run.history.rounds) == (expected, rounds)
+  expect run.warmup == rounds / 5 and run.stop is none
+}
+
+test "through a whole run, a noisy pool that filled in warm-up is never a leak, and mostly passes" {
+  (noise, passes) = each(
+    (Noise.jitter, 1000),
+    (Noise.bursts, 1000),
+    (Noise.elastic_pool, 980),
+    (Noise.wide_jitter, 880),
+  )
+  verdicts = noisy_courses(noise, round => 3 * min(round, 20))
+  expect not verdicts.has(:leak)
+  expect verdicts.count(found => found is :pass) >= passes
+}
+
+test "through a whole run, a pool that outlasts warm-up is no leak under jitter or bursts" {
+  full_at = each(30, 50, 80)
+  expect not noisy_courses(each(Noise.jitter, Noise.bursts), round => min(round, full_at))
+    .has(:leak)
+}
+
+test "through a whole run, a noisy leak of one in ten rounds never passes, and shows if it can" {
+  // Wide jitter adds more than twice what leaks in all the rounds.
+  (noise, leaks) = each(
+    (Noise.jitter, 1000),
+    (Noise.bursts, 1000),
+    (Noise.elastic_pool, 970),
+    (Noise.wide_jitter, 280),
+  )
+  verdicts = noisy_courses(noise, round => round / 10)
+  expect not verdicts.has(:pass)
+  expect verdicts.count(found => found is :leak) >= leaks
+}
+
+test "through a whole run, a noisy leak that begins in round 70 shows" {
+  verdicts = noisy_courses(each(Noise.all), round => max(round - 70, 0))
+  expect not verdicts.has(:pass)
+  expect verdicts.count(found => found is :leak) >= 995
 }
