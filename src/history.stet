@@ -1,4 +1,6 @@
 // What the server's processes had open after each round. Round 0 is the baseline, before any work.
+part proofs/history
+
 import ./groups { Group }
 
 // A pid can be reused, but not with the same start time.
@@ -17,51 +19,111 @@ pub data Holding { process: ProcessId, group: Group }
 
 type Change { round: Size, holding: Holding, amount: Int }
 
+// One holding for each descriptor that these processes have open.
+pub spec fn holdings(holders: [Holder]) -> [Holding] {
+  holders.flat_map(holder => holdings_of(holder))
+}
+
+pub spec fn holdings_of(holder: Holder) -> [Holding] {
+  holder.descriptors.map(open => Holding { process: holder.id, group: open.group })
+}
+
 // Only changes are kept. A server that leaks into a new folder each round would otherwise take
 // memory by the square of the rounds.
 pub type History {
   pub readonly rounds: Size = 0,
   pub readonly baseline: List<Holder>,
-  pub readonly latest: List<Holder> = [],
+  pub readonly latest: List<Holder>,
   // The first round in which each process was seen.
-  pub readonly first_rounds: Map<ProcessId, Size> = Map(),
-  changes: List<Change> = [],
+  pub readonly first_rounds: Map<ProcessId, Size>,
+  changes: List<Change>,
+  // Every round in full, for the claims.
+  pub readonly seen: ProofOnly<List<List<Holder>>>,
 }
+  claim @seen.size == @rounds + 1 and @seen[@rounds] == @latest
+  claim every change in @changes { change.round <= @rounds }
+
+  // The changes add up to what each round had.
+  claim every round in 0..@seen.size { adds_up(@changes, round, holdings(@seen[round])) }
 
 pub fn History.new(baseline: [Holder]) -> History {
-  var history = History { baseline }
-  history.move_to(baseline)
-  history
+  claim result.seen == [baseline]
+
+  History {
+    baseline,
+    latest: baseline,
+    first_rounds: Map.of(baseline, holder => (holder.id, Size(0))),
+    changes: changes_between([], baseline, round: 0),
+    seen: proof_only([baseline]),
+  }
 }
 
 pub fn History.add_round(edit self, holders: [Holder]) {
+  claim @rounds == old @rounds + 1 and @seen == old @seen + [holders]
+
   @rounds += 1
-  @move_to(holders)
-}
-
-fn History.move_to(edit self, holders: [Holder]) {
-  var amounts = Map<Holding, Int>()
-  add_descriptors(edit amounts, holders, 1)
-  add_descriptors(edit amounts, @latest, -1)
-  for holding, amount in amounts {
-    if amount != 0 { @changes.push(Change { round: @rounds, holding, amount }) }
-  }
-
+  added = changes_between(@latest, holders, @rounds)
+  proof one_more_round(@changes, added, @seen, holders)
+  @changes.append(added)
   for holder in holders {
     if not @first_rounds.has(holder.id) { @first_rounds[holder.id] = @rounds }
   }
 
   @latest = holders
+  @seen = proof_only(@seen + [holders])
+}
+
+fn changes_between(earlier: [Holder], later: [Holder], round: Size) -> List<Change> {
+  claim every change in result { change.round == round }
+  claim every holding: Holding {
+    total(result, round, holding)
+      == holdings(later).count_of(holding) - holdings(earlier).count_of(holding)
+  }
+
+  var amounts = Map<Holding, Int>()
+  add_descriptors(edit amounts, later, 1)
+  add_descriptors(edit amounts, earlier, -1)
+  var changes = List<Change>()
+  for holding, amount in amounts {
+    invariant every change in changes { change.round == round }
+    invariant every other: Holding {
+      total(changes, round, other) == if _rest.has(other) { 0 } else { amounts.get(other) else 0 }
+    }
+
+    if amount != 0 { changes.push(Change { round, holding, amount }) }
+  }
+
+  changes
 }
 
 fn add_descriptors(edit amounts: Map<Holding, Int>, holders: [Holder], each_counts: Int) {
-  for holder in holders {
-    for descriptor in holder.descriptors {
+  claim every holding: Holding {
+    (amounts.get(holding) else 0)
+      == ((old amounts).get(holding) else 0) + each_counts * holdings(holders).count_of(holding)
+  }
+
+  for at, holder in holders {
+    invariant every holding: Holding {
+      (amounts.get(holding) else 0)
+        == ((old amounts).get(holding) else 0)
+          + each_counts * holdings(holders[..at]).count_of(holding)
+    }
+
+    spec so_far = amounts
+    for index, descriptor in holder.descriptors {
+      invariant every holding: Holding {
+        (amounts.get(holding) else 0)
+          == (so_far.get(holding) else 0)
+            + each_counts * holdings_of(holder)[..index].count_of(holding)
+      }
+
       amounts.get_or_insert(
         Holding { process: holder.id, group: descriptor.group },
         0,
       ) += each_counts
     }
+
+    prove holdings(holders[..at + 1]) == holdings(holders[..at]) + holdings_of(holder)
   }
 }
 
