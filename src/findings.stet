@@ -28,7 +28,7 @@ pub fn find(history: History, warmup: Size) -> List<Finding> {
   }
 
   var findings = history
-    .counts_by(holding => some(counted_in[holding.group]))
+    .counts_by(holding => counted_in.get(holding.group))
     .map((group, counts) => {
       Finding { group, counts, trend: trend_after(warmup, counts), example: examples.get(group) }
     })

@@ -28,6 +28,12 @@ pub spec fn holdings_of(holder: Holder) -> [Holding] {
   holder.descriptors.map(open => Holding { process: holder.id, group: open.group })
 }
 
+// Whether `counts` has, for each round, the number of descriptors that pass the test.
+pub spec fn are_counts(counts: [Size], seen: [List<Holder>], passes: fn(Holding) -> Bool) -> Bool {
+  counts.size == seen.size
+    and every round in 0..seen.size { counts[round] == holdings(seen[round]).count(passes) }
+}
+
 // Only changes are kept. A server that leaks into a new folder each round would otherwise take
 // memory by the square of the rounds.
 pub type History {
@@ -128,26 +134,103 @@ fn add_descriptors(edit amounts: Map<Holding, Int>, holders: [Holder], each_coun
 }
 
 // Every group that was open in some round.
-pub fn History.groups(self) -> Set<Group> { Set.of(@changes.map(change => change.holding.group)) }
+pub fn History.groups(self) -> Set<Group> {
+  claim every round in 0..@seen.size {
+    every held in holdings(@seen[round]) { result.has(held.group) }
+  } by {
+    held_has_a_change(@changes, round, holdings(@seen[round]), held)
+  }
+
+  Set.of(@changes.map(change => change.holding.group))
+}
 
 // Adds up the holdings that have the same key, and leaves out those that have none. Each list is
 // indexed by round.
 pub fn History.counts_by<K: Key + Copy>(self, key_of: fn(Holding) -> K?) -> Map<K, List<Size>> {
-  var amounts = Map<K, List<Int>>()
-  for change in @changes {
-    key = key_of(change.holding) else continue
-    amounts.get_or_insert_by(key, () => List.filled(@rounds + 1, 0))[change.round] += change.amount
+  // Each count is the number of descriptors that had that key in that round.
+  claim every key, counts in result { are_counts(counts, @seen, held => key_of(held) == key) }
+
+  // No key is left out.
+  claim every round in 0..@seen.size {
+    every held in holdings(@seen[round]) {
+      if key_of(held) is some(key) { result.has(key) }
+    }
   }
 
+  amounts = amounts_by(@changes, @rounds, key_of)
   var counts = Map<K, List<Size>>()
-  for key, by_round in amounts { counts[key] = running_totals(by_round) }
+  for key, by_round in amounts {
+    invariant every other, _ in amounts { _rest.has(other) or counts.has(other) }
+    invariant every other, series in counts {
+      are_counts(series, @seen, held => key_of(held) == other)
+    }
+
+    totals = running_totals(by_round)
+    proof totals_are_counts(@changes, @seen, by_round, totals, held => key_of(held) == key)
+    counts[key] = totals
+  }
+
+  prove every round in 0..@seen.size {
+    every held in holdings(@seen[round]) {
+      if key_of(held) is some(key) { amounts.has(key) }
+    }
+  } by {
+    held_has_a_change(@changes, round, holdings(@seen[round]), held)
+  }
+
   counts
 }
 
+// How much each key's count changed in each round.
+fn amounts_by<K: Key + Copy>(
+  changes: [Change],
+  rounds: Size,
+  key_of: fn(Holding) -> K?,
+) -> Map<K, List<Int>> {
+  claim every change in changes {
+    if key_of(change.holding) is some(key) { result.has(key) }
+  }
+
+  claim every key, by_round in result {
+    by_round.size == rounds + 1 and are_amounts(by_round, changes, held => key_of(held) == key)
+  }
+
+  var amounts = Map<K, List<Int>>()
+  for at, change in changes {
+    invariant every done in changes[..at] {
+      if key_of(done.holding) is some(key) { amounts.has(key) }
+    }
+
+    invariant every key, by_round in amounts {
+      by_round.size == rounds + 1
+        and are_amounts(by_round, changes[..at], held => key_of(held) == key)
+    }
+
+    key = key_of(change.holding) else continue
+    prove if not amounts.has(key) {
+      every round in 0..=rounds {
+        amount_in(changes[..at], round, held => key_of(held) == key) == 0
+      }
+    }
+
+    amounts.get_or_insert_by(key, () => List.filled(rounds + 1, 0))[change.round] += change.amount
+  }
+
+  amounts
+}
+
 fn running_totals(amounts: [Int]) -> List<Size> {
-  var total = 0
-  amounts.map(amount => {
-    total += amount
-    Size.of(total) else panic("no more is closed than was opened")
-  })
+  claim result.size == amounts.size
+  claim every i in 0..amounts.size { result[i] == amounts[..i + 1].sum() }
+
+  var totals = List<Size>(), sum = 0
+  for at, amount in amounts {
+    invariant sum == amounts[..at].sum() and totals.size == at
+    invariant every i in 0..at { totals[i] == amounts[..i + 1].sum() }
+
+    sum += amount
+    totals.push(Size.of(sum) else panic("no more is closed than was opened"))
+  }
+
+  totals
 }

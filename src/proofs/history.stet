@@ -47,3 +47,114 @@ proof fn one_more_round(
     prove total(changes, seen.size, holding) == total(changes, seen.size - 1, holding)
   }
 }
+
+// The same total, for all the holdings that pass a test.
+spec fn total_where(changes: [Change], round: Int, passes: fn(Holding) -> Bool) -> Int {
+  changes.sum(change => if change.round <= round and passes(change.holding) {
+    change.amount
+  } else {
+    0
+  })
+}
+
+proof fn held_has_a_change(changes: [Change], round: Int, held: [Holding], holding: Holding) {
+  require adds_up(changes, round, held), held.has(holding)
+  claim any change in changes { change.holding == holding }
+
+  prove total(changes, round, holding) > 0
+}
+
+proof fn adds_up_by_test(
+  changes: [Change],
+  round: Int,
+  held: [Holding],
+  passes: fn(Holding) -> Bool,
+) {
+  require adds_up(changes, round, held)
+  claim total_where(changes, round, passes) == held.count(passes)
+
+  among = changes.map(change => change.holding) + held
+  adds_up_among(changes, round, held, passes, among)
+  prove every change in changes { among.has(change.holding) }
+  prove every each in held { among.has(each) }
+}
+
+// Takes in one holding at a time.
+proof fn adds_up_among(
+  changes: [Change],
+  round: Int,
+  held: [Holding],
+  passes: fn(Holding) -> Bool,
+  among: [Holding],
+) {
+  require adds_up(changes, round, held)
+  claim total_where(changes, round, one => passes(one) and among.has(one))
+    == held.count(one => passes(one) and among.has(one))
+  decreases among.size
+
+  if among.last() is some(last) {
+    rest = among[..among.size - 1]
+    adds_up_among(changes, round, held, passes, rest)
+    prove every one: Holding { among.has(one) == (rest.has(one) or one == last) }
+    if passes(last) and not rest.has(last) {
+      prove total_where(changes, round, one => passes(one) and among.has(one))
+        == total_where(changes, round, one => passes(one) and rest.has(one))
+          + total(changes, round, last)
+      prove held.count(one => passes(one) and among.has(one))
+        == held.count(one => passes(one) and rest.has(one)) + held.count_of(last)
+    } else {
+      prove total_where(changes, round, one => passes(one) and among.has(one))
+        == total_where(changes, round, one => passes(one) and rest.has(one))
+      prove held.count(one => passes(one) and among.has(one))
+        == held.count(one => passes(one) and rest.has(one))
+    }
+  }
+}
+
+// What one round's changes add up to, for the holdings that pass a test.
+spec fn amount_in(changes: [Change], round: Int, passes: fn(Holding) -> Bool) -> Int {
+  changes.sum(change => if change.round == round and passes(change.holding) {
+    change.amount
+  } else {
+    0
+  })
+}
+
+spec fn are_amounts(amounts: [Int], changes: [Change], passes: fn(Holding) -> Bool) -> Bool {
+  every round in 0..amounts.size { amounts[round] == amount_in(changes, round, passes) }
+}
+
+proof fn amounts_add_up(
+  changes: [Change],
+  amounts: [Int],
+  round: Int,
+  passes: fn(Holding) -> Bool,
+) {
+  require are_amounts(amounts, changes, passes), -1 <= round < amounts.size
+  claim amounts[..round + 1].sum() == total_where(changes, round, passes)
+  decreases round + 1
+
+  if round >= 0 {
+    amounts_add_up(changes, amounts, round - 1, passes)
+    prove total_where(changes, round, passes)
+      == total_where(changes, round - 1, passes) + amount_in(changes, round, passes)
+  }
+}
+
+proof fn totals_are_counts(
+  changes: [Change],
+  seen: [List<Holder>],
+  amounts: [Int],
+  totals: [Size],
+  passes: fn(Holding) -> Bool,
+) {
+  require totals.size == amounts.size == seen.size, are_amounts(amounts, changes, passes)
+  require every round in 0..seen.size { adds_up(changes, round, holdings(seen[round])) }
+  require every round in 0..seen.size { totals[round] == amounts[..round + 1].sum() }
+  claim are_counts(totals, seen, passes)
+
+  prove every round in 0..seen.size { totals[round] == holdings(seen[round]).count(passes) } by {
+    amounts_add_up(changes, amounts, round, passes)
+    adds_up_by_test(changes, round, holdings(seen[round]), passes)
+  }
+}
