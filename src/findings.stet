@@ -1,7 +1,9 @@
 // Turns a history into one finding for each group of descriptors.
+part proofs/findings
+
 import ./forecast { Forecast }
 import ./groups { Group }
-import ./history { History }
+import ./history { History, Holder, are_counts, holdings }
 import ./trend { Trend }
 import ./wildcards
 
@@ -12,38 +14,122 @@ pub data Finding {
   group: Group,
   counts: List<Size>,
   trend: Trend?,
-  example: Text?,
+  example: Text? = none,
   forecast: Forecast? = none,
 }
 
 pub fn find(history: History, warmup: Size) -> List<Finding> {
+  spec merged = merged_groups(history)
+
+  // Each descriptor of each round belongs to exactly one finding, which is of its own kind.
+  claim every round in 0..history.seen.size {
+    every held in holdings(history.seen[round]) {
+      merged.get(held.group) is some(group)
+        and group.kind == held.group.kind
+        and any finding in result { finding.group == group }
+    }
+  }
+
+  claim result.all_distinct(finding => finding.group)
+
+  // A finding's counts are of the descriptors that belong to it, and its trend is of those counts.
+  claim every finding in result {
+    are_counts(finding.counts, history.seen, held => merged.get(held.group) == finding.group)
+  }
+
+  claim every finding in result { finding.trend == trend_after(warmup, finding.counts) }
+
+  counted_in = merged_groups(history)
+  findings = judge_each(history.counts_by(holding => counted_in.get(holding.group)), warmup)
+  examples = examples_in(history.latest, counted_in)
+  forecasts = forecast.for_leaks(history, warmup, leaks_in(findings, counted_in))
+  with_details(findings, examples, forecasts)
+}
+
+// Whatever happened during warm-up, a server that then has as many descriptors of each kind and
+// folder in every round is found steady, even if they move between its processes.
+pub proof fn full_pools_are_steady(history: History, warmup: Size) {
+  require history.rounds >= warmup + 24
+  require every round in warmup + 1..history.seen.size {
+    is_permutation(groups_in(history.seen[round]), groups_in(history.seen[history.rounds]))
+  }
+
+  claim every finding in find(history, warmup) { finding.trend is some(:steady) } by {
+    counts_stay_level(history, warmup, merged_groups(history), finding.group, finding.counts)
+    prove trend_after(warmup, finding.counts) is some(:steady)
+  }
+}
+
+pub spec fn groups_in(holders: [Holder]) -> [Group] { holdings(holders).map(held => held.group) }
+
+// The group that each one in the history is counted in.
+fn merged_groups(history: History) -> Map<Group, Group> {
+  claim every round in 0..history.seen.size {
+    every held in holdings(history.seen[round]) {
+      result.get(held.group) is some(group) and group.kind == held.group.kind
+    }
+  }
+
   known =
     history.baseline.flat_map(holder => holder.descriptors.map(open => copy open.group.folder))
-  counted_in = wildcards.merge(history.groups(), known)
+  wildcards.merge(history.groups(), known)
+}
 
-  // The highest number is likely the newest, so the last example of each group is kept.
+fn judge_each(by_group: Map<Group, List<Size>>, warmup: Size) -> List<Finding> {
+  claim every group, _ in by_group {
+    any finding in result { finding.group == group }
+  }
+
+  claim result.all_distinct(finding => finding.group)
+  claim every finding in result { by_group.get(finding.group) == finding.counts }
+  claim every finding in result { finding.trend == trend_after(warmup, finding.counts) }
+
+  by_group.map((group, counts) => Finding { group, counts, trend: trend_after(warmup, counts) })
+}
+
+fn with_details(
+  findings: [Finding],
+  examples: Map<Group, Text>,
+  forecasts: Map<Group, Forecast>,
+) -> List<Finding> {
+  claim result.size == findings.size
+  claim every i, finding in findings {
+    result[i].group == finding.group
+      and result[i].counts == finding.counts
+      and result[i].trend == finding.trend
+  }
+
+  findings.map(finding => Finding {
+    ..finding,
+    example: examples.get(finding.group),
+    forecast: forecasts.get(finding.group),
+  })
+}
+
+// The highest number is likely the newest, so the last example of each group is kept.
+fn examples_in(holders: [Holder], counted_in: Map<Group, Group>) -> Map<Group, Text> {
   var examples = Map<Group, Text>()
-  for holder in history.latest {
+  for holder in holders {
     for open in holder.descriptors { examples[counted_in[open.group]] = open.target }
   }
 
-  var findings = history
-    .counts_by(holding => counted_in.get(holding.group))
-    .map((group, counts) => {
-      Finding { group, counts, trend: trend_after(warmup, counts), example: examples.get(group) }
-    })
+  examples
+}
 
+// The leak that each group is part of, for those that are part of one.
+fn leaks_in(findings: [Finding], counted_in: Map<Group, Group>) -> Map<Group, Group> {
   leaks =
     Set.of(findings.filter(finding => finding.trend is some(:leaking)).map(leak => leak.group))
   var leak_of = copy counted_in
   leak_of.retain((_, merged) => leaks.has(merged))
-  forecasts = forecast.for_leaks(history, warmup, leak_of)
-  for edit finding in findings { finding.forecast = forecasts.get(finding.group) }
-  findings
+  leak_of
 }
 
 fn trend_after(warmup: Size, counts: [Size]) -> Trend? {
   claim (result is none) == (counts.size - 1 - warmup < 24)
+
+  // It's the trend of the rounds after warm-up: all of them, and no others.
+  claim if result is some(found) { found == trend.judge(counts[warmup + 1..]) }
 
   // Whatever happened during warm-up, a count that holds steady afterward passes.
   claim if result is some(found)

@@ -29,6 +29,9 @@ pub data Outcome { run: Run, findings: List<Finding>, verdict: Verdict }
 pub fn conclude(take run: Run) -> Outcome {
   spec passes = result.verdict.exit_code == 0
 
+  // The findings are this run's own.
+  claim result.findings == findings.find(old run.history, old run.warmup)
+
   // A run that was cut short, or had too few rounds, never passes.
   claim if passes {
     old run.stop is none and old run.history.rounds - old run.warmup >= 24

@@ -124,6 +124,14 @@ fn run_round(edit run: Run, server: exec.Child, pid: Int, plan: Plan) {
     commands.start_workload.calls.size == 1 and every_workload_succeeded()
   }
 
+  // What goes into the history is what was last seen, after the work.
+  claim before History.add_round(_, holders) {
+    run_workload returned _
+      and last Observer.look returned answer
+      and answer is :seen(seen)
+      and seen == holders
+  }
+
   run_workload(server, plan)
   reading = read_when_settled(pid, plan)
   run.history.add_round(reading.holders)

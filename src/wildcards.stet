@@ -11,13 +11,39 @@ type Route { group: Group, names: List<Text>, known_depth: Size }
 // Returns the group that each of `seen` is counted in. The `known` folders, which the server used
 // before any work, keep their names, and so do those above them.
 pub fn merge(seen: Set<Group>, known: [Text]) -> Map<Group, Group> {
+  // Every group is counted somewhere, as its own kind.
+  claim every group in seen {
+    result.get(group) is some(merged) and merged.kind == group.kind
+  }
+
+  var routes = routes_of(seen, known)
+  deepest = routes.map(route => route.names.size).max() else 0
+  for depth in 1..deepest {
+    invariant every group in seen {
+      any route in routes { route.group == group }
+    }
+
+    merge_level(edit routes, depth)
+  }
+
+  Map.of(
+    routes,
+    route => (route.group, Group { kind: route.group.kind, folder: route.names.join("/") }),
+  )
+}
+
+fn routes_of(seen: Set<Group>, known: [Text]) -> List<Route> {
+  claim every group in seen {
+    any route in result { route.group == group }
+  }
+
   var known_routes = Set<List<Text>>()
   for folder in known {
     names = names_in(folder)
     for depth in 1..=names.size { known_routes.add(copy names[..depth]) }
   }
 
-  var routes = seen.map(group => {
+  seen.map(group => {
     names = names_in(group.folder)
     var known_depth = 0
     while known_depth < names.size and known_routes.has(names[..known_depth + 1]) {
@@ -26,13 +52,6 @@ pub fn merge(seen: Set<Group>, known: [Text]) -> Map<Group, Group> {
 
     Route { group, names, known_depth }
   })
-
-  deepest = routes.map(route => route.names.size).max() else 0
-  for depth in 1..deepest { merge_level(edit routes, depth) }
-  Map.of(
-    routes,
-    route => (route.group, Group { kind: route.group.kind, folder: route.names.join("/") }),
-  )
 }
 
 fn names_in(folder: Str) -> List<Text> {
@@ -40,6 +59,8 @@ fn names_in(folder: Str) -> List<Text> {
 }
 
 fn merge_level(edit routes: [Route], depth: Size) {
+  claim every i in 0..routes.size { routes[i].group == (old routes)[i].group }
+
   var siblings = Map<(Kind, List<Text>), Set<Text>>()
   for route in routes {
     if route.new_name_parent(depth) is some(parent) {
