@@ -31,6 +31,8 @@
   or sped up before that. A change of pace within the last quarter isn't in the rate or the forecast.
 - A forecast uses the soft limit, and all the leaks in that process together. It's rounded to two
   digits. There's none if the leak only grows because processes pile up.
+- A forecast names the first to run out of the processes in which the group is leaking by itself. One
+  in which it's only unclear is named just if there are none of those.
 - Eight or more subfolders of one folder, which hold the same kind of descriptor and weren't in use
   before the first round, are one group, such as `/tmp/*`.
 - A Unix socket is grouped by the folder that it, or its listener, is bound in. A socket that isn't

@@ -39,6 +39,13 @@ pub fn find(history: History, warmup: Size) -> List<Finding> {
 
   claim every finding in result { finding.trend == trend_after(warmup, finding.counts) }
 
+  // A forecast is about a process that has some of that finding's descriptors open.
+  claim every finding in result {
+    if finding.forecast is some(found) {
+      forecast.is_about_a_holder(found, finding.group, history.latest, merged)
+    }
+  }
+
   counted_in = merged_groups(history)
   findings = judge_each(history.counts_by(holding => counted_in.get(holding.group)), warmup)
   examples = examples_in(history.latest, counted_in)
@@ -97,6 +104,7 @@ fn with_details(
     result[i].group == finding.group
       and result[i].counts == finding.counts
       and result[i].trend == finding.trend
+      and result[i].forecast == forecasts.get(finding.group)
   }
 
   findings.map(finding => Finding {
@@ -118,6 +126,8 @@ fn examples_in(holders: [Holder], counted_in: Map<Group, Group>) -> Map<Group, T
 
 // The leak that each group is part of, for those that are part of one.
 fn leaks_in(findings: [Finding], counted_in: Map<Group, Group>) -> Map<Group, Group> {
+  claim every group, leak in result { counted_in.get(group) == leak }
+
   leaks =
     Set.of(findings.filter(finding => finding.trend is some(:leaking)).map(leak => leak.group))
   var leak_of = copy counted_in

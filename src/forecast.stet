@@ -1,10 +1,13 @@
 // Works out when a leak will use up a process's descriptors. The limit is on each process, so a
 // leak that's spread over four workers lasts four times as long.
 import ./groups { Group }
-import ./history { History, Holder, Holding, ProcessId }
+import ./history { History, Holder, Holding }
 import ./trend { Rate }
 
 pub data Forecast { name: Text, pid: Int, open: Size, limit: Size, rounds_left: Size }
+
+// A process in which a leak may be growing. `is_sure` says that it's a leak there by itself.
+type Suspect { leak: Group, is_sure: Bool, forecast: Forecast }
 
 // Returns a forecast for each leak, about the first to run out among the processes in which it's
 // growing. A leak that only grows as processes pile up has none. `leak_of` gives the leak that a
@@ -14,39 +17,149 @@ pub fn for_leaks(
   warmup: Size,
   leak_of: Map<Group, Group>,
 ) -> Map<Group, Forecast> {
-  holders = Map.of(history.latest, holder => (holder.id, holder))
+  claim every leak, forecast in result {
+    is_about_a_holder(forecast, leak, history.latest, leak_of)
+  }
+
+  first_to_run_out(suspects(history, warmup, leak_of))
+}
+
+// Whether it names a process that has some of this leak open, and gives that process's own numbers.
+pub spec fn is_about_a_holder(
+  forecast: Forecast,
+  leak: Group,
+  holders: [Holder],
+  leak_of: Map<Group, Group>,
+) -> Bool {
+  any holder in holders {
+    describes(forecast, holder)
+      and any open in holder.descriptors { leak_of.get(open.group) == leak }
+  }
+}
+
+pub spec fn describes(forecast: Forecast, holder: Holder) -> Bool {
+  forecast.pid == holder.id.pid
+    and forecast.name == holder.name
+    and forecast.limit == holder.limit
+    and forecast.open == holder.descriptors.size
+}
+
+fn suspects(history: History, warmup: Size, leak_of: Map<Group, Group>) -> List<Suspect> {
+  claim every suspect in result {
+    is_about_a_holder(suspect.forecast, suspect.leak, history.latest, leak_of)
+  }
+
+  running = Set.of(history.latest.map(holder => holder.id))
   leaks = history.counts_by(holding => {
-    if not holders.has(holding.process) { return none }
+    if not running.has(holding.process) { return none }
     some(Holding { process: holding.process, group: try leak_of.get(holding.group) })
   })
 
   // All of a process's leaks use up the same limit.
   all_leaks = history.counts_by(holding => {
-    if holders.has(holding.process) and leak_of.has(holding.group) {
+    if running.has(holding.process) and leak_of.has(holding.group) {
       some(holding.process)
     } else {
       none
     }
   })
 
-  var forecasts = Map<Group, Forecast>()
-  for Holding { process, group }, counts in leaks {
-    from = max(warmup + 1, history.first_rounds[process])
-    if counts.size - from < trend.min_rounds or trend.judge(counts[from..]) is :steady { continue }
-    forecast = forecast_for(holders[process], trend.rate(all_leaks[process][from..])) else continue
-    if forecasts.get(group) is some(other) and other.rounds_left <= forecast.rounds_left {
-      continue
+  var found = List<Suspect>()
+  for holder in history.latest {
+    invariant every suspect in found {
+      is_about_a_holder(suspect.forecast, suspect.leak, history.latest, leak_of)
     }
 
-    forecasts[group] = forecast
+    from = max(warmup + 1, history.first_rounds[holder.id])
+    held = leaks_held(holder, leak_of)
+    if held.is_empty() or history.rounds + 1 - from < trend.min_rounds { continue }
+    forecast = forecast_for(holder, trend.rate(all_leaks[holder.id][from..])) else continue
+    for leak in held {
+      invariant every suspect in found {
+        is_about_a_holder(suspect.forecast, suspect.leak, history.latest, leak_of)
+      }
+
+      counts = leaks[Holding { process: holder.id, group: leak }][from..]
+      if trend.judge(counts) is not :steady {
+        found.push(Suspect { leak, is_sure: is_leaking_by_now(counts), forecast })
+      }
+    }
+  }
+
+  found
+}
+
+fn leaks_held(holder: Holder, leak_of: Map<Group, Group>) -> Set<Group> {
+  claim every leak in result {
+    any open in holder.descriptors { leak_of.get(open.group) == leak }
+  }
+
+  var held = Set<Group>()
+  for open in holder.descriptors {
+    if leak_of.get(open.group) is some(leak) { held.add(leak) }
+  }
+
+  held
+}
+
+// One worker may have begun to leak long after the others.
+fn is_leaking_by_now(counts: [Size]) -> Bool {
+  require counts.size >= trend.min_rounds
+
+  [1, 2, 4].any(
+    share => trend.judge(counts.last_items(max(counts.size / share, trend.min_rounds))) is :leaking
+  )
+}
+
+// A doubtful suspect may only be noisy, so it's named just if the leak has no sure one.
+fn first_to_run_out(found: [Suspect]) -> Map<Group, Forecast> {
+  claim every leak, forecast in result {
+    any suspect in found { suspect.leak == leak and suspect.forecast == forecast }
+  }
+
+  // No process that surely leaks runs out sooner than the forecast says.
+  claim every suspect in found {
+    result.get(suspect.leak) is some(forecast)
+      and (not suspect.is_sure or forecast.rounds_left <= suspect.forecast.rounds_left)
+  }
+
+  var first = Map<Group, Suspect>()
+  for at, suspect in found {
+    invariant every leak, chosen in first { chosen.leak == leak and found.has(chosen) }
+    invariant every done in found[..at] {
+      first.get(done.leak) is some(chosen) and not done.comes_before(chosen)
+    }
+
+    if first.get(suspect.leak) is some(other) and not suspect.comes_before(other) { continue }
+    first[suspect.leak] = suspect
+  }
+
+  var forecasts = Map<Group, Forecast>()
+  for leak, suspect in first {
+    invariant every other, chosen in first {
+      _rest.has(other) or forecasts.get(other) == chosen.forecast
+    }
+
+    invariant every other, _ in forecasts { first.has(other) and not _rest.has(other) }
+
+    forecasts[leak] = suspect.forecast
   }
 
   forecasts
 }
 
+fn Suspect.comes_before(self, other: Suspect) -> Bool {
+  if @is_sure == other.is_sure {
+    @forecast.rounds_left < other.forecast.rounds_left
+  } else {
+    @is_sure
+  }
+}
+
 fn forecast_for(holder: Holder, rate: Rate) -> Forecast? {
   spec free = holder.limit - holder.descriptors.size
   claim (result is none) == (rate.gain <= 0)
+  claim if result is some(forecast) { describes(forecast, holder) }
 
   // The descriptors last for that many rounds at this rate, and not for one more.
   claim if result is some(forecast) and free >= 0 {

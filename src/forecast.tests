@@ -50,3 +50,17 @@ test "a worker that begins to leak late, but fast, is the first to run out" {
   ])
   expect found == [some((2, 128 - (100 - began)))]
 }
+
+test "a leak isn't blamed on a process that only opened one file in its folder" {
+  found = forecasts(round => [
+    process(1, files("/a", 8 * round) + files("/b", round / 70)),
+    process(2, files("/b", round)),
+  ])
+  expect found == [some((1, 27)), some((2, 924))]
+}
+
+test "a leak that's too thinly spread to be sure of in any one worker still has a forecast" {
+  found =
+    forecasts(round => List.filled_by(4, pid => process(pid, files("/a", (round + 10 * pid) / 40))))
+  expect found is [some((_, rounds_left))] and 20_000 <= rounds_left <= 50_000
+}

@@ -47,6 +47,7 @@ pub type History {
   pub readonly seen: ProofOnly<List<List<Holder>>>,
 }
   claim @seen.size == @rounds + 1 and @seen[@rounds] == @latest
+  claim every holder in @latest { @first_rounds.has(holder.id) }
   claim every change in @changes { change.round <= @rounds }
 
   // The changes add up to what each round had.
