@@ -1,14 +1,15 @@
 import exec { FakeExec, FakeStreams, Script, Scripts }
 import system { FakeDisk }
+import tasks
 
 with Exec, Scripts = FakeExec.new(),
   Net = FakeStreams.new(),
   Fs, Disk, FileInfo, FileControl = FakeDisk.new(),
   Observer = ProcFolder {}
 
-fn add_process(pid: Int, parent: Int, state: Str = "S", threads: Int = 1) {
+fn add_process(pid: Int, parent: Int, state: Str = "S", threads: Int = 1, start_time: Int = 5) {
   Fs.files["/proc/{pid}/stat"] =
-    "{pid} (app) {state} {parent} 0 0 0 0 0 0 0 0 0 0 0 0 0 20 0 {threads} 0 5".bytes
+    "{pid} (app) {state} {parent} 0 0 0 0 0 0 0 0 0 0 0 0 0 20 0 {threads} 0 {start_time}".bytes
   Fs.files["/proc/{pid}/limits"] = "Max open files {pid}00 9999 files".bytes
 }
 
@@ -56,5 +57,45 @@ test "a file that can't be read isn't taken for a process that's gone" {
   add_process(12, parent: 11)
   set_links("")
   Fs.denied = ["/proc/12/limits"]
+  expect Observer.look(12) is :unreadable(_)
+}
+
+// Looks at process 12, and makes a change while its links are being read.
+fn look_during(change: fn()) -> Observer.look {
+  Exec.register("find", Script { steps: [:sleep(2s)] })
+  (answer, _) = tasks.all(
+    () => Observer.look(12),
+    () => {
+      _ = tasks.sleep(1s)
+      change()
+    },
+  )
+  answer
+}
+
+test "a server that dies during a look isn't taken to have closed everything" {
+  add_process(12, parent: 11)
+  is_pid_reused = each(false, true)
+  answer = look_during(() => {
+    if is_pid_reused {
+      add_process(12, parent: 11, start_time: 6)
+    } else {
+      add_process(12, parent: 11, state: "Z")
+    }
+  })
+
+  expect answer is :gone
+}
+
+test "a worker that exits during a look is left out, and isn't the server's death" {
+  add_process(12, parent: 11)
+  add_process(13, parent: 12)
+  answer = look_during(() => { Fs.files["/proc/13/limits"] = [] })
+  expect answer is :seen([holder]) and holder.id.pid == 12
+}
+
+test "links that can't be listed aren't taken for a server with nothing open" {
+  add_process(12, parent: 11)
+  Exec.register("find", each(Script { runnable: false }, Script { code: 1 }))
   expect Observer.look(12) is :unreadable(_)
 }

@@ -66,6 +66,45 @@ test "every early stop is reported, with no pass" (stop: Stop) {
   expect report.ends_with("\nNO VERDICT: this is not a pass.\n")
 }
 
+test "the report says which early stop it was" {
+  (stop, words) = each(
+    (Stop.interrupted, "the run was interrupted"),
+    (Stop.cannot_start("why"), "the shell couldn't be started (why)"),
+    (Stop.never_ready("why"), "the server didn't become ready (why)"),
+    (Stop.server_died(none), "the server died"),
+    (Stop.server_died(:code(0)), "the server died (exit code 0). It has to stay in the foreground"),
+    (Stop.server_died(:code(3)), "the server died (exit code 3)"),
+    (Stop.server_died(:signal(99)), "the server died (killed by signal 99)"),
+    (
+      Stop.out_of_descriptors(7, 1000, 1024),
+      "process 7 is running out of descriptors (1,000 open, of 1,024)",
+    ),
+    (Stop.workload_failed(:signal(9)), "the workload failed (killed by SIGKILL)"),
+    (Stop.workload_hung(2s), "the workload was still running after 2s"),
+    (Stop.unreadable("why"), "the server's descriptors couldn't be read (why)"),
+  )
+
+  // A leak that was found by then doesn't crowd it out.
+  per_round = each(0, 1)
+  report = report_of(history_of(44, round => [process(7, files("/db", per_round * round))]), stop)
+  expect report.contains("\nStopped early: {words}.\n")
+}
+
+test "the report gives a pass only from the 24th round after warm-up, and says why not before" {
+  rounds = each(0, 20, 43, 44)
+  report = report_of(history_of(Size(rounds), _ => [process(7, files("/db", 1))]))
+  expect report.ends_with("\nPASS: no kind of descriptor keeps growing.\n") == (rounds == 44)
+  expect report.contains("\nToo few rounds to judge") == (rounds < 44)
+}
+
+test "a leak of processes is reported with no forecast" {
+  report =
+    report_of(history_of(50, round => List.filled_by(round, pid => process(pid, files("/a", 2)))))
+  expect report.contains(
+    "Leak: files in /a grow by 2 a round.\n  They aren't growing in any one process"
+  )
+}
+
 expect describe_rate(Rate { gain: 150, rounds: 60 }) == "2.5 a round"
 expect describe_rate(Rate { gain: 600, rounds: 60 }) == "10 a round"
 expect describe_rate(Rate { gain: 40, rounds: 60 }) == "0.7 a round"

@@ -95,6 +95,14 @@ test "a workload that fails ends the run" {
   expect run.stop == Stop.workload_failed(:code(4)) and run.history.rounds == 0
 }
 
+test "a command that can't be started ends the run, and a server that did start is stopped" {
+  set_commands()
+  line = each("serve", "work")
+  Exec.register("/bin/sh", Script { runnable: false }, [line])
+  expect watch(plan).stop is some(:cannot_start(_))
+  expect Exec.signals.has(:term) == (line == "work")
+}
+
 test "a workload that hangs is killed" {
   set_commands(Script { steps: [:sleep(24h)], ignores_signals: true })
   expect watch(plan).stop == Stop.workload_hung(1m)
