@@ -39,3 +39,39 @@ test "nothing is judged with fewer than 24 rounds after warm-up" {
   history = history_of(each(0, 3, 29), round => [process(1, files("/a", 1 + round))])
   expect trends(find(history, warmup: 6)) == [("files in /a", none)]
 }
+
+type Job = Int where 0 <= it <= 9
+
+// Bit j of `open[round]` says whether a file is open in /tmp/job-j. Two workers share the jobs.
+test "a finding has the counts of the folders that it's named for" (open: [u16; 3], known: Job?) {
+  jobs_in = List.filled_by(4, round => {
+    if round == 0 {
+      if known is some(job) { [Int(job)] } else { List<Int>() }
+    } else {
+      List.filled_by(10, job => job).filter(job => (open[round - 1] >> job) % 2 == 1)
+    }
+  })
+
+  history = history_of(3, round => List.filled_by(2, worker => {
+    mine = jobs_in[round].filter(job => job % 2 == worker)
+    process(worker, files("/tmp", 1) + mine.flat_map(job => files("/tmp/job-{job}", 1)))
+  }))
+
+  new_jobs = Set.of(jobs_in.flat_map(jobs => jobs.filter(job => not jobs_in[0].has(job))))
+  var expected = Map<Text, List<Size>>()
+  expected["/tmp"] = [2, 2, 2, 2]
+  for round, jobs in jobs_in {
+    for job in jobs {
+      folder: Text = if new_jobs.size >= 8 and new_jobs.has(job) {
+        "/tmp/*"
+      } else {
+        "/tmp/job-{job}"
+      }
+
+      expected.get_or_insert(folder, [0, 0, 0, 0])[round] += 1
+    }
+  }
+
+  expect Map.of(find(history, warmup: 0), finding => (finding.group.folder, finding.counts))
+    == expected
+}
