@@ -35,6 +35,11 @@ def drip(request):
         held.append(open_in("spool", "dripped"))
 
 
+def late(request):
+    if request > 70:
+        held.append(open_in("late", "kept"))
+
+
 def noise(request):
     while in_flight:
         os.close(in_flight.pop())
