@@ -38,7 +38,7 @@ pub fn watch(plan: Plan, ready: Endpoint? = none) -> Run {
     2 * result.history.rounds > plan.max_rounds or not result.is_undecided()
   }
 
-  // So has one in which a round had no work, or a workload didn't succeed.
+  // It also has one unless there was a workload for each round, which was waited for and succeeded.
   claim if result.stop is none { commands.start_workload.calls.size == result.history.rounds }
   claim if result.stop is none { every_workload_succeeded() }
 
@@ -63,7 +63,8 @@ pub fn watch(plan: Plan, ready: Endpoint? = none) -> Run {
 }
 
 spec fn every_workload_succeeded() -> Bool {
-  every commands.wait(_) returned exit { exit is some(:code(0)) }
+  commands.wait.calls.size == commands.start_workload.calls.size
+    and every commands.wait(_) returned exit { exit is some(:code(0)) }
 }
 
 fn wait_until_ready(pid: Int, plan: Plan, ready: Endpoint?) {
@@ -125,11 +126,9 @@ fn run_round(edit run: Run, server: exec.Child, pid: Int, plan: Plan) {
   }
 
   // What goes into the history is what was last seen, after the work.
+  claim before Observer.look(_) { run_workload returned _ }
   claim before History.add_round(_, holders) {
-    run_workload returned _
-      and last Observer.look returned answer
-      and answer is :seen(seen)
-      and seen == holders
+    last Observer.look returned answer and answer is :seen(seen) and seen == holders
   }
 
   run_workload(server, plan)
