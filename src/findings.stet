@@ -63,7 +63,6 @@ pub proof fn full_pools_are_steady(history: History, warmup: Size) {
 
   claim every finding in find(history, warmup) { finding.trend is some(:steady) } by {
     counts_stay_level(history, warmup, merged_groups(history), finding.group, finding.counts)
-    prove trend_after(warmup, finding.counts) is some(:steady)
   }
 }
 

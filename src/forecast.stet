@@ -66,19 +66,11 @@ fn suspects(history: History, warmup: Size, leak_of: Map<Group, Group>) -> List<
 
   var found = List<Suspect>()
   for holder in history.latest {
-    invariant every suspect in found {
-      is_about_a_holder(suspect.forecast, suspect.leak, history.latest, leak_of)
-    }
-
     from = max(warmup + 1, history.first_rounds[holder.id])
     held = leaks_held(holder, leak_of)
     if held.is_empty() or history.rounds + 1 - from < trend.min_rounds { continue }
     forecast = forecast_for(holder, trend.rate(all_leaks[holder.id][from..])) else continue
     for leak in held {
-      invariant every suspect in found {
-        is_about_a_holder(suspect.forecast, suspect.leak, history.latest, leak_of)
-      }
-
       counts = leaks[Holding { process: holder.id, group: leak }][from..]
       if trend.judge(counts) is not :steady {
         found.push(Suspect { leak, is_sure: is_leaking_by_now(counts), forecast })

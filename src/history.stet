@@ -92,7 +92,6 @@ fn changes_between(earlier: [Holder], later: [Holder], round: Size) -> List<Chan
   add_descriptors(edit amounts, earlier, -1)
   var changes = List<Change>()
   for holding, amount in amounts {
-    invariant every change in changes { change.round == round }
     invariant every other: Holding {
       total(changes, round, other) == if _rest.has(other) { 0 } else { amounts.get(other) else 0 }
     }
@@ -162,6 +161,8 @@ pub fn History.counts_by<K: Key + Copy>(self, key_of: fn(Holding) -> K?) -> Map<
   var counts = Map<K, List<Size>>()
   for key, by_round in amounts {
     invariant every other, _ in amounts { _rest.has(other) or counts.has(other) }
+
+    // The running totals of a key's changes are its counts.
     invariant every other, series in counts {
       are_counts(series, @seen, held => key_of(held) == other)
     }
@@ -225,10 +226,7 @@ fn running_totals(amounts: [Int]) -> List<Size> {
   claim every i in 0..amounts.size { result[i] == amounts[..i + 1].sum() }
 
   var totals = List<Size>(), sum = 0
-  for at, amount in amounts {
-    invariant sum == amounts[..at].sum() and totals.size == at
-    invariant every i in 0..at { totals[i] == amounts[..i + 1].sum() }
-
+  for amount in amounts {
     sum += amount
     totals.push(Size.of(sum) else panic("no more is closed than was opened"))
   }

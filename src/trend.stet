@@ -73,7 +73,6 @@ pub proof fn even_leak_shows(counts: [Size]) {
   claim judge(counts) is :leaking
 
   even_leak_has_signs(counts)
-  signs_make_a_leak(counts)
 }
 
 // What a server has really leaked by round `i` is `(start + i * gain) / rounds`, with no rounding.
@@ -106,7 +105,6 @@ pub proof fn noisy_leak_shows(counts: [Size], leak: Leak) {
   claim judge(counts) is :leaking
 
   noisy_leak_has_signs(counts, leak)
-  signs_make_a_leak(counts)
 }
 
 // For example, a leak of one in ten rounds shows within the 640 that are judged by default, if
@@ -121,7 +119,6 @@ pub proof fn one_in_ten_shows(counts: [Size], start: Size) {
   claim judge(counts) is :leaking
 
   leak = Leak { start: start - 9, gain: 1, rounds: 10 }
-  prove every from in 0..=620 { has_quiet_round(counts, from, leak) }
   noisy_leak_shows(counts, leak)
 }
 
@@ -169,8 +166,6 @@ pub fn rate(counts: [Size]) -> Rate {
   // The line rests on a count on each side of `fourth`. Each pass lowers it there, until it can't.
   var from = fourth - 1
   loop {
-    invariant first <= from < fourth
-
     to = flattest_end(counts, from, fourth)
     earlier = steepest_start(counts, first, fourth, to)
     steepest = slope(counts, earlier, to)
@@ -201,9 +196,6 @@ fn steepest_start(counts: [Size], first: Int, fourth: Int, to: Int) -> Int {
 
   var best = first
   for from in first..fourth {
-    invariant first <= best < fourth
-    invariant every tried in first..from { is_no_steeper(counts, tried, best, to) }
-
     if slope(counts, from, to).is_above(slope(counts, best, to)) { best = from }
   }
 

@@ -18,13 +18,7 @@ pub fn merge(seen: Set<Group>, known: [Text]) -> Map<Group, Group> {
 
   var routes = routes_of(seen, known)
   deepest = routes.map(route => route.names.size).max() else 0
-  for depth in 1..deepest {
-    invariant every group in seen {
-      any route in routes { route.group == group }
-    }
-
-    merge_level(edit routes, depth)
-  }
+  for depth in 1..deepest { merge_level(edit routes, depth) }
 
   Map.of(
     routes,

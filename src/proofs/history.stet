@@ -36,15 +36,6 @@ proof fn one_more_round(
     every holding: Holding {
       total(changes + added, round, holding) == total(changes, round, holding)
     }
-  } by {
-    prove total(added, round, holding) == 0
-  }
-
-  prove adds_up(changes, seen.size - 1, holdings(seen[seen.size - 1]))
-  prove every holding: Holding {
-    total(changes + added, seen.size, holding) == holdings(holders).count_of(holding)
-  } by {
-    prove total(changes, seen.size, holding) == total(changes, seen.size - 1, holding)
   }
 }
 
@@ -60,8 +51,6 @@ spec fn total_where(changes: [Change], round: Int, passes: fn(Holding) -> Bool) 
 proof fn held_has_a_change(changes: [Change], round: Int, held: [Holding], holding: Holding) {
   require adds_up(changes, round, held), held.has(holding)
   claim any change in changes { change.holding == holding }
-
-  prove total(changes, round, holding) > 0
 }
 
 proof fn adds_up_by_test(
@@ -75,8 +64,6 @@ proof fn adds_up_by_test(
 
   among = changes.map(change => change.holding) + held
   adds_up_among(changes, round, held, passes, among)
-  prove every change in changes { among.has(change.holding) }
-  prove every each in held { among.has(each) }
 }
 
 // Takes in one holding at a time.
@@ -100,13 +87,6 @@ proof fn adds_up_among(
       prove total_where(changes, round, one => passes(one) and among.has(one))
         == total_where(changes, round, one => passes(one) and rest.has(one))
           + total(changes, round, last)
-      prove held.count(one => passes(one) and among.has(one))
-        == held.count(one => passes(one) and rest.has(one)) + held.count_of(last)
-    } else {
-      prove total_where(changes, round, one => passes(one) and among.has(one))
-        == total_where(changes, round, one => passes(one) and rest.has(one))
-      prove held.count(one => passes(one) and among.has(one))
-        == held.count(one => passes(one) and rest.has(one))
     }
   }
 }
@@ -134,11 +114,7 @@ proof fn amounts_add_up(
   claim amounts[..round + 1].sum() == total_where(changes, round, passes)
   decreases round + 1
 
-  if round >= 0 {
-    amounts_add_up(changes, amounts, round - 1, passes)
-    prove total_where(changes, round, passes)
-      == total_where(changes, round - 1, passes) + amount_in(changes, round, passes)
-  }
+  if round >= 0 { amounts_add_up(changes, amounts, round - 1, passes) }
 }
 
 proof fn totals_are_counts(

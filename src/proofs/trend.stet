@@ -35,7 +35,6 @@ proof fn steepest_line(counts: [Size], first: Int, from: Int, to: Int) {
     }
   } by {
     adds_at_least(counts, size * 3 / 4 - 1, to, least)
-    prove is_no_steeper(counts, size * 3 / 4 - 1, from, to)
     spec last = size * 3 / 4 - 1
     slopes_in_order(least, counts[to] - counts[last], to - last, gain, to - from)
   }
@@ -46,13 +45,7 @@ proof fn steepest_line(counts: [Size], first: Int, from: Int, to: Int) {
     adds_evenly(counts[size / 2..], from - size / 2, to - size / 2)
   }
 
-  claim if dips_below(counts, size / 2, size * 3 / 4, size) { gain > 0 } by {
-    prove every early in size / 2..size * 3 / 4 {
-      if counts[early] < counts[to] { gain > 0 }
-    } by {
-      prove is_no_steeper(counts, early, from, to)
-    }
-  }
+  claim if dips_below(counts, size / 2, size * 3 / 4, size) { gain > 0 }
 
   claim if counts.is_sorted() { floor_never_falls(counts) } by { sorted_never_falls(counts) }
 }
@@ -67,8 +60,6 @@ proof fn slopes_in_order(
   require rounds > 0, steeper_rounds > 0
   require least * rounds <= gain, gain * steeper_rounds <= steeper_gain * rounds
   claim least * steeper_rounds <= steeper_gain
-
-  prove least * rounds * steeper_rounds <= gain * steeper_rounds
 }
 
 proof fn sorted_never_falls(counts: [Size]) {
@@ -77,7 +68,6 @@ proof fn sorted_never_falls(counts: [Size]) {
 
   prove every next in 1..16 { holds_up(counts, next) } by {
     spec middle = next * counts.size / 16
-    prove (next - 1) * counts.size / 16 < middle <= (next + 1) * counts.size / 16 <= counts.size
     prove every late in middle..(next + 1) * counts.size / 16 { counts[middle - 1] <= counts[late] }
   }
 }
@@ -113,11 +103,6 @@ spec fn has_signs_of_leak(counts: [Size]) -> Bool {
       >= floor(counts[size * 3 / 4..]) - floor(counts[..size / 4])
 }
 
-proof fn signs_make_a_leak(counts: [Size]) {
-  require has_signs_of_leak(counts)
-  claim judge(counts) is :leaking
-}
-
 proof fn even_leak_has_signs(counts: [Size]) {
   require counts.size >= min_rounds, grows_evenly(counts), counts[0] < counts[1]
   claim has_signs_of_leak(counts)
@@ -126,18 +111,10 @@ proof fn even_leak_has_signs(counts: [Size]) {
   step = counts[1] - counts[0]
   prove every i in 0..size {
     every j in i + 1..size { counts[i] < counts[j] }
-  } by {
-    adds_evenly(counts, i, j)
   }
 
-  prove counts.is_sorted()
   sorted_never_falls(counts)
   prove counts[0] < counts[size / 4] < counts[size / 2] < counts[size * 3 / 4]
-  prove floor(counts[..size / 4]) == counts[0]
-  prove floor(counts[size / 2..]) == counts[size / 2]
-  prove floor(counts[size * 3 / 4..]) == counts[size * 3 / 4]
-  prove floor(counts[size * 7 / 8..]) == counts[size * 7 / 8]
-  prove counts[..size / 2].count(count => count < floor(counts[size / 2..])) == size / 2
   adds_evenly(counts, 0, size * 3 / 4)
   adds_evenly(counts, size * 3 / 4, size * 7 / 8)
   scaling_keeps_order(size * 3 / 4, 12 * (size * 7 / 8 - size * 3 / 4), step)
@@ -148,6 +125,8 @@ proof fn noisy_leak_has_signs(counts: [Size], leak: Leak) {
   claim has_signs_of_leak(counts)
 
   size = counts.size
+
+  // A quiet round early in each quarter is lower than all of the next, and so for each sixteenth.
   noisy_leak_dips(counts, leak, 0, size / 4, size / 2)
   noisy_leak_dips(counts, leak, size / 4, size / 2, size * 3 / 4)
   noisy_leak_dips(counts, leak, size / 2, size * 3 / 4, size)
@@ -186,9 +165,6 @@ proof fn quiet_round_is_lower(
   require 40 * noise_in(early_count, early, leak) <= size * leak.gain,
     noise_in(late_count, late, leak) >= 0
   claim early_count < late_count
-
-  prove 40 * (late - early) * leak.gain > size * leak.gain
-  prove early_count * leak.rounds < late_count * leak.rounds
 }
 
 proof fn noisy_leak_dips(counts: [Size], leak: Leak, from: Int, middle: Int, to: Int) {
@@ -212,30 +188,19 @@ proof fn noisy_leak_has_low_counts(counts: [Size], leak: Leak, stretches: Int, e
   claim counts[..end].count(count => count < floor(counts[counts.size / 2..])) >= stretches
   decreases stretches
 
-  prove 0 <= end <= counts.size * 3 / 8 by { cases stretches }
-
   if stretches > 0 {
     from = end - counts.size / 32
     noisy_leak_has_low_counts(counts, leak, stretches - 1, from)
-    prove has_quiet_round(counts, from, leak)
     early = quiet_round(counts, from, leak)
     prove every late in counts.size / 2..counts.size { counts[early] < counts[late] } by {
       quiet_round_is_lower(counts[early], early, counts[late], late, counts.size, leak)
     }
-
-    prove counts[from..end][early - from] < floor(counts[counts.size / 2..])
-    prove counts[from..end].count(count => count < floor(counts[counts.size / 2..])) >= 1
   }
 }
 
 proof fn floor_is_above_leak(counts: [Size], leak: Leak, from: Int, to: Int) {
   require is_noisy_leak(counts, leak), 0 <= from < to <= counts.size
   claim noise_in(floor(counts[from..to]), from, leak) >= 0
-
-  prove every i in from..to { noise_in(counts[i], from, leak) >= 0 } by {
-    prove noise_in(counts[i], i, leak) >= 0
-    prove from * leak.gain <= i * leak.gain
-  }
 }
 
 proof fn noisy_leak_keeps_pace(counts: [Size], leak: Leak) {
@@ -275,7 +240,4 @@ proof fn pace_of_line(
   require noise_in(first_count, 0, leak) >= 0, noise_in(last_count, last, leak) >= 0
   require 40 * noise_in(quiet_count, quiet, leak) <= size * leak.gain
   claim 13 * quiet_count <= 12 * last_count + first_count
-
-  prove 13 * (40 * quiet + size) * leak.gain <= 12 * 40 * last * leak.gain
-  prove 13 * quiet_count * leak.rounds <= (12 * last_count + first_count) * leak.rounds
 }
