@@ -107,7 +107,7 @@ pub proof fn noisy_leak_shows(counts: [Size], leak: Leak) {
   noisy_leak_has_signs(counts, leak)
 }
 
-// For example, a leak of one in ten rounds shows within the 640 that are judged by default, if
+// For example, a leak of one in ten rounds shows in the 640 that a default run judges last, if
 // nothing else in its group is open in one round out of every 20.
 pub proof fn one_in_ten_shows(counts: [Size], start: Size) {
   require counts.size == 640
