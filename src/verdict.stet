@@ -69,6 +69,11 @@ pub fn conclude(take run: Run) -> Outcome {
 
 // Whether only unclear groups stand between this run and a verdict.
 pub fn Run.is_undecided(self) -> Bool {
+  spec found = findings.find(@history, @warmup)
+  claim result
+    == ((any finding in found { finding.trend is some(:unclear) })
+      and every finding in found { finding.trend is not some(:leaking) })
+
   trends = findings.find(@history, @warmup).filter_map(finding => finding.trend)
   trends.has(:unclear) and not trends.has(:leaking)
 }
