@@ -75,3 +75,21 @@ test "a finding has the counts of the folders that it's named for" (open: [u16; 
   expect Map.of(find(history, warmup: 0), finding => (finding.group.folder, finding.counts))
     == expected
 }
+
+test "a full pool isn't a leak while its files are replaced by ones in another folder" {
+  history = history_of(100, round => {
+    moved = max(round - 20, 0)
+    [process(1, files("/old", min(5 * round, 100) - moved) + files("/new", moved))]
+  })
+
+  expect find(history, warmup: 20).all(finding => finding.trend is not some(:leaking))
+}
+
+test "16 workers with a folder each aren't a leak while they're replaced one by one" {
+  history = history_of(100, round => List.filled_by(16, slot => {
+    pid = round / 8 + slot
+    process(pid, files("/tmp/worker-{pid}", 1))
+  }))
+
+  expect find(history, warmup: 20).all(finding => finding.trend is not some(:leaking))
+}
