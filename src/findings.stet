@@ -66,6 +66,16 @@ pub proof fn full_pools_are_steady(history: History, warmup: Size) {
   }
 }
 
+// A server that has as many descriptors in all, in every round after warm-up, isn't said to leak,
+// however they move between kinds, folders and processes.
+pub proof fn level_total_is_no_leak(history: History, warmup: Size) {
+  require every round in warmup + 1..history.seen.size {
+    holdings(history.seen[round]).size == holdings(history.latest).size
+  }
+
+  claim every finding in find(history, warmup) { finding.trend is not some(:leaking) }
+}
+
 pub spec fn groups_in(holders: [Holder]) -> [Group] { holdings(holders).map(held => held.group) }
 
 // The group that each one in the history is counted in.
