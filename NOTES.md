@@ -30,6 +30,8 @@
   leaks with them.
 - A group whose floor both falls and rises doesn't pass while it ranges over more than one level for
   every 25 judged rounds, unless it's level for the second half. So a noisy server takes more rounds.
+- A growing group is unclear, and not leaking, while the server's total gains less than half as much.
+  It may be a full pool that's moving there from another folder or kind.
 - A leak's rate is its pace where the last quarter of the judged rounds begins, however late it began
   or sped up before that. A change of pace within the last quarter isn't in the rate or the forecast.
 - A forecast uses the soft limit, and all the leaks in that process together. It's rounded to two

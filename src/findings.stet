@@ -37,7 +37,9 @@ pub fn find(history: History, warmup: Size) -> List<Finding> {
     are_counts(finding.counts, history.seen, held => merged.get(held.group) == finding.group)
   }
 
-  claim every finding in result { finding.trend == trend_after(warmup, finding.counts) }
+  claim every finding in result {
+    finding.trend == trend_after(warmup, finding.counts, history.totals)
+  }
 
   // A forecast is about a process that has some of that finding's descriptors open.
   claim every finding in result {
@@ -47,7 +49,8 @@ pub fn find(history: History, warmup: Size) -> List<Finding> {
   }
 
   counted_in = merged_groups(history)
-  findings = judge_each(history.counts_by(holding => counted_in.get(holding.group)), warmup)
+  by_group = history.counts_by(holding => counted_in.get(holding.group))
+  findings = judge_each(by_group, history.totals, warmup)
   examples = examples_in(history.latest, counted_in)
   forecasts = forecast.for_leaks(history, warmup, leaks_in(findings, counted_in))
   with_details(findings, examples, forecasts)
@@ -91,16 +94,20 @@ fn merged_groups(history: History) -> Map<Group, Group> {
   wildcards.merge(history.groups(), known)
 }
 
-fn judge_each(by_group: Map<Group, List<Size>>, warmup: Size) -> List<Finding> {
+fn judge_each(by_group: Map<Group, List<Size>>, totals: [Size], warmup: Size) -> List<Finding> {
   claim every group, _ in by_group {
     any finding in result { finding.group == group }
   }
 
   claim result.all_distinct(finding => finding.group)
   claim every finding in result { by_group.get(finding.group) == finding.counts }
-  claim every finding in result { finding.trend == trend_after(warmup, finding.counts) }
+  claim every finding in result { finding.trend == trend_after(warmup, finding.counts, totals) }
 
-  by_group.map((group, counts) => Finding { group, counts, trend: trend_after(warmup, counts) })
+  by_group.map((group, counts) => Finding {
+    group,
+    counts,
+    trend: trend_after(warmup, counts, totals),
+  })
 }
 
 fn with_details(
@@ -144,11 +151,13 @@ fn leaks_in(findings: [Finding], counted_in: Map<Group, Group>) -> Map<Group, Gr
   leak_of
 }
 
-fn trend_after(warmup: Size, counts: [Size]) -> Trend? {
+fn trend_after(warmup: Size, counts: [Size], totals: [Size]) -> Trend? {
   claim (result is none) == (counts.size - 1 - warmup < 24)
 
   // It's the trend of the rounds after warm-up: all of them, and no others.
-  claim if result is some(found) { found == trend.judge(counts[warmup + 1..]) }
+  claim if result is some(found) {
+    found == trend.judge_among(counts[warmup + 1..], totals[warmup + 1..])
+  }
 
   // Whatever happened during warm-up, a count that holds steady afterward passes.
   claim if result is some(found)
@@ -156,7 +165,8 @@ fn trend_after(warmup: Size, counts: [Size]) -> Trend? {
     found is :steady
   }
 
-  if can_judge(counts.size - 1, warmup) { trend.judge(counts[warmup + 1..]) } else { none }
+  if not can_judge(counts.size - 1, warmup) { return none }
+  trend.judge_among(counts[warmup + 1..], totals[warmup + 1..])
 }
 
 pub fn can_judge(rounds: Int, warmup: Size) -> Bool { rounds >= warmup + trend.min_rounds }

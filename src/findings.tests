@@ -17,9 +17,12 @@ test "a leak in the workers is found beside a pool that filled during warm-up" {
 }
 
 test "a group that shrinks doesn't hide one that grows" {
-  history = history_of(30, round => [process(1, files("/a", 30 - round) + files("/b", round))])
-  expect trends(find(history, warmup: 6))
-    == [("files in /a", some(:steady)), ("files in /b", some(:leaking))]
+  // Until /a is empty, this could be a pool that's moving to /b.
+  (rounds, expected) = each((Size(30), Trend.unclear), (Size(60), Trend.leaking))
+  history =
+    history_of(rounds, round => [process(1, files("/a", max(30 - round, 0)) + files("/b", round))])
+  expect trends(find(history, warmup: rounds / 5))
+    == [("files in /a", some(:steady)), ("files in /b", some(expected))]
 }
 
 test "a leak into a new folder each round is one leak" {

@@ -174,9 +174,11 @@ test "a slow leak gets more rounds until it shows, or they're used up" {
 
 // A run with the default options is judged up to four times, and noise gets a new chance each time.
 // This is a plain model of that course, for one group. It returns the verdict and the rounds.
-fn course_of(counts: [Size]) -> (Verdict, Int) {
+fn course_of(counts: [Size]) -> (Verdict, Int) { course_among(counts, totals: counts) }
+
+fn course_among(counts: [Size], totals: [Size]) -> (Verdict, Int) {
   for (warmup, rounds) in [(20, 100), (40, 200), (80, 400), (160, 800)] {
-    match trend.judge(counts[warmup + 1..rounds + 1]) {
+    match trend.judge_among(counts[warmup + 1..rounds + 1], totals[warmup + 1..rounds + 1]) {
       :steady => return (:pass, rounds)
       :leaking => return (:leak, rounds)
       :unclear => {}
@@ -245,4 +247,23 @@ test "through a whole run, a noisy leak that begins in round 70 shows" {
   verdicts = noisy_courses(each(Noise.all), round => max(round - 70, 0))
   expect not verdicts.has(:pass)
   expect verdicts.count(found => found is :leak) >= 995
+}
+
+test "through a whole run, noise in other groups doesn't hide a leak of one in ten rounds" {
+  noise = each(Noise.all)
+  var rng = random.new(1)
+  counts = List.filled_by(801, round => Size(round / 10))
+  for _ in 0..1000 {
+    totals = noisy_counts(noise, edit rng, round => counts[round])
+    expect course_among(counts, totals).0 == :leak
+  }
+}
+
+test "through a whole run, a pool that moves to another folder passes, under noise in other groups" {
+  noise = each(Noise.jitter, Noise.bursts, Noise.elastic_pool)
+  var rng = random.new(1)
+  moved = List.filled_by(801, round => Size((round - 20).clamp(0, 100)))
+  for _ in 0..1000 {
+    expect course_among(moved, totals: noisy_counts(noise, edit rng, _ => 100)).0 == :pass
+  }
 }
