@@ -267,3 +267,9 @@ test "through a whole run, a pool that moves to another folder passes, under noi
     expect course_among(moved, totals: noisy_counts(noise, edit rng, _ => 100)).0 == :pass
   }
 }
+
+test "a leak doesn't pass while a pool in its folder is closing idle files faster" {
+  set_commands()
+  set_counts(120, round => max(36 - round, 0) + round / 2)
+  expect verdict.conclude(watch(plan)).verdict == :leak
+}
