@@ -62,6 +62,15 @@ pub fn judge(counts: [Size]) -> Trend {
     result is not :steady
   }
 
+  // A count that's still changing doesn't pass if it has come down by more than one for every 25
+  // rounds, since a leak may be growing behind what's being closed.
+  claim every late in size * 3 / 4..size {
+    if counts[size / 2] != counts[size - 1]
+        and every early in 0..size / 4 { counts[late] + size / 25 < counts[early] } {
+      result is not :steady
+    }
+  }
+
   if is_level(counts[counts.size / 2..]) { return :steady }
   if is_leaking(counts) { return :leaking }
   if may_be_growing(counts) { :unclear } else { :steady }

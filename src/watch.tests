@@ -273,3 +273,21 @@ test "a leak doesn't pass while a pool in its folder is closing idle files faste
   set_counts(120, round => max(36 - round, 0) + round / 2)
   expect verdict.conclude(watch(plan)).verdict == :leak
 }
+
+test "through a whole run, a leak shows once a pool in its folder has shrunk, at any other pace" {
+  pool = each(0, 5, 30, 100, 200)
+  (leaked, closed) = (each(1..=10), each(0..=40))  // These are per ten rounds.
+  counts =
+    List.filled_by(801, round => Size(max(pool - closed * round / 10, 0) + leaked * round / 10))
+
+  // At the same pace, the count is that of a pool that holds steady.
+  if closed != leaked { expect course_of(counts).0 != :pass }
+  if closed != leaked and 40 * closed >= pool { expect course_of(counts).0 == :leak }
+}
+
+test "through a whole run, a pool that shrinks and then holds steady passes" {
+  pool = each(5, 30, 100, 200)
+  closed = each(5..=40)
+  expect course_of(List.filled_by(801, round => Size(max(pool - closed * round / 10, 0)))).0
+    == :pass
+}
