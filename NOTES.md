@@ -5,9 +5,9 @@
   filling when the run ends. Warm-up is the first fifth of the rounds unless `--warmup` says otherwise.
 - **How slow a leak has to show?** One that adds nothing in the whole second half of the judged rounds
   looks just like a file that was opened once, and passes. More rounds find slower leaks.
-- **Through how much noise?** A pool that shrinks while a leak grows in its folder hides the leak, and
-  no test can rule that out. The aim is that a leak of one in ten rounds doesn't pass, and a stricter
-  test would leave more noisy servers with no verdict. README.md has the measured rates.
+- **Through how much noise?** A pool that shrinks just as fast as a leak grows in its folder hides the
+  leak, and no test can rule that out. The aim is that a leak of one in ten rounds doesn't pass, and a
+  stricter test would leave more noisy servers with no verdict. README.md has the measured rates.
 - **What if the workload fails?** The spec names only the server's death. A workload that fails or
   hangs may not have exercised the server, so it ends the run too, with no pass.
 
@@ -28,8 +28,9 @@
   descriptor that several of them share counts once for each.
 - A worker that exits isn't the server's death. The report says how many did, since they take their
   leaks with them.
-- A group whose floor both falls and rises doesn't pass while it ranges over more than one level for
-  every 25 judged rounds, unless it's level for the second half. So a noisy server takes more rounds.
+- A group doesn't pass while its floor sinks, or both falls and rises, over more than one level for
+  every 25 judged rounds, unless it's level for the second half. So a noisy server takes more rounds,
+  and so does one whose pool is still shrinking.
 - A growing group is unclear, and not leaking, while the server's total gains less than half as much.
   It may be a full pool that's moving there from another folder or kind.
 - A leak's rate is its pace where the last quarter of the judged rounds begins, however late it began

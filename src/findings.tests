@@ -18,11 +18,12 @@ test "a leak in the workers is found beside a pool that filled during warm-up" {
 
 test "a group that shrinks doesn't hide one that grows" {
   // Until /a is empty, this could be a pool that's moving to /b.
-  (rounds, expected) = each((Size(30), Trend.unclear), (Size(60), Trend.leaking))
+  (rounds, shrinking, growing) =
+    each((Size(30), Trend.unclear, Trend.unclear), (Size(60), Trend.steady, Trend.leaking))
   history =
     history_of(rounds, round => [process(1, files("/a", max(30 - round, 0)) + files("/b", round))])
   expect trends(find(history, warmup: rounds / 5))
-    == [("files in /a", some(:steady)), ("files in /b", some(expected))]
+    == [("files in /a", some(shrinking)), ("files in /b", some(growing))]
 }
 
 test "a leak into a new folder each round is one leak" {

@@ -139,7 +139,7 @@ fn describe_run(run: Run) -> List<Text> {
 
 fn describe_doubts(found: [Finding]) -> List<Text> {
   found.filter(finding => finding.trend is some(:unclear)).map(finding => {
-    "Unclear: {finding.group.name()} may still be growing, or are too noisy to tell. Try more rounds, or a longer warm-up."
+    "Unclear: {finding.group.name()} may still be growing, or change too much to tell. Try more rounds, or a longer warm-up."
   })
 }
 

@@ -27,8 +27,8 @@ const stretches_for_setbacks = 16
 // There's no pass while the floor loses more than a leak of one in this many rounds would gain.
 const rounds_per_slow_leak = 10
 
-// Nor while it wanders over more than one level for every this many rounds. A pool that happened to
-// shrink by that much would hide most of such a leak.
+// Nor while it wanders or sinks by more than one level for every this many rounds. A pool that
+// shrinks by that much would hide most of such a leak.
 const rounds_per_level_wandered = 25
 
 // How many rounds in a row have to set a record at the very end to be in doubt.
@@ -284,8 +284,8 @@ fn keeps_its_pace(counts: [Size]) -> Bool {
   2 * 6 * over_one_eighth >= over_six_eighths
 }
 
-// Signs of growth that are too weak to call a leak but too strong to pass, or noise that could hide
-// it.
+// Signs of growth that are too weak to call a leak but too strong to pass, or noise or shrinking
+// that could hide it.
 fn may_be_growing(counts: [Size]) -> Bool {
   require counts.size >= min_rounds
 
@@ -294,6 +294,7 @@ fn may_be_growing(counts: [Size]) -> Bool {
   counts.is_sorted()
     or setbacks(counts) > counts.size / rounds_per_slow_leak
     or wandering(counts) > counts.size / rounds_per_level_wandered
+    or -overall_gain(counts) > counts.size / rounds_per_level_wandered
     or floor_rises_each_quarter(counts)
     or seems_higher(counts[third..], than: counts[..third])
     or seems_higher(counts[fourth..], than: counts[third..fourth])

@@ -16,7 +16,8 @@ fn noisy_runs(rounds: Size, noise: Noise, count_at: fn(Int) -> Int) -> List<Tren
 
 expect judge(series(24, _ => 0)) == :steady
 expect judge(series(24, round => 2 * round)) == :leaking
-expect judge(series(80, round => 100 - round)) == :steady
+expect judge(series(80, round => 100 - round)) == :unclear
+expect judge(series(80, round => max(40 - round, 0))) == :steady
 
 test "a pool is never a leak, if it's full before the last quarter" {
   full_at = each(0..=60)

@@ -281,8 +281,11 @@ test "through a whole run, a leak shows once a pool in its folder has shrunk, at
     List.filled_by(801, round => Size(max(pool - closed * round / 10, 0) + leaked * round / 10))
 
   // At the same pace, the count is that of a pool that holds steady.
-  if closed != leaked { expect course_of(counts).0 != :pass }
-  if closed != leaked and 40 * closed >= pool { expect course_of(counts).0 == :leak }
+  if closed == leaked { return }
+  expect course_of(counts).0 != :pass
+
+  // It shows if the pool is empty by round 160, where the last warm-up ends.
+  if 16 * closed >= pool { expect course_of(counts).0 == :leak }
 }
 
 test "through a whole run, a pool that shrinks and then holds steady passes" {
