@@ -1,8 +1,17 @@
 #!/bin/sh
-# The first round waits until a client can reach the server.
+# The first round begins once a client can reach the server: no sooner, and with no timeout.
 set -e
 . "$(dirname "$0")/support/helpers.sh"
 
-# This server binds its socket a second before it listens.
-run 3 -s "$server slow_start" -w "$client" -n 1
-says "^Counted 1 round"
+# The server's errors go to a named pipe, which is no way in.
+mkfifo log
+exec 3<>log
+
+for way in stream seqpacket dgram fifo; do
+  for ready in "" "--ready door"; do
+    rm -f door reachable
+    run 3 -s "exec python3 -S '$support/slow_starter.py' $way 2>log" -w "test -e reachable" -n 1 $ready
+    says "^Counted 1 round"
+    [ ! -s errors ] || fail "a warning, for $way $ready"
+  done
+done

@@ -102,9 +102,6 @@ listener = socket.socket(socket.AF_UNIX)
 if os.path.exists("app.sock"):
     os.unlink("app.sock")
 listener.bind(os.path.abspath("app.sock"))
-if habits[:1] == ["slow_start"]:
-    time.sleep(1)
-    habits = habits[1:]
 listener.listen()
 if habits[:1] == ["detached"]:
     detach()
