@@ -49,6 +49,8 @@
 - A socket that was at the `--ready` path before the server started doesn't count, but an old named
   pipe does. If nothing appears there by `--start-timeout`, there's no pass. Without `--ready`, the
   rounds begin then anyway, with a warning.
+- A server isn't ready while it has a socket that's bound to a file but isn't listening. If that lasts
+  until `--start-timeout`, the rounds begin with a warning.
 - A round lasts until all of the workload's processes have exited, even those in the background, but
   only the shell's exit code counts.
 - Both commands get no input. Their output is discarded, and their errors go to standard error.

@@ -32,10 +32,20 @@ pub fn Group.name(self) -> Text {
 pub type FileType = folder | pipe | device | other
 
 // An entry of /proc/PID/fd.
-pub data Link { number: Size, target: Text, file_type: FileType = :other }
+pub data Link {
+  number: Size,
+  target: Text,
+  file_type: FileType = :other,
+  is_write_only: Bool = false,
+}
 
 // `path` is what a Unix socket, or the listener that accepted it, is bound to. It may be empty.
-pub data Socket { kind: Kind, path: Text = "" }
+pub data Socket { kind: Kind, path: Text = "", role: Role = :other }
+
+// A client can reach the server through an endpoint, which is a named pipe that it reads, or a
+// named Unix socket that's listening or takes datagrams. A future one has its file, but isn't
+// listening yet.
+pub type Role = endpoint | future_endpoint | other
 
 // `sockets` has the sockets that the kernel lists, by inode.
 pub fn group_of(link: Link, sockets: Map<Int, Socket>) -> Group {
@@ -49,10 +59,13 @@ pub fn group_of(link: Link, sockets: Map<Int, Socket>) -> Group {
   Group { kind: kind_of_object(link.target) }
 }
 
-// Whether it's a named pipe, or a Unix socket that has a name.
-pub fn is_endpoint(link: Link, sockets: Map<Int, Socket>) -> Bool {
-  inode = socket_inode(link.target) else return group_of(link, sockets).kind is :named_pipe
-  sockets.get(inode) is some(socket) and not socket.path.is_empty()
+pub fn role_of(link: Link, sockets: Map<Int, Socket>) -> Role {
+  if socket_inode(link.target) is some(inode) { return sockets.get(inode)?.role else :other }
+  if group_of(link, sockets).kind is :named_pipe and not link.is_write_only {
+    :endpoint
+  } else {
+    :other
+  }
 }
 
 pub fn socket_inode(target: Str) -> Int? {

@@ -1,7 +1,7 @@
 const sockets = Map.of_pairs([
-  (1, Socket { kind: :unix_socket, path: "/run/app/api.sock" }),
+  (1, Socket { kind: :unix_socket, path: "/run/app/api.sock", role: :endpoint }),
   (2, Socket { kind: :unix_socket }),
-  (3, Socket { kind: :unix_socket, path: "@/tmp/bus" }),
+  (3, Socket { kind: :unix_socket, path: "@/tmp/bus", role: :endpoint }),
   (4, Socket { kind: :unix_socket, path: "api.sock" }),
   (5, Socket { kind: :tcp_socket }),
 ])
@@ -35,13 +35,15 @@ test "anything else is grouped by its kind alone" {
   expect name_of(each("net:[4026531840]", "anon_inode:[io_uring]", "")) == "other descriptors"
 }
 
-test "only named sockets and named pipes are endpoints" {
+test "only listening sockets, and named pipes that are read, are endpoints" {
   targets: List<Text> = [
     "socket:[1]", "socket:[2]", "socket:[3]", "socket:[5]", "pipe:[9]", "/jobs",
   ]
   expect targets.filter(
-    target => is_endpoint(Link { number: 3, target, file_type: :pipe }, sockets)
+    target => role_of(Link { number: 3, target, file_type: :pipe }, sockets) is :endpoint
   ) == ["socket:[1]", "socket:[3]", "/jobs"]
+  expect role_of(Link { number: 2, target: "/log", file_type: :pipe, is_write_only: true }, sockets)
+    is :other
 }
 
 test "any target has a group" (target: Text, file_type: FileType) {

@@ -1,16 +1,17 @@
 // What the server's processes had open after each round. Round 0 is the baseline, before any work.
 part proofs/history
 
-import ./groups { Group }
+import ./groups { Group, Role }
 
 // A pid can be reused, but not with the same start time.
 pub data ProcessId { pid: Int, start_time: Int }
 
-// `is_endpoint` says whether a client could reach the server through it.
-pub data Descriptor { group: Group, target: Text, is_endpoint: Bool = false }
+pub data Descriptor { group: Group, target: Text, role: Role = :other }
 
 // `limit` is the soft limit on open files. The descriptors are in order of their numbers.
 pub data Holder { id: ProcessId, name: Text, limit: Size, descriptors: List<Descriptor> }
+
+pub fn Holder.has(self, role: Role) -> Bool { @descriptors.any(open => open.role == role) }
 
 // A leak stalls a little short of the limit, since work needs a few descriptors of its own.
 pub fn Holder.is_nearly_full(self) -> Bool { @limit - @descriptors.size < max(8, @limit / 20) }

@@ -21,7 +21,7 @@ pub fn of_processes(pids: [Int]) -> Map<Int, List<Link>> {
 fn run_lister(pids: [Int]) -> List<u8> {
   folders = pids.map(pid => "/proc/{pid}/fd")
   command: Command =
-    "find {exec.any_argument(folders)} -mindepth 1 -maxdepth 1 -printf %p\\0%Y\\0%l\\0"
+    "find {exec.any_argument(folders)} -mindepth 1 -maxdepth 1 -printf %p\\0%Y\\0%m\\0%l\\0"
 
   // Its errors are told apart by their words, so they mustn't be translated.
   options = exec.Start {
@@ -49,7 +49,7 @@ fn is_about_something_gone(complaint: Str) -> Bool {
 
 fn add_listing(edit links: Map<Int, List<Link>>, listing: [u8]) {
   fields = listing.split(0).map(field => system.decode_file_name(field))
-  for entry in fields[..fields.size - 1].chunks(3) {
+  for entry in fields[..fields.size - 1].chunks(4) {
     (pid, link) = parse_entry(entry)
       else fail Unreadable { reason: "find printed something unexpected" }
 
@@ -59,9 +59,17 @@ fn add_listing(edit links: Map<Int, List<Link>>, listing: [u8]) {
 }
 
 fn parse_entry(fields: [Text]) -> (Int, Link)? {
-  [path, letter, target] = fields else return none
+  [path, letter, mode, target] = fields else return none
   ["", "proc", pid, "fd", number] = path.split('/').list() else return none
-  link = Link { number: try Size.of(try number.to_int()), target, file_type: file_type(letter) }
+
+  // A link's own mode says how its descriptor was opened.
+  link = Link {
+    number: try Size.of(try number.to_int()),
+    target,
+    file_type: file_type(letter),
+    is_write_only: mode == "300",
+  }
+
   (try pid.to_int(), link)
 }
 

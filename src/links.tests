@@ -9,18 +9,21 @@ fn lister_prints(output: Str, errors: Str = "", code: Int = 0) {
 }
 
 test "links are sorted out by process" {
-  lister_prints("/proc/7/fd/0|c|/dev/null|/proc/7/fd/4|f|/a\nb|/proc/8/fd/3|p|/run/jobs|")
+  lister_prints(
+    "/proc/7/fd/0|c|700|/dev/null|/proc/7/fd/4|f|700|/a\nb|/proc/8/fd/3|p|300|/run/jobs|"
+  )
   links = of_processes([7, 8, 9])
   expect links.keys() == [7, 8]
   expect links[7] == [
     Link { number: 0, target: "/dev/null", file_type: :device },
     Link { number: 4, target: "/a\nb" },
   ]
-  expect links[8] == [Link { number: 3, target: "/run/jobs", file_type: :pipe }]
+  expect links[8]
+    == [Link { number: 3, target: "/run/jobs", file_type: :pipe, is_write_only: true }]
 }
 
 test "what closes or exits meanwhile is left out" {
-  lister_prints("/proc/7/fd/4|N||", "find: '/proc/8/fd': No such file or directory\n", code: 1)
+  lister_prints("/proc/7/fd/4|N|700||", "find: '/proc/8/fd': No such file or directory\n", code: 1)
   expect of_processes([7, 8]).is_empty()
 }
 
@@ -35,7 +38,7 @@ test "a listing that failed without a word is refused" {
 }
 
 test "a garbled listing is refused" {
-  lister_prints(each("/proc/7/fd/4|f|", "/etc|f|x|"))
+  lister_prints(each("/proc/7/fd/4|f|700|", "/etc|f|700|x|"))
   expect of_processes([7]) fails Unreadable { .. }
 }
 

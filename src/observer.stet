@@ -45,7 +45,7 @@ fn read_holders(server_pid: Int) -> List<Holder>? {
       Descriptor {
         group: groups.group_of(link, sockets),
         target: link.target,
-        is_endpoint: groups.is_endpoint(link, sockets),
+        role: groups.role_of(link, sockets),
       }
     })
 

@@ -29,7 +29,9 @@ test "the server, its workers and its orphans are read, and nobody else" {
   add_process(15, parent: 12, state: "Z")
   add_process(16, parent: 10)
   Fs.files["/proc/12/net/unix"] = "0: 2 0 0 1 1 77 /run/app.sock\n".bytes
-  set_links("/proc/12/fd/3|s|socket:[77]|/proc/13/fd/3|s|socket:[78]|/proc/14/fd/0|f|/a/b|")
+  set_links(
+    "/proc/12/fd/3|s|700|socket:[77]|/proc/13/fd/3|s|700|socket:[78]|/proc/14/fd/0|f|700|/a/b|"
+  )
 
   :seen(holders) = Observer.look(12) else panic("the server is running")
   expect folders_listed() == ["/proc/12/fd", "/proc/14/fd", "/proc/13/fd"]
@@ -47,7 +49,7 @@ test "a server whose main thread has exited is read through another thread" {
   add_process(12, parent: 11, state: "Z", threads: 2)
   for thread in [12, 19] { Fs.files["/proc/12/task/{thread}/stat"] = [] }
   Fs.files["/proc/19/limits"] = Fs.files["/proc/12/limits"]
-  set_links("/proc/19/fd/0|f|/a/b|")
+  set_links("/proc/19/fd/0|f|700|/a/b|")
   expect Observer.look(12) is :seen([holder])
     and holder.id.pid == 12
     and holder.descriptors.size == 1

@@ -1,5 +1,5 @@
 // Parses the text files of /proc, which proc(5) describes.
-import ./groups { Kind, Socket }
+import ./groups { Kind, Role, Socket }
 import ./history { ProcessId }
 
 // `is_zombie` is about the main thread, which can exit while other threads carry on.
@@ -37,8 +37,20 @@ pub fn add_sockets(edit sockets: Map<Int, Socket>, kind: Kind, table: Str) {
     // This skips the heading, and the rest of a path that has a line break in it.
     inode = fields.get(inode_column)?.to_int() else continue
     path = if kind is :unix_socket { fields[inode_column + 1..].join(" ") } else { "" }
-    sockets[inode] = Socket { kind, path }
+    sockets[inode] = Socket {
+      kind,
+      path,
+      role: socket_role(path, flags: fields[3], style: fields[4], state: fields[5]),
+    }
   }
+}
+
+// A socket with an abstract name, which begins with @, may be a lock that will never listen.
+fn socket_role(path: Str, flags: Str, style: Str, state: Str) -> Role {
+  (listening, datagrams, unconnected) = ("00010000", "0002", "01")
+  if path.is_empty() { return :other }
+  if flags == listening or style == datagrams { return :endpoint }
+  if state == unconnected and not path.starts_with("@") { :future_endpoint } else { :other }
 }
 
 // Returns the processes below `ancestor`, at any depth.

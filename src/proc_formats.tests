@@ -34,9 +34,24 @@ test "sockets are read from both kinds of table" {
   add_sockets(edit sockets, :tcp_socket, tcp)
   expect sockets == Map.of_pairs([
     (2230, Socket { kind: :unix_socket }),
-    (13066, Socket { kind: :unix_socket, path: "/run/my app/s" }),
+    (13066, Socket { kind: :unix_socket, path: "/run/my app/s", role: :endpoint }),
     (3124, Socket { kind: :tcp_socket }),
   ])
+}
+
+test "a named socket is an endpoint once a client can reach it" {
+  (columns, role) = each(
+    ("00010000 0001 01 7 /run/s", Role.endpoint),
+    ("00010000 0005 01 7 @name", Role.endpoint),
+    ("00000000 0002 01 7 /run/s", Role.endpoint),
+    ("00000000 0001 01 7 /run/s", Role.future_endpoint),
+    ("00000000 0001 03 7 /run/s", Role.other),
+    ("00000000 0001 01 7 @lock", Role.other),
+    ("00000000 0002 01 7", Role.other),
+  )
+  var sockets = Map<Int, Socket>()
+  add_sockets(edit sockets, :unix_socket, "0: 00000002 00000000 {columns}")
+  expect sockets[7].role == role
 }
 
 type Pid = Int where 0 <= it <= 6

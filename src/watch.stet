@@ -72,26 +72,22 @@ fn wait_until_ready(pid: Int, plan: Plan, ready: Endpoint?) {
 
   deadline = Clock.monotonic() + plan.start_timeout
   while Clock.monotonic() < deadline {
+    // A socket's file appears before it listens, so the look has to come second.
+    has_appeared = ready.map(named => named.has_appeared())
     holders = look(pid, plan)
-    if ready is some(named) {
-      if named.has_appeared() { return }
-    } else if holders.any(holder => holder.descriptors.any(open => open.is_endpoint)) {
-      return
-    }
-
+    has_endpoint = has_appeared else holders.any(holder => holder.has(:endpoint))
+    if has_endpoint and not holders.any(holder => holder.has(:future_endpoint)) { return }
     pause(poll_interval)
   }
 
-  if ready is some(named) {
+  if ready is some(named) and not named.has_appeared() {
     fail Stop.never_ready(
       "no new socket or named pipe at {named.path.display()} after {plan.start_timeout}"
     )
   }
 
   // A server that's waiting to open its named pipe has no descriptor for it yet.
-  Log.line(
-    "fdwatch: the server has no Unix socket or named pipe open. Going on anyway (see --ready)"
-  )
+  Log.line("fdwatch: the server doesn't seem to be listening yet. Going on anyway (see --ready)")
 }
 
 fn run_rounds(edit run: Run, server: exec.Child, pid: Int, plan: Plan) {

@@ -30,7 +30,7 @@ FakeProc is Observer {
 }
 
 fn holding(count: Int) -> Observer.look {
-  :seen([process(1, files("/a", count).map(open => Descriptor { ..open, is_endpoint: true }))])
+  :seen([process(1, files("/a", count).map(open => Descriptor { ..open, role: :endpoint }))])
 }
 
 with Exec, Scripts = FakeExec.new(),
@@ -120,6 +120,16 @@ test "the first round waits for the server to open an endpoint" {
   set_commands(Script {})
   for _ in 0..100 { Observer.look.answer_next(holding(0)) }
   expect watch(plan).history.baseline[0].descriptors.size == 3
+}
+
+test "a socket that never listens only delays the first round" {
+  set_commands()
+  bound = files("/a", 2).map(open => Descriptor { ..open, role: :future_endpoint })
+  for _ in 0..200 { Observer.look.answer_next(:seen([process(1, bound)])) }
+  ready = each(none, some(Endpoint.before_start("requests")))
+  file_details.make_pipe("requests", 0o600)
+  run = watch(plan, ready)
+  expect run.stop is none and run.history.baseline[0].descriptors.size == 3
 }
 
 test "the first round waits for the named pipe that the user gave" {
