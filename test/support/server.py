@@ -75,6 +75,12 @@ def crash(request):
         os.kill(os.getpid(), signal.SIGKILL)
 
 
+def orphan(request):
+    """The first process dies, and leaves a worker to answer."""
+    if request == 5 and os.fork():
+        os.kill(os.getpid(), signal.SIGKILL)
+
+
 def serve(listener, habits):
     for request in range(1, 1_000_000):
         with listener.accept()[0] as client:
