@@ -1,7 +1,25 @@
 #!/bin/sh
-# The server's death is reported even if the shell that runs it carries on.
+# However the shell line runs the server, its death is reported, and a worker's isn't taken for it.
 set -e
 . "$(dirname "$0")/support/helpers.sh"
 
-run 3 -s "${server#exec} orphan | tee log" -w "$client" -n 30
-says "the server died"
+# A client that comes as its worker dies may have to try again.
+patient_client="$client || $client"
+
+for line in 'SERVER' 'exec SERVER' 'SERVER | tee log' '(SERVER; true) | cat' 'SERVER; sleep 600' \
+  'SERVER & sleep 600' 'while :; do SERVER; done'; do
+  before="${line%SERVER*}${server#exec}"
+  after=${line#*SERVER}
+  for death in orphan early_crash; do
+    run 3 -s "$before $death $after" -w "$client" -n 6
+    says "the server died"
+  done
+
+  run 3 -s "$before supervised early_crash $after" -w "$patient_client" -n 6
+  says "^Counted 6 rounds"
+  says "^1 process of the server's ended"
+done
+
+# Here the shell is the server, and what it runs only inherits its named pipe.
+run 3 -s 'mkfifo requests; exec 3<>requests; sleep 0.5; cat <&3' -w 'sleep 0.2; echo >requests' -n 6
+says "^Counted 6 rounds"

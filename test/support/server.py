@@ -81,6 +81,11 @@ def orphan(request):
         os.kill(os.getpid(), signal.SIGKILL)
 
 
+def early_crash(request):
+    if request == 5:
+        os.kill(os.getpid(), signal.SIGKILL)
+
+
 def serve(listener, habits):
     for request in range(1, 1_000_000):
         with listener.accept()[0] as client:
@@ -102,6 +107,13 @@ def detach():
     signal.alarm(600)
 
 
+def supervise():
+    """Returns in a worker, and in a new one whenever that ends."""
+    while os.fork():
+        os.wait()
+    signal.alarm(600)
+
+
 signal.alarm(600)  # It stops by itself, even if the program under test fails to stop it.
 habits = sys.argv[1:]
 listener = socket.socket(socket.AF_UNIX)
@@ -111,5 +123,8 @@ listener.bind(os.path.abspath("app.sock"))
 listener.listen()
 if habits[:1] == ["detached"]:
     detach()
+    habits = habits[1:]
+if habits[:1] == ["supervised"]:
+    supervise()
     habits = habits[1:]
 serve(listener, habits)
