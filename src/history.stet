@@ -8,8 +8,15 @@ pub data ProcessId { pid: Int, start_time: Int }
 
 pub data Descriptor { group: Group, target: Text, role: Role = :other }
 
-// `limit` is the soft limit on open files. The descriptors are in order of their numbers.
-pub data Holder { id: ProcessId, name: Text, limit: Size, descriptors: List<Descriptor> }
+// `parent` is a pid, and `limit` is the soft limit on open files. The descriptors are in order of
+// their numbers.
+pub data Holder {
+  id: ProcessId,
+  name: Text,
+  parent: Int,
+  limit: Size,
+  descriptors: List<Descriptor>,
+}
 
 pub fn Holder.has(self, role: Role) -> Bool { @descriptors.any(open => open.role == role) }
 

@@ -8,8 +8,8 @@ import ./links
 import ./proc_formats { Status }
 
 pub port Observer {
-  // `:gone` means that the server itself isn't running, whatever its workers do. `:unreadable` may
-  // pass, as when a worker was halfway through exiting.
+  // A process is seen after its parent. `:gone` means that `server_pid` isn't running, whatever its
+  // workers do. `:unreadable` may pass, as when a worker was halfway through exiting.
   look(server_pid: Int) within 1m -> seen(List<Holder>) | gone | unreadable(Text)
 }
 
@@ -49,7 +49,13 @@ fn read_holders(server_pid: Int) -> List<Holder>? {
       }
     })
 
-    holders.push(Holder { id: process.id, name: process.name, limit, descriptors })
+    holders.push(Holder {
+      id: process.id,
+      name: process.name,
+      parent: process.parent,
+      limit,
+      descriptors,
+    })
   }
 
   // A server that died meanwhile would seem to have given everything back.

@@ -12,7 +12,7 @@ pub fn files(folder: Str, count: Int) -> List<Descriptor> {
 }
 
 pub fn process(pid: Int, descriptors: [Descriptor], limit: Size = 1024) -> Holder {
-  Holder { id: ProcessId { pid, start_time: 1 }, name: "server", limit, descriptors }
+  Holder { id: ProcessId { pid, start_time: 1 }, name: "server", parent: 0, limit, descriptors }
 }
 
 pub fn history_of(rounds: Size, holders_at: fn(Int) -> List<Holder>) -> History {

@@ -4,6 +4,7 @@ import tasks
 import ./commands
 import ./endpoint { Endpoint }
 import ./history { History, Holder }
+import ./listeners
 import ./observer { Observer }
 import ./verdict { Run, Stop }
 
@@ -55,7 +56,7 @@ pub fn watch(plan: Plan, ready: Endpoint? = none) -> Run {
     wait_until_ready(pid, plan, ready)
     run_rounds(edit run, server, pid, plan)
   } catch stop {
-    run.stop = root_cause(stop, server, pid)
+    run.stop = root_cause(stop, server, pid, run.history.baseline)
   }
 
   commands.stop(server)
@@ -129,6 +130,10 @@ fn run_round(edit run: Run, server: exec.Child, pid: Int, plan: Plan) {
 
   run_workload(server, plan)
   reading = read_when_settled(pid, plan)
+  if listeners.has_one_died(pid, run.history.baseline, reading.holders) {
+    fail Stop.server_died(none)
+  }
+
   run.history.add_round(reading.holders)
   if not reading.is_settled { run.unsettled_rounds += 1 }
 
@@ -197,10 +202,12 @@ fn pause(time: Duration) {
 }
 
 // An interruption or the server's death makes other things fail, and is the one to report.
-fn root_cause(stop: Stop, server: exec.Child, pid: Int) -> Stop {
+fn root_cause(stop: Stop, server: exec.Child, pid: Int, baseline: [Holder]) -> Stop {
   if tasks.sleep(time_to_die) is not :woke { return :interrupted }
-  if stop is not :server_died(_) and Observer.look(pid) is not :gone { return stop }
-
-  // Its exit status comes once its workers have been stopped.
-  :server_died(tasks.limit_waits(2 * commands.grace, () => commands.wait(server)))
+  match Observer.look(pid) {
+    // Its exit status comes once its workers have been stopped.
+    :gone => :server_died(tasks.limit_waits(2 * commands.grace, () => commands.wait(server)))
+    :seen(holders) if listeners.has_one_died(pid, baseline, holders) => :server_died(none)
+    else => stop
+  }
 }

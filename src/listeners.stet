@@ -1,0 +1,24 @@
+// Tells the server from the shell that runs it and from its workers. The shell may outlive it, as
+// in `./server | tee log`, and so may a worker that goes on answering.
+import ./history { Holder, ProcessId }
+
+// Whether a process that was the server at the baseline isn't running any more.
+pub fn has_one_died(shell_pid: Int, baseline: [Holder], running: [Holder]) -> Bool {
+  not among(baseline, shell_pid).all(id => running.any(holder => holder.id == id))
+}
+
+// The processes that have an endpoint, and have only shells that don't above them. A parent has to
+// come before its children.
+fn among(holders: [Holder], shell_pid: Int) -> List<ProcessId> {
+  var found = List<ProcessId>(), shells = Set<Int>()
+  for holder in holders {
+    if holder.id.pid != shell_pid and not shells.has(holder.parent) { continue }
+    if holder.has(:endpoint) {
+      found.push(holder.id)
+    } else if holder.name is "sh" | "bash" | "dash" {
+      shells.add(holder.id.pid)
+    }
+  }
+
+  found
+}
