@@ -39,6 +39,12 @@ test "sockets are read from both kinds of table" {
   ])
 }
 
+test "a socket's folder keeps both of its spaces" {
+  var sockets = Map<Int, Socket>()
+  add_sockets(edit sockets, :unix_socket, "0: 00000002 00000000 00010000 0001 01     7 /a  b/s\n")
+  expect sockets[7].path == "/a  b/s"
+}
+
 test "a named socket is an endpoint once a client can reach it" {
   (columns, role) = each(
     ("00010000 0001 01 7 /run/s", Role.endpoint),
