@@ -45,6 +45,14 @@ test "a socket's folder keeps both of its spaces" {
   expect sockets[7].path == "/a  b/s"
 }
 
+test "a socket's path is read as it is, up to any line break" (inode: u32, name: Text) {
+  path = "/{name.replace("\n", " ")}/s"
+  var sockets = Map<Int, Socket>()
+  line = "0: 00000002 00000000 00010000 0001 01 {"{inode}".pad_start(5)} {path}\n"
+  add_sockets(edit sockets, :unix_socket, line)
+  expect sockets[inode].path == path
+}
+
 test "a named socket is an endpoint once a client can reach it" {
   (columns, role) = each(
     ("00010000 0001 01 7 /run/s", Role.endpoint),
