@@ -36,13 +36,20 @@ pub fn add_sockets(edit sockets: Map<Int, Socket>, kind: Kind, table: Str) {
 
     // This skips the heading, and the rest of a path that has a line break in it.
     inode = fields.get(inode_column)?.to_int() else continue
-    path = if kind is :unix_socket { fields[inode_column + 1..].join(" ") } else { "" }
+    path = if kind is :unix_socket { after_columns(line, inode_column + 1) } else { "" }
     sockets[inode] = Socket {
       kind,
       path,
       role: socket_role(path, flags: fields[3], style: fields[4], state: fields[5]),
     }
   }
+}
+
+// Columns are padded on the left, and one space comes after the last.
+fn after_columns(line: Str, columns: Int) -> Str {
+  var rest = line
+  for _ in 0..columns { rest = rest.trim_start().cut(' ').1 else "" }
+  rest
 }
 
 // A socket with an abstract name, which begins with @, may be a lock that will never listen.
