@@ -6,8 +6,11 @@ set -e
 # A client that comes as its worker dies may have to try again.
 patient_client="$client || $client"
 
+printf '#!/bin/sh\n"$@" | tee log\n' >start
+chmod +x start
+
 for line in 'SERVER' 'exec SERVER' 'SERVER | tee log' '(SERVER; true) | cat' 'SERVER; sleep 600' \
-  'SERVER & sleep 600' 'while :; do SERVER; done'; do
+  'SERVER & sleep 600' 'while :; do SERVER; done' './start SERVER'; do
   before="${line%SERVER*}${server#exec}"
   after=${line#*SERVER}
   for death in orphan early_crash; do
