@@ -27,7 +27,7 @@
 - Workers are all of the server's descendants, even detached ones, and the shell that runs it. A
   descriptor that several of them share counts once for each.
 - The server has died if its shell has ended, or a process that was listening before the first round
-  and has only shells (sh, bash or dash) above it. So a restart loop in the shell line gets no pass.
+  and has only shells above it: sh, bash, dash or their scripts. So a shell's restart loop gets no pass.
 - A worker that exits isn't the server's death. The report says how many did, since they take their
   leaks with them.
 - A group doesn't pass while its floor sinks, or both falls and rises, over more than one level for

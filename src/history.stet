@@ -14,6 +14,7 @@ pub data Holder {
   id: ProcessId,
   name: Text,
   parent: Int,
+  is_shell: Bool = false,
   limit: Size,
   descriptors: List<Descriptor>,
 }

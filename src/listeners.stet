@@ -7,15 +7,15 @@ pub fn has_one_died(shell_pid: Int, baseline: [Holder], running: [Holder]) -> Bo
   not among(baseline, shell_pid).all(id => running.any(holder => holder.id == id))
 }
 
-// The processes that have an endpoint, and have only shells that don't above them. A parent has to
-// come before its children.
+// Goes down from the shell, through any others, to the first processes that have an endpoint. A
+// parent has to come before its children.
 fn among(holders: [Holder], shell_pid: Int) -> List<ProcessId> {
   var found = List<ProcessId>(), shells = Set<Int>()
   for holder in holders {
     if holder.id.pid != shell_pid and not shells.has(holder.parent) { continue }
     if holder.has(:endpoint) {
       found.push(holder.id)
-    } else if holder.name is "sh" | "bash" | "dash" {
+    } else if holder.is_shell {
       shells.add(holder.id.pid)
     }
   }

@@ -7,7 +7,7 @@ fn listeners_in(tree: [(Str, Int, Bool)]) -> List<Int> {
     (name, parent, listens) = tree[index]
     open =
       files("/run", if listens { 1 } else { 0 }).map(file => Descriptor { ..file, role: :endpoint })
-    Holder { ..process(index + 1, open), name, parent }
+    Holder { ..process(index + 1, open), parent, is_shell: name == "sh" }
   })
 
   among(holders, shell_pid: 1).map(id => id.pid)
@@ -17,7 +17,7 @@ test "the server is found below any shells, and its workers and its logger aren'
   expect listeners_in([("app", 0, true), ("app", 1, true)]) == [1]
   expect listeners_in([("sh", 0, false), ("app", 1, true), ("tee", 1, false), ("app", 2, true)])
     == [2]
-  expect listeners_in([("sh", 0, false), ("bash", 1, false), ("app", 2, true)]) == [3]
+  expect listeners_in([("sh", 0, false), ("sh", 1, false), ("app", 2, true)]) == [3]
 }
 
 test "a worker isn't the server, even if it has an endpoint and its parent doesn't" {

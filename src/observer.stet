@@ -53,6 +53,7 @@ fn read_holders(server_pid: Int) -> List<Holder>? {
       id: process.id,
       name: process.name,
       parent: process.parent,
+      is_shell: is_shell(process.id.pid),
       limit,
       descriptors,
     })
@@ -82,6 +83,10 @@ fn status_of(pid: Int) -> Status? {
 fn file_limit(pid: Int) -> Size? {
   // The file is empty once the process has exited.
   proc_formats.parse_file_limit(try read_unless_gone(pid, "/proc/{pid}/limits"))
+}
+
+fn is_shell(pid: Int) -> Bool {
+  read_unless_gone(pid, "/proc/{pid}/cmdline") is some(words) and proc_formats.runs_shell(words)
 }
 
 // A process's descriptors are shown under any of its threads, except one that has exited.

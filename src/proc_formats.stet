@@ -28,6 +28,13 @@ pub fn parse_file_limit(text: Str) -> Size? {
   Size.of(try (try (try rest).words().first()).to_int())
 }
 
+// Reads /proc/PID/cmdline. A script's process has the script's name, but its shell comes first
+// here.
+pub fn runs_shell(command_line: Str) -> Bool {
+  (program, _) = command_line.cut('\0')
+  program.split('/').last() is some("sh" | "bash" | "dash")
+}
+
 // Adds the sockets in a table of /proc/net: unix, or else tcp, udp or their IPv6 forms.
 pub fn add_sockets(edit sockets: Map<Int, Socket>, kind: Kind, table: Str) {
   inode_column = if kind is :unix_socket { 6 } else { 9 }

@@ -10,6 +10,9 @@ test "a status is read whatever the process calls itself" (name: Text) {
 
 expect parse_status(each("", "1 (a) S 0", "x (a) {after_name}")) is none
 
+expect runs_shell(each("/bin/sh\0-c\0app\0", "bash\0./start\0"))
+expect not runs_shell(each("", "/usr/bin/ssh\0", "app\0/bin/sh\0"))
+
 test "the soft limit is read" {
   limits = """
     Max processes             96334                96334                processes
