@@ -4,12 +4,29 @@
 - **How long is warm-up?** The spec doesn't say, and no test can tell a leak from a pool that is still
   filling when the run ends. Warm-up is the first fifth of the rounds unless `--warmup` says otherwise.
 - **How slow a leak has to show?** One that adds nothing in the whole second half of the judged rounds
-  looks just like a file that was opened once, and passes. More rounds find slower leaks.
+  looks just like a file that was opened once, and passes. So does one of 55 files every 55 rounds.
+  More rounds find slower leaks.
+- **How near its limit may a process be, and pass?** Today, with a twentieth free. A server that needs
+  100 descriptors for a request, and hides its errors, leaks until it has 920 of 1,024 and then
+  passes. A wider margin would refuse large pools. And a worker that sandboxes itself with a limit of
+  0 ends every run with no verdict. It could be let off, since it can't open anything.
+- **Should a very fast leak be called one?** 25 a round reaches a limit of 1,024 before there are
+  enough rounds to judge, so the report says that it's running out, and gives no verdict.
+- **Should a forecast follow growth that's too recent to judge?** It doesn't, since that may be a burst
+  or a pool. So a leak that goes from 1 to 30 a round in round 89 is given 570 rounds, and has 19.
+  And 8 a round from round 71, in an unclear group beside a slow leak, is left out: 7,700, and not 95.
+- **Has a round settled if the server hasn't read its request?** Only descriptors are watched. A
+  workload that writes to a named pipe and doesn't wait can finish every round while a slow server is
+  on its first request, and that passes. Waiting for the pipe to empty would mean opening it.
+- **Should sibling folders be judged together, or apart?** A leak of one a round over 256 folders that
+  were all in use at the start gets no verdict. One in `app/cache` is named `app/*` if seven more
+  folders there were first used in warm-up.
 - **Through how much noise?** A pool that shrinks just as fast as a leak grows in its folder hides the
   leak, and no test can rule that out. The aim is that a leak of one in ten rounds doesn't pass, and a
   stricter test would leave more noisy servers with no verdict. README.md has the measured rates.
 - **What if the workload fails?** The spec names only the server's death. A workload that fails or
-  hangs may not have exercised the server, so it ends the run too, with no pass.
+  hangs may not have exercised the server, so it ends the run too, with no pass. But only its shell's
+  exit code counts, so `client & client & wait` can pass though every client failed.
 
 ## Rules that must always hold
 1. A pool that fills during warm-up and then holds steady is never called a leak.
@@ -28,6 +45,7 @@
   descriptor that several of them share counts once for each.
 - The server has died if its shell has ended, or a process that was listening before the first round
   and has only shells above it: sh, bash, dash or their scripts. So a shell's restart loop gets no pass.
+  Any other supervisor is taken for the server, and what it restarts for workers.
 - A worker that exits isn't the server's death. The report says how many did, since they take their
   leaks with them.
 - A group doesn't pass while its floor sinks, or both falls and rises, over more than one level for
