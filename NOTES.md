@@ -1,15 +1,8 @@
 # Notes
 
 ## Open questions about the spec
-- **How long is warm-up?** The spec doesn't say, and no test can tell a leak from a pool that is still
-  filling when the run ends. Warm-up is the first fifth of the rounds unless `--warmup` says otherwise.
-- **How slow a leak has to show?** One that adds nothing in the whole second half of the judged rounds
-  looks just like a file that was opened once, and passes. So does one of 55 files every 55 rounds.
-  More rounds find slower leaks.
-- **How near its limit may a process be, and pass?** Today, with a twentieth free. A server that needs
-  100 descriptors for a request, and hides its errors, leaks until it has 920 of 1,024 and then
-  passes. A wider margin would refuse large pools. And a worker that sandboxes itself with a limit of
-  0 ends every run with no verdict. It could be let off, since it can't open anything.
+- **Is a process whose limit is 0 running out?** A worker that sandboxes itself that way ends every
+  run with no verdict. It could be let off, since it can't open anything.
 - **Should a very fast leak be called one?** 25 a round reaches a limit of 1,024 before there are
   enough rounds to judge, so the report says that it's running out, and gives no verdict.
 - **Should a forecast follow growth that's too recent to judge?** It doesn't, since that may be a burst
@@ -18,15 +11,6 @@
 - **Has a round settled if the server hasn't read its request?** Only descriptors are watched. A
   workload that writes to a named pipe and doesn't wait can finish every round while a slow server is
   on its first request, and that passes. Waiting for the pipe to empty would mean opening it.
-- **Should sibling folders be judged together, or apart?** A leak of one a round over 256 folders that
-  were all in use at the start gets no verdict. One in `app/cache` is named `app/*` if seven more
-  folders there were first used in warm-up.
-- **Through how much noise?** A pool that shrinks just as fast as a leak grows in its folder hides the
-  leak, and no test can rule that out. The aim is that a leak of one in ten rounds doesn't pass, and a
-  stricter test would leave more noisy servers with no verdict. README.md has the measured rates.
-- **What if the workload fails?** The spec names only the server's death. A workload that fails or
-  hangs may not have exercised the server, so it ends the run too, with no pass. But only its shell's
-  exit code counts, so `client & client & wait` can pass though every client failed.
 
 ## Rules that must always hold
 1. A pool that fills during warm-up and then holds steady is never called a leak.
@@ -38,9 +22,17 @@
 6. A forecast is about the process that holds the leak, and that process's own limit.
 
 ## Other rules that a user would notice
+- Warm-up is the first fifth of the rounds, unless `--warmup` says otherwise. A pool that's still
+  filling when the run ends can't be told from a leak.
+- A leak that adds nothing in the second half of the judged rounds looks like a file that was opened
+  once, and passes. So does one of 55 files every 55 rounds. More rounds find slower leaks.
+- Noise is weighed with the aim that a leak of one in ten rounds doesn't pass. A pool that shrinks just
+  as fast as a leak grows in its folder hides the leak.
+- A workload that fails or hangs ends the run with no pass, since it may not have exercised the server.
 - A leak that was established before the run was cut short is still reported, with exit code 1.
 - The run ends with no pass when a process has fewer than 8 descriptors free, or fewer than a
-  twentieth of its limit. A leak would level off there, and look like a pool.
+  twentieth of its limit. A leak would level off there, and look like a pool. One that stalls short of
+  that margin, as at 920 of 1,024, can pass, since a wider margin would refuse large pools.
 - Workers are all of the server's descendants, even detached ones, and the shell that runs it. A
   descriptor that several of them share counts once for each.
 - The server has died if its shell has ended, or a process that was listening before the first round
@@ -60,7 +52,8 @@
 - A forecast names the first to run out of the processes in which the group is leaking by itself. One
   in which it's only unclear is named just if there are none of those.
 - Eight or more subfolders of one folder, which hold the same kind of descriptor and weren't in use
-  before the first round, are one group, such as `/tmp/*`.
+  before the first round, are one group, such as `/tmp/*`, even if just one of them leaks. Folders that
+  were in use by then are judged apart, so a leak that's spread over 256 of them may get no verdict.
 - A Unix socket is grouped by the folder that it, or its listener, is bound in. A socket that isn't
   in the kernel's tables for Unix, TCP or UDP is among the "other sockets".
 - A file whose name really ends in " (deleted)" is taken for a deleted one.
