@@ -1,6 +1,7 @@
 # Helpers for the scripts in test/, which start in an empty folder.
 support=$(cd "$(dirname "$0")/support" && pwd)
 server="exec python3 -S '$support/server.py'"
+pipe_server="rm -f in.pipe; exec python3 -S '$support/pipe_server.py'"
 client="python3 -S '$support/client.py'"
 here=$(pwd -P)
 
