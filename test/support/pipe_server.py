@@ -4,6 +4,7 @@ Usage: pipe_server.py WAY HABIT...    WAY is how it reads. It runs each habit on
 """
 import os
 import signal
+import socket
 import sys
 import time
 
@@ -19,6 +20,50 @@ def reopened():
         with open("in.pipe", "rb") as pipe:
             line = pipe.read()
         yield line
+
+
+def opened_late():
+    """It has no descriptor for the pipe until the first request comes."""
+    pipe = open("in.pipe", "rb")
+    os.open("in.pipe", os.O_WRONLY)
+    yield from pipe
+
+
+def polled():
+    pipe = open(os.open("in.pipe", os.O_RDONLY | os.O_NONBLOCK), "rb", buffering=0)
+    while True:
+        time.sleep(0.05)
+        if line := pipe.read(3):
+            yield line
+
+
+def in_worker():
+    """The parent has the pipe too, and never reads it."""
+    pipe = os.open("in.pipe", os.O_RDWR)
+    if os.fork():
+        os.wait()
+        return
+    signal.alarm(600)
+    while True:
+        yield os.read(pipe, 3)
+
+
+def beside_busy_worker():
+    """Another process, which doesn't have the pipe, keeps reading something else."""
+    if os.fork():
+        yield from kept_open()
+    signal.alarm(600)
+    zeros = os.open("/dev/zero", os.O_RDONLY)
+    while os.read(zeros, 1):
+        time.sleep(0.005)
+
+
+def beside_idle_doors():
+    """It also has a socket and a second pipe, where nothing ever comes."""
+    os.mkfifo(f"idle-{os.getpid()}.pipe")
+    os.open(f"idle-{os.getpid()}.pipe", os.O_RDWR)
+    with socket.create_server(f"idle-{os.getpid()}.sock", family=socket.AF_UNIX):
+        yield from kept_open()
 
 
 def leak(request):

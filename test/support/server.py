@@ -70,6 +70,10 @@ def everything(request):
     ])
 
 
+def log(request):
+    os.write(2, b"served\n")
+
+
 def crash(request):
     if request == 35:
         os.kill(os.getpid(), signal.SIGKILL)
