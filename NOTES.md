@@ -8,9 +8,6 @@
 - **Should a forecast follow growth that's too recent to judge?** It doesn't, since that may be a burst
   or a pool. So a leak that goes from 1 to 30 a round in round 89 is given 570 rounds, and has 19.
   And 8 a round from round 71, in an unclear group beside a slow leak, is left out: 7,700, and not 95.
-- **Has a round settled if the server hasn't read its request?** Only descriptors are watched. A
-  workload that writes to a named pipe and doesn't wait can finish every round while a slow server is
-  on its first request, and that passes. Waiting for the pipe to empty would mean opening it.
 
 ## Rules that must always hold
 1. A pool that fills during warm-up and then holds steady is never called a leak.
@@ -20,6 +17,7 @@
 4. Every descriptor of the server and its workers is counted, in exactly one group, and nobody else's is.
 5. Everything that the program started is stopped at the end, even after an interruption.
 6. A forecast is about the process that holds the leak, and that process's own limit.
+7. Watching never takes or changes a request.
 
 ## Other rules that a user would notice
 - Warm-up is the first fifth of the rounds, unless `--warmup` says otherwise. A pool that's still
@@ -58,7 +56,8 @@
   in the kernel's tables for Unix, TCP or UDP is among the "other sockets".
 - A file whose name really ends in " (deleted)" is taken for a deleted one.
 - A round that hasn't settled by `--settle-timeout` is counted as it stands, and the report says how
-  many were. Descriptors that stay unreadable for that long end the run with no pass.
+  many were. But a request that stays unread for that long, or descriptors that stay unreadable, end
+  the run with no pass, and that round isn't counted.
 - A socket that was at the `--ready` path before the server started doesn't count, but an old named
   pipe does. If nothing appears there by `--start-timeout`, there's no pass. Without `--ready`, the
   rounds begin then anyway, with a warning.

@@ -61,11 +61,11 @@ pub fn group_of(link: Link, sockets: Map<Int, Socket>) -> Group {
 
 pub fn role_of(link: Link, sockets: Map<Int, Socket>) -> Role {
   if socket_inode(link.target) is some(inode) { return sockets.get(inode)?.role else :other }
-  if group_of(link, sockets).kind is :named_pipe and not link.is_write_only {
-    :endpoint
-  } else {
-    :other
-  }
+  if link.reads_named_pipe() { :endpoint } else { :other }
+}
+
+pub fn Link.reads_named_pipe(self) -> Bool {
+  @file_type is :pipe and @target.starts_with("/") and not @is_write_only
 }
 
 pub fn socket_inode(target: Str) -> Int? {

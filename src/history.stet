@@ -8,8 +8,18 @@ pub data ProcessId { pid: Int, start_time: Int }
 
 pub data Descriptor { group: Group, target: Text, role: Role = :other }
 
+// All that a process has read and written so far, from any file.
+pub data IoCounts { bytes_read: Int, bytes_written: Int }
+
+// The latest write to a named pipe, where its times don't show a read since.
+pub data PipeWrite { pipe: Text, time: Timestamp }
+
+// Whole seconds, and then the ten digits that find prints after the point.
+pub type Timestamp = (Int, Int)
+
 // `parent` is a pid, and `limit` is the soft limit on open files. The descriptors are in order of
-// their numbers.
+// their numbers. `io_counts` is none if the kernel doesn't keep them. `pipe_writes` is about the
+// named pipes that it has open to read.
 pub data Holder {
   id: ProcessId,
   name: Text,
@@ -17,9 +27,28 @@ pub data Holder {
   is_shell: Bool = false,
   limit: Size,
   descriptors: List<Descriptor>,
+  io_counts: IoCounts? = none,
+  pipe_writes: List<PipeWrite> = [],
+}
+
+// Whether nothing has changed, apart from what has been read and written.
+pub fn Holder.holds_same_as(self, other: Holder) -> Bool {
+  (@id, @parent, @is_shell, @limit) == (other.id, other.parent, other.is_shell, other.limit)
+    and @name == other.name
+    and @descriptors == other.descriptors
 }
 
 pub fn Holder.has(self, role: Role) -> Bool { @descriptors.any(open => open.role == role) }
+
+pub fn Holder.can_read(self, pipe: Str) -> Bool {
+  @descriptors.any(open => open.role is :endpoint and open.target == pipe)
+}
+
+pub fn Holder.has_socket(self) -> Bool {
+  @descriptors.any(
+    open => open.group.kind is :unix_socket | :tcp_socket | :udp_socket | :other_socket
+  )
+}
 
 // A leak stalls a little short of the limit, since work needs a few descriptors of its own.
 pub fn Holder.is_nearly_full(self) -> Bool { @limit - @descriptors.size < max(8, @limit / 20) }

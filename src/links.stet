@@ -5,24 +5,62 @@
 import exec
 import system
 import ./groups { FileType, Link }
+import ./history { Timestamp }
 
 pub data Unreadable { reason: Text }
 
 // This keeps a command line far below the system's limit.
-const pids_per_run = 1000
+const paths_per_run = 1000
 
 // Returns the links of each process, in order of their numbers. One that has exited has none.
 pub fn of_processes(pids: [Int]) -> Map<Int, List<Link>> {
   var links = Map<Int, List<Link>>()
-  for some_pids in pids.chunks(pids_per_run) { add_listing(edit links, run_lister(some_pids)) }
+  for some_pids in pids.chunks(paths_per_run) {
+    folders = some_pids.map(pid => "/proc/{pid}/fd")
+    command: Command =
+      "find {exec.any_argument(folders)} -mindepth 1 -maxdepth 1 -printf %p\\0%Y\\0%m\\0%l\\0"
+    add_listing(edit links, run_find(command))
+  }
+
   links
 }
 
-fn run_lister(pids: [Int]) -> List<u8> {
-  folders = pids.map(pid => "/proc/{pid}/fd")
-  command: Command =
-    "find {exec.any_argument(folders)} -mindepth 1 -maxdepth 1 -printf %p\\0%Y\\0%m\\0%l\\0"
+// For each named pipe that's open to read, returns when it was last written to, unless its times
+// show a read since. The pipes aren't opened.
+pub fn pipe_write_times(open: Map<Int, List<Link>>) -> Map<Text, Timestamp> {
+  var pipe_at = Map<Text, Text>()
+  for pid, held in open {
+    for link in held {
+      if link.reads_named_pipe() { pipe_at["/proc/{pid}/fd/{link.number}"] = link.target }
+    }
+  }
 
+  var times = Map<Text, Timestamp>()
+  for paths in pipe_at.keys().chunks(paths_per_run) {
+    command: Command =
+      "find -H {exec.any_argument(paths)} -maxdepth 0 -type p -printf %p,%T@,%A@\\n"
+    for line in run_find(command).utf8_lossy().lines() {
+      (pipe, modified, accessed) = parse_times(line, pipe_at) else fail garbled()
+      if modified > accessed { times[pipe] = modified }
+    }
+  }
+
+  times
+}
+
+fn parse_times(line: Str, pipe_at: Map<Text, Text>) -> (Text, Timestamp, Timestamp)? {
+  [path, modified, accessed] = line.split(',').list() else return none
+  (try pipe_at.get(path), try parse_timestamp(modified), try parse_timestamp(accessed))
+}
+
+fn parse_timestamp(text: Str) -> Timestamp? {
+  (seconds, fraction) = text.cut('.')
+  (try seconds.to_int(), try fraction?.to_int())
+}
+
+fn garbled() -> Unreadable { Unreadable { reason: "find printed something unexpected" } }
+
+fn run_find(command: Command) -> List<u8> {
   // Its errors are told apart by their words, so they mustn't be translated.
   options = exec.Start {
     settings: [exec.EnvVar { name: "LC_ALL", value: "C" }],
@@ -50,8 +88,7 @@ fn is_about_something_gone(complaint: Str) -> Bool {
 fn add_listing(edit links: Map<Int, List<Link>>, listing: [u8]) {
   fields = listing.split(0).map(field => system.decode_file_name(field))
   for entry in fields[..fields.size - 1].chunks(4) {
-    (pid, link) = parse_entry(entry)
-      else fail Unreadable { reason: "find printed something unexpected" }
+    (pid, link) = parse_entry(entry) else fail garbled()
 
     // There's no target if the descriptor was closed just after it was listed.
     if not link.target.is_empty() { links.get_or_insert(pid, []).push(link) }

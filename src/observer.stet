@@ -3,7 +3,7 @@ import io
 import system
 import unix
 import ./groups { Kind, Link, Socket }
-import ./history { Descriptor, Holder }
+import ./history { Descriptor, Holder, IoCounts, PipeWrite }
 import ./links
 import ./proc_formats { Status }
 
@@ -38,10 +38,19 @@ fn read_holders(server_pid: Int) -> List<Holder>? {
   thread_ids = family.map(process => live_thread(process))
   open = links.of_processes(thread_ids)
   sockets = read_sockets(server_pid, open)
+
+  // In the other order, a look could see a read and miss its write, which would later seem unread.
+  io_counts = thread_ids.map(id => io_counts_of(id))
+  write_times = links.pipe_write_times(open)
   var holders = List<Holder>()
   for index, process in family {
     limit = file_limit(thread_ids[index]) else continue
-    descriptors = (open.get(thread_ids[index]) else []).map(link => {
+    held = open.get(thread_ids[index]) else []
+    pipe_writes = held.filter(link => link.reads_named_pipe()).filter_map(link => {
+      some(PipeWrite { pipe: link.target, time: try write_times.get(link.target) })
+    })
+
+    descriptors = held.map(link => {
       Descriptor {
         group: groups.group_of(link, sockets),
         target: link.target,
@@ -56,6 +65,8 @@ fn read_holders(server_pid: Int) -> List<Holder>? {
       is_shell: is_shell(process.id.pid),
       limit,
       descriptors,
+      io_counts: io_counts[index],
+      pipe_writes,
     })
   }
 
@@ -83,6 +94,12 @@ fn status_of(pid: Int) -> Status? {
 fn file_limit(pid: Int) -> Size? {
   // The file is empty once the process has exited.
   proc_formats.parse_file_limit(try read_unless_gone(pid, "/proc/{pid}/limits"))
+}
+
+// Only root may read these once a process has begun to exit.
+fn io_counts_of(pid: Int) -> IoCounts? {
+  text = read_unless_gone(pid, "/proc/{pid}/io") catch io.Error { reason: :denied, .. } { none }
+  proc_formats.parse_io_counts(try text)
 }
 
 fn is_shell(pid: Int) -> Bool {

@@ -1,6 +1,6 @@
 // Parses the text files of /proc, which proc(5) describes.
 import ./groups { Kind, Role, Socket }
-import ./history { ProcessId }
+import ./history { IoCounts, ProcessId }
 
 // `is_zombie` is about the main thread, which can exit while other threads carry on.
 pub data Status { id: ProcessId, name: Text, parent: Int, is_zombie: Bool, threads: Int }
@@ -26,6 +26,12 @@ pub fn parse_status(text: Str) -> Status? {
 pub fn parse_file_limit(text: Str) -> Size? {
   (_, rest) = text.cut_text("Max open files")
   Size.of(try (try (try rest).words().first()).to_int())
+}
+
+// Parses /proc/PID/io.
+pub fn parse_io_counts(text: Str) -> IoCounts? {
+  ["rchar:", bytes_read, "wchar:", bytes_written, ..] = text.words().list() else return none
+  IoCounts { bytes_read: try bytes_read.to_int(), bytes_written: try bytes_written.to_int() }
 }
 
 // Reads /proc/PID/cmdline. A script's process has the script's name, but its shell comes first

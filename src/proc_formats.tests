@@ -22,6 +22,11 @@ test "the soft limit is read" {
   expect parse_file_limit("") is none
 }
 
+expect parse_io_counts("rchar: 6976\nwchar: 12\nsyscr: 10\n")
+  == IoCounts { bytes_read: 6976, bytes_written: 12 }
+
+expect parse_io_counts("") is none
+
 test "sockets are read from both kinds of table" {
   unix = """
     Num       RefCount Protocol Flags    Type St Inode Path

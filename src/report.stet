@@ -152,6 +152,7 @@ fn describe_stop(stop: Stop) -> Text {
     :server_died(some(:code(0))) =>
       "the server died (exit code 0). It has to stay in the foreground"
     :server_died(some(exit)) => "the server died ({describe_exit(exit)})"
+    :not_reading => "the server isn't reading its requests"
     :out_of_descriptors(pid, open, limit) => "process {pid} is running out of descriptors ({open.with_commas()} open, of {limit.with_commas()})"
     :workload_failed(exit) => "the workload failed ({describe_exit(exit)})"
     :workload_hung(time_limit) => "the workload was still running after {time_limit}"

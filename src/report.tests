@@ -75,6 +75,7 @@ test "the report says which early stop it was" {
     (Stop.server_died(:code(0)), "the server died (exit code 0). It has to stay in the foreground"),
     (Stop.server_died(:code(3)), "the server died (exit code 3)"),
     (Stop.server_died(:signal(99)), "the server died (killed by signal 99)"),
+    (Stop.not_reading, "the server isn't reading its requests"),
     (
       Stop.out_of_descriptors(7, 1000, 1024),
       "process 7 is running out of descriptors (1,000 open, of 1,024)",

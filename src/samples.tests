@@ -1,7 +1,7 @@
 // Made-up servers, for the tests of several modules.
 import random
 import ./groups { Group }
-import ./history { Descriptor, History, Holder, ProcessId }
+import ./history { Descriptor, History, Holder, IoCounts, PipeWrite, ProcessId }
 
 pub fn open_in(group: Group, count: Int) -> List<Descriptor> {
   List.filled_by(count, i => Descriptor { group, target: "{group.folder}/{i}" })
@@ -13,6 +13,15 @@ pub fn files(folder: Str, count: Int) -> List<Descriptor> {
 
 pub fn process(pid: Int, descriptors: [Descriptor], limit: Size = 1024) -> Holder {
   Holder { id: ProcessId { pid, start_time: 1 }, name: "server", parent: 0, limit, descriptors }
+}
+
+pub fn pipe_reader(pid: Int, written_at: Int, bytes_read: Int, pipe: Str = "/run/in") -> Holder {
+  group = Group { kind: :named_pipe, folder: "/run" }
+  Holder {
+    ..process(pid, [Descriptor { group, target: pipe, role: :endpoint }]),
+    io_counts: IoCounts { bytes_read, bytes_written: 0 },
+    pipe_writes: [PipeWrite { pipe, time: (written_at, 0) }],
+  }
 }
 
 pub fn history_of(rounds: Size, holders_at: fn(Int) -> List<Holder>) -> History {

@@ -10,6 +10,7 @@ pub type Stop =
   | cannot_start(reason: Text)
   | never_ready(reason: Text)
   | server_died(Exit?)
+  | not_reading
   | out_of_descriptors(pid: Int, open: Size, limit: Size)
   | workload_failed(Exit)
   | workload_hung(time_limit: Duration)

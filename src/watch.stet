@@ -6,9 +6,11 @@ import ./endpoint { Endpoint }
 import ./history { History, Holder }
 import ./listeners
 import ./observer { Observer }
+import ./requests
 import ./verdict { Run, Stop }
 
-// A round has settled when two looks that are `settle` apart find the same descriptors.
+// A round has settled when two looks that are `settle` apart find the same descriptors, and
+// neither finds its request unread.
 pub data Plan {
   server: Text,
   workload: Text,
@@ -102,7 +104,7 @@ fn run_rounds(edit run: Run, server: exec.Child, pid: Int, plan: Plan) {
   claim if succeeds { commands.start_workload.calls.size == run.history.rounds }
   claim if succeeds { every_workload_succeeded() }
 
-  run.history = History.new(read_when_settled(pid, plan).holders)
+  run.history = History.new(read_when_settled(pid, plan, _ => false).holders)
   for _ in 0..plan.rounds { run_round(edit run, server, pid, plan) }
 
   // Twice the warm-up leaves a slow pool behind, and twice the rounds bring out a slow leak.
@@ -128,8 +130,13 @@ fn run_round(edit run: Run, server: exec.Child, pid: Int, plan: Plan) {
     last Observer.look returned answer and answer is :seen(seen) and seen == holders
   }
 
+  // A round isn't counted while its request seems unread.
+  claim if succeeds {
+    not requests.is_one_unread(old run.history.latest, run.history.latest)
+  }
+
   run_workload(server, plan)
-  reading = read_when_settled(pid, plan)
+  reading = read_when_settled(pid, plan, now => requests.is_one_unread(run.history.latest, now))
   if listeners.has_one_died(pid, run.history.baseline, reading.holders) {
     fail Stop.server_died(none)
   }
@@ -165,7 +172,7 @@ fn run_workload(server: exec.Child, plan: Plan) {
 }
 
 // If the descriptors are still changing when time is up, the last look is used.
-fn read_when_settled(pid: Int, plan: Plan) -> Reading {
+fn read_when_settled(pid: Int, plan: Plan, has_unread_request: fn([Holder]) -> Bool) -> Reading {
   claim if Observer.look returned :gone { fails Stop.server_died(_) }
 
   deadline = Clock.monotonic() + plan.settle_timeout
@@ -173,10 +180,20 @@ fn read_when_settled(pid: Int, plan: Plan) -> Reading {
   loop {
     pause(plan.settle)
     holders = look(pid, plan)
-    is_settled = holders == previous
-    if is_settled or Clock.monotonic() >= deadline { return Reading { holders, is_settled } }
+    is_late = Clock.monotonic() >= deadline
+    if has_unread_request(holders) {
+      if is_late { fail Stop.not_reading }
+    } else {
+      is_settled = hold_the_same(holders, previous) and not has_unread_request(previous)
+      if is_settled or is_late { return Reading { holders, is_settled } }
+    }
+
     previous = holders
   }
+}
+
+fn hold_the_same(one: [Holder], other: [Holder]) -> Bool {
+  one.size == other.size and every i in 0..one.size { one[i].holds_same_as(other[i]) }
 }
 
 // Tries again for as long as a round may take to settle, since a failure may be a passing one.

@@ -4,7 +4,7 @@ import file_details
 import random
 import system { FakeDisk }
 import ./history { Descriptor }
-import ./samples { Noise, files, process }
+import ./samples { Noise, files, pipe_reader, process }
 import ./trend
 import ./verdict { Verdict }
 
@@ -69,6 +69,39 @@ test "a round that never settles is counted anyway, and noted" {
 
   run = watch(plan)
   expect run.stop is none and run.unsettled_rounds == 1
+}
+
+// Has the next looks see a server that was sent so many requests, has read so many, and holds a
+// file for so many.
+fn set_pipe_looks(looks: Size, sent: Int, taken: Int, held: Int) {
+  var reader = pipe_reader(1, written_at: sent, bytes_read: 3 * taken)
+  reader.descriptors += files("/a", held)
+  for _ in 0..looks { Observer.look.answer_next(:seen([reader])) }
+}
+
+test "a round is counted once its request has been read and handled, however late" {
+  set_commands()
+  set_pipe_looks(3, sent: 0, taken: 0, held: 0)
+  set_pipe_looks(Size(each(0..=18)), sent: 1, taken: 0, held: 0)
+  set_pipe_looks(1, sent: 1, taken: 1, held: 0)
+  set_pipe_looks(2, sent: 1, taken: 1, held: 1)
+  run = watch(Plan { ..plan, rounds: 1 })
+  expect run.stop is none and run.unsettled_rounds == 0 and run.history.totals == [1, 2]
+}
+
+test "a request that's still unread when time is up ends the run" {
+  set_commands()
+  set_pipe_looks(3, sent: 0, taken: 0, held: 0)
+  set_pipe_looks(21, sent: 1, taken: 0, held: 0)
+  run = watch(plan)
+  expect run.stop == Stop.not_reading and run.history.rounds == 0
+}
+
+test "a server that's always reading still settles" {
+  set_commands()
+  for count in 0..5 { set_pipe_looks(1, sent: count, taken: count, held: 0) }
+  run = watch(Plan { ..plan, rounds: 1 })
+  expect run.stop is none and run.unsettled_rounds == 0 and run.history.totals == [1, 1]
 }
 
 test "descriptors that stay unreadable end the run" {
