@@ -11,6 +11,7 @@ import time
 
 held = []
 in_flight = []
+after_answer = []
 random.seed(1)
 
 
@@ -90,12 +91,24 @@ def early_crash(request):
         os.kill(os.getpid(), signal.SIGKILL)
 
 
+def killed_after_ten(request):
+    if request == 10:
+        after_answer.append(lambda: os.kill(os.getpid(), signal.SIGKILL))
+
+
+def retired_after_ten(request):
+    if request == 10:
+        after_answer.append(sys.exit)
+
+
 def serve(listener, habits):
     for request in range(1, 1_000_000):
         with listener.accept()[0] as client:
             for habit in habits:
                 globals()[habit](request)
             client.sendall(b"ok")
+        for action in after_answer:
+            action()
 
 
 def detach():
@@ -120,6 +133,9 @@ def supervise():
 
 signal.alarm(600)  # It stops by itself, even if the program under test fails to stop it.
 habits = sys.argv[1:]
+if habits[:1] == ["restarted"]:  # Unlike with "supervised", only the child has the socket.
+    supervise()
+    habits = habits[1:]
 listener = socket.socket(socket.AF_UNIX)
 if os.path.exists("app.sock"):
     os.unlink("app.sock")
