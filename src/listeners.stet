@@ -7,6 +7,19 @@ pub fn has_one_died(shell_pid: Int, baseline: [Holder], running: [Holder]) -> Bo
   not among(baseline, shell_pid).all(id => running.any(holder => holder.id == id))
 }
 
+// Whether a process that was listening at the baseline is still running, if there were any.
+pub spec fn one_remains(baseline: [Holder], running: [Holder]) -> Bool {
+  if any holder in baseline { listens(holder) } {
+    any listener in baseline {
+      listens(listener) and any holder in running { holder.id == listener.id }
+    }
+  }
+}
+
+pub spec fn listens(holder: Holder) -> Bool {
+  any open in holder.descriptors { open.role is :endpoint }
+}
+
 // Goes down from the shell, through any others, to the first processes that have an endpoint. A
 // parent has to come before its children.
 fn among(holders: [Holder], shell_pid: Int) -> List<ProcessId> {

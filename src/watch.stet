@@ -48,6 +48,11 @@ pub fn watch(plan: Plan, ready: Endpoint? = none) -> Run {
   // Once the server has been seen gone, that's the reason given, unless the user interrupts.
   claim if Observer.look returned :gone { result.stop is some(:server_died(_) | :interrupted) }
 
+  // A run doesn't reach its end once everything that listened at the baseline has ended.
+  claim if result.stop is none {
+    listeners.one_remains(result.history.baseline, result.history.latest)
+  }
+
   // No round of the warm-up that was asked for is judged.
   claim result.warmup >= plan.warmup
 

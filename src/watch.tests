@@ -115,6 +115,49 @@ test "the server's death is reported whenever it comes" {
   expect watch(plan).stop == Stop.server_died(:code(9))
 }
 
+// A supervisor, which doesn't listen, and its children, which do.
+fn supervising(children: [Int]) -> Observer.look {
+  socket = files("/a", 1).map(open => Descriptor { ..open, role: :endpoint })
+  :seen([process(1, [])] + children.map(pid => Holder { ..process(pid, socket), parent: 1 }))
+}
+
+test "the server has died in the round when the last of its first listeners is replaced" {
+  set_commands()
+  (first_ends, second_ends) = (each(1..=4), each(1..=4))
+  Observer.look.answer_next(supervising([2, 3]))
+  for look in 0..2 * min(max(first_ends, second_ends) + 1, 4) {
+    first = if look / 2 < first_ends { 2 } else { 4 }
+    second = if look / 2 < second_ends { 3 } else { 5 }
+    Observer.look.answer_next(supervising([first, second]))
+  }
+
+  run = watch(Plan { ..plan, rounds: 3 })
+  expect run.history.rounds == max(first_ends, second_ends) - 1
+  expect run.stop == if run.history.rounds < 3 { some(Stop.server_died(none)) } else { none }
+}
+
+test "a server that was ready, and is being restarted at the baseline, has died" {
+  set_commands()
+  for answer in [supervising([2]), supervising([]), supervising([])] {
+    Observer.look.answer_next(answer)
+  }
+
+  expect watch(plan).stop == Stop.server_died(none)
+}
+
+test "a workload that fails while the server is being restarted isn't blamed" {
+  set_commands(Script { code: 1 })
+  for _ in 0..3 { Observer.look.answer_next(supervising([2])) }
+  Observer.look.answer_next(supervising([3]))
+  expect watch(plan).stop == Stop.server_died(none)
+}
+
+test "a server that wasn't seen listening hasn't died for that" {
+  set_commands()
+  for _ in 0..202 { Observer.look.answer_next(supervising([])) }
+  expect watch(plan).stop is none
+}
+
 test "a workload that's waiting for a dead server is stopped at once" {
   set_commands(Script { steps: [:sleep(24h)] }, server_life: 1s)
   started = Clock.monotonic()
