@@ -18,6 +18,7 @@
 5. Everything that the program started is stopped at the end, even after an interruption.
 6. A forecast is about the process that holds the leak, and that process's own limit.
 7. Watching never takes or changes a request.
+8. There's no pass once everything that listened before the first round has ended.
 
 ## Other rules that a user would notice
 - Warm-up is the first fifth of the rounds, unless `--warmup` says otherwise. A pool that's still
@@ -35,9 +36,10 @@
   descriptor that several of them share counts once for each.
 - The server has died if its shell has ended, or a process that was listening before the first round
   and has only shells above it: sh, bash, dash or their scripts. So a shell's restart loop gets no pass.
-  Any other supervisor is taken for the server, and what it restarts for workers.
-- A worker that exits isn't the server's death. The report says how many did, since they take their
-  leaks with them.
+- It has also died once all the processes that were listening before the first round have ended. Those
+  are the ones at the last look before that round, or if there are none, when it was found ready.
+- Any other worker that exits isn't the server's death. The report says how many did, since they take
+  their leaks with them.
 - A group doesn't pass while its floor sinks, or both falls and rises, over more than one level for
   every 25 judged rounds, unless it's level for the second half. So a noisy server takes more rounds,
   and so does one whose pool is still shrinking.

@@ -1,10 +1,27 @@
-// Tells the server from the shell that runs it and from its workers. The shell may outlive it, as
-// in `./server | tee log`, and so may a worker that goes on answering.
+// Tells the server from what runs it and from its workers. Its shell may outlive it, as in
+// `./server | tee log`, and so may a supervisor that restarts it, or a worker that goes on
+// answering.
 import ./history { Holder, ProcessId }
 
 // Whether a process that was the server at the baseline isn't running any more.
 pub fn has_one_died(shell_pid: Int, baseline: [Holder], running: [Holder]) -> Bool {
   not among(baseline, shell_pid).all(id => running.any(holder => holder.id == id))
+}
+
+pub fn all_in(holders: [Holder]) -> List<ProcessId> {
+  claim every holder in holders {
+    if listens(holder) { result.has(holder.id) }
+  }
+
+  claim every id in result {
+    any holder in holders { listens(holder) and holder.id == id }
+  }
+
+  holders.filter(holder => holder.has(:endpoint)).map(holder => holder.id)
+}
+
+pub fn have_all_ended(listeners: [ProcessId], running: [Holder]) -> Bool {
+  not listeners.is_empty() and not running.any(holder => listeners.has(holder.id))
 }
 
 // Whether a process that was listening at the baseline is still running, if there were any.

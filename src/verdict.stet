@@ -1,6 +1,6 @@
 // How a run went, and whether that's a pass.
 import ./findings { Finding }
-import ./history { History }
+import ./history { History, ProcessId }
 
 pub type Exit = code(Int) | signal(Int)
 
@@ -17,7 +17,14 @@ pub type Stop =
   | unreadable(reason: Text)
 
 // `unsettled_rounds` is how many rounds were counted while descriptors were still changing.
-pub data Run { history: History, warmup: Size, unsettled_rounds: Size = 0, stop: Stop? = none }
+// `listeners` are the processes that were listening before the first round.
+pub data Run {
+  history: History,
+  warmup: Size,
+  listeners: List<ProcessId> = [],
+  unsettled_rounds: Size = 0,
+  stop: Stop? = none,
+}
 
 pub table Verdict | exit_code: u8 {
   pass            | 0

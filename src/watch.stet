@@ -3,7 +3,7 @@ import exec
 import tasks
 import ./commands
 import ./endpoint { Endpoint }
-import ./history { History, Holder }
+import ./history { History, Holder, ProcessId }
 import ./listeners
 import ./observer { Observer }
 import ./requests
@@ -60,10 +60,10 @@ pub fn watch(plan: Plan, ready: Endpoint? = none) -> Run {
   server = commands.start_server(plan.server) catch stop { return Run { ..run, stop } }
   pid = Exec.pid(server)
   {
-    wait_until_ready(pid, plan, ready)
+    run.listeners = wait_until_ready(pid, plan, ready)
     run_rounds(edit run, server, pid, plan)
   } catch stop {
-    run.stop = root_cause(stop, server, pid, run.history.baseline)
+    run.stop = root_cause(stop, server, pid, run)
   }
 
   commands.stop(server)
@@ -75,16 +75,19 @@ spec fn every_workload_succeeded() -> Bool {
     and every commands.wait(_) returned exit { exit is some(:code(0)) }
 }
 
-fn wait_until_ready(pid: Int, plan: Plan, ready: Endpoint?) {
+// Returns the processes that were listening when it stopped waiting.
+fn wait_until_ready(pid: Int, plan: Plan, ready: Endpoint?) -> List<ProcessId> {
   claim if Observer.look returned :gone { fails Stop.server_died(_) }
 
   deadline = Clock.monotonic() + plan.start_timeout
+  var listening = List<ProcessId>()
   while Clock.monotonic() < deadline {
     // A socket's file appears before it listens, so the look has to come second.
     has_appeared = ready.map(named => named.has_appeared())
     holders = look(pid, plan)
-    has_endpoint = has_appeared else holders.any(holder => holder.has(:endpoint))
-    if has_endpoint and not holders.any(holder => holder.has(:future_endpoint)) { return }
+    listening = listeners.all_in(holders)
+    has_endpoint = has_appeared else (not listening.is_empty())
+    if has_endpoint and not holders.any(holder => holder.has(:future_endpoint)) { return listening }
     pause(poll_interval)
   }
 
@@ -96,6 +99,7 @@ fn wait_until_ready(pid: Int, plan: Plan, ready: Endpoint?) {
 
   // A server that's waiting to open its named pipe has no descriptor for it yet.
   Log.line("fdwatch: the server doesn't seem to be listening yet. Going on anyway (see --ready)")
+  listening
 }
 
 fn run_rounds(edit run: Run, server: exec.Child, pid: Int, plan: Plan) {
@@ -108,8 +112,16 @@ fn run_rounds(edit run: Run, server: exec.Child, pid: Int, plan: Plan) {
 
   claim if succeeds { commands.start_workload.calls.size == run.history.rounds }
   claim if succeeds { every_workload_succeeded() }
+  claim if succeeds {
+    listeners.one_remains(run.history.baseline, run.history.latest)
+  }
 
   run.history = History.new(read_when_settled(pid, plan, _ => false).holders)
+
+  // Those that were found ready stand if nothing listens now, as in the middle of a restart.
+  listening = listeners.all_in(run.history.baseline)
+  if not listening.is_empty() { run.listeners = listening }
+
   for _ in 0..plan.rounds { run_round(edit run, server, pid, plan) }
 
   // Twice the warm-up leaves a slow pool behind, and twice the rounds bring out a slow leak.
@@ -124,6 +136,11 @@ fn run_rounds(edit run: Run, server: exec.Child, pid: Int, plan: Plan) {
 fn run_round(edit run: Run, server: exec.Child, pid: Int, plan: Plan) {
   claim if Observer.look returned :gone { fails Stop.server_died(_) }
   claim run.warmup == old run.warmup
+  claim run.listeners == old run.listeners and run.history.baseline == old run.history.baseline
+  claim if succeeds {
+    not listeners.have_all_ended(run.listeners, run.history.latest)
+  }
+
   claim if succeeds { run.history.rounds == old run.history.rounds + 1 }
   claim if succeeds {
     commands.start_workload.calls.size == 1 and every_workload_succeeded()
@@ -142,9 +159,7 @@ fn run_round(edit run: Run, server: exec.Child, pid: Int, plan: Plan) {
 
   run_workload(server, plan)
   reading = read_when_settled(pid, plan, now => requests.is_one_unread(run.history.latest, now))
-  if listeners.has_one_died(pid, run.history.baseline, reading.holders) {
-    fail Stop.server_died(none)
-  }
+  if has_server_died(run, pid, reading.holders) { fail Stop.server_died(none) }
 
   run.history.add_round(reading.holders)
   if not reading.is_settled { run.unsettled_rounds += 1 }
@@ -153,6 +168,11 @@ fn run_round(edit run: Run, server: exec.Child, pid: Int, plan: Plan) {
   if reading.holders.first_where(holder => holder.is_nearly_full()) is some(full) {
     fail Stop.out_of_descriptors(full.id.pid, full.descriptors.size, full.limit)
   }
+}
+
+fn has_server_died(run: Run, pid: Int, running: [Holder]) -> Bool {
+  listeners.has_one_died(pid, run.history.baseline, running)
+    or listeners.have_all_ended(run.listeners, running)
 }
 
 fn run_workload(server: exec.Child, plan: Plan) {
@@ -224,12 +244,12 @@ fn pause(time: Duration) {
 }
 
 // An interruption or the server's death makes other things fail, and is the one to report.
-fn root_cause(stop: Stop, server: exec.Child, pid: Int, baseline: [Holder]) -> Stop {
+fn root_cause(stop: Stop, server: exec.Child, pid: Int, run: Run) -> Stop {
   if tasks.sleep(time_to_die) is not :woke { return :interrupted }
   match Observer.look(pid) {
     // Its exit status comes once its workers have been stopped.
     :gone => :server_died(tasks.limit_waits(2 * commands.grace, () => commands.wait(server)))
-    :seen(holders) if listeners.has_one_died(pid, baseline, holders) => :server_died(none)
+    :seen(holders) if has_server_died(run, pid, holders) => :server_died(none)
     else => stop
   }
 }
