@@ -4,6 +4,7 @@ Usage: server.py HABIT...    It listens on ./app.sock, and runs each habit once 
 """
 import os
 import random
+import resource
 import signal
 import socket
 import sys
@@ -124,6 +125,13 @@ def detach():
     signal.alarm(600)
 
 
+def start_sandboxed_worker():
+    if os.fork() == 0:
+        resource.setrlimit(resource.RLIMIT_NOFILE, (0, 0))
+        time.sleep(600)
+        os._exit(0)
+
+
 def supervise():
     """Returns in a worker, and in a new one whenever that ends."""
     while os.fork():
@@ -135,6 +143,9 @@ signal.alarm(600)  # It stops by itself, even if the program under test fails to
 habits = sys.argv[1:]
 if habits[:1] == ["restarted"]:  # Unlike with "supervised", only the child has the socket.
     supervise()
+    habits = habits[1:]
+if habits[:1] == ["sandboxed"]:
+    start_sandboxed_worker()
     habits = habits[1:]
 listener = socket.socket(socket.AF_UNIX)
 if os.path.exists("app.sock"):
