@@ -51,7 +51,14 @@ pub fn Holder.has_socket(self) -> Bool {
 }
 
 // A leak stalls a little short of the limit, since work needs a few descriptors of its own.
-pub fn Holder.is_nearly_full(self) -> Bool { @limit - @descriptors.size < max(8, @limit / 20) }
+pub fn Holder.is_nearly_full(self) -> Bool {
+  spec free = @limit - @descriptors.size
+
+  // A run isn't stopped for a process that has room, or that was never meant to open anything.
+  claim if @limit == 0 or (free >= 8 and 20 * free >= @limit) { not result }
+
+  @limit - @descriptors.size < max(8, @limit / 20)
+}
 
 pub data Holding { process: ProcessId, group: Group }
 
