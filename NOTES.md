@@ -1,8 +1,6 @@
 # Notes
 
 ## Open questions about the spec
-- **Is a process whose limit is 0 running out?** A worker that sandboxes itself that way ends every
-  run with no verdict. It could be let off, since it can't open anything.
 - **Should a very fast leak be called one?** 25 a round reaches a limit of 1,024 before there are
   enough rounds to judge, so the report says that it's running out, and gives no verdict.
 - **Should a forecast follow growth that's too recent to judge?** It doesn't, since that may be a burst
@@ -32,6 +30,7 @@
 - The run ends with no pass when a process has fewer than 8 descriptors free, or fewer than a
   twentieth of its limit. A leak would level off there, and look like a pool. One that stalls short of
   that margin, as at 920 of 1,024, can pass, since a wider margin would refuse large pools.
+- A process whose limit is 0 isn't running out. Its descriptors still count.
 - Workers are all of the server's descendants, even detached ones, and the shell that runs it. A
   descriptor that several of them share counts once for each.
 - The server has died if its shell has ended, or a process that was listening before the first round

@@ -57,7 +57,7 @@ pub fn Holder.is_nearly_full(self) -> Bool {
   // A run isn't stopped for a process that has room, or that was never meant to open anything.
   claim if @limit == 0 or (free >= 8 and 20 * free >= @limit) { not result }
 
-  @limit - @descriptors.size < max(8, @limit / 20)
+  @limit > 0 and @limit - @descriptors.size < max(8, @limit / 20)
 }
 
 pub data Holding { process: ProcessId, group: Group }
