@@ -53,6 +53,9 @@ pub fn watch(plan: Plan, ready: Endpoint? = none) -> Run {
     listeners.one_remains(result.history.baseline, result.history.latest)
   }
 
+  // Nor once a process is short of descriptors, in any round.
+  claim if result.stop is none { always_had_room(result.history) }
+
   // No round of the warm-up that was asked for is judged.
   claim result.warmup >= plan.warmup
 
@@ -73,6 +76,16 @@ pub fn watch(plan: Plan, ready: Endpoint? = none) -> Run {
 spec fn every_workload_succeeded() -> Bool {
   commands.wait.calls.size == commands.start_workload.calls.size
     and every commands.wait(_) returned exit { exit is some(:code(0)) }
+}
+
+spec fn always_had_room(history: History) -> Bool {
+  every round in 1..history.seen.size { all_have_room(history.seen[round]) }
+}
+
+spec fn all_have_room(holders: [Holder]) -> Bool {
+  every holder in holders {
+    holder.limit == 0 or holder.descriptors.size + max(8, holder.limit / 20) <= holder.limit
+  }
 }
 
 // Returns the processes that were listening when it stopped waiting.
@@ -112,6 +125,7 @@ fn run_rounds(edit run: Run, server: exec.Child, pid: Int, plan: Plan) {
 
   claim if succeeds { commands.start_workload.calls.size == run.history.rounds }
   claim if succeeds { every_workload_succeeded() }
+  claim if succeeds { always_had_room(run.history) }
   claim if succeeds {
     listeners.one_remains(run.history.baseline, run.history.latest)
   }
@@ -145,6 +159,8 @@ fn run_round(edit run: Run, server: exec.Child, pid: Int, plan: Plan) {
   claim if succeeds {
     commands.start_workload.calls.size == 1 and every_workload_succeeded()
   }
+
+  claim if succeeds and always_had_room(old run.history) { always_had_room(run.history) }
 
   // What goes into the history is what was last seen, after the work.
   claim before Observer.look(_) { run_workload returned _ }

@@ -236,6 +236,18 @@ test "a run ends when a process has fewer than a twentieth of its descriptors le
   expect run.stop == Stop.out_of_descriptors(1, 974, 1024) and run.history.rounds == 2
 }
 
+test "under a small limit, a run ends when a process has fewer than 8 descriptors left" {
+  set_commands()
+  open = each(56, 57, 64, 70)
+  Observer.look.answer_next(holding(1))
+  for _ in 0..4 {
+    Observer.look.answer_next(:seen([process(1, files("/a", open), limit: 64)]))
+  }
+
+  expected = if open == 56 { none } else { some(Stop.out_of_descriptors(1, Size(open), 64)) }
+  expect watch(Plan { ..plan, rounds: 1 }).stop == expected
+}
+
 // Has the next run see these counts: two looks for each round, after one that finds it ready.
 fn set_counts(rounds: Size, count_at: fn(Int) -> Int) {
   Observer.look.answer_next(holding(1))

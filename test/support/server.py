@@ -144,6 +144,9 @@ habits = sys.argv[1:]
 if habits[:1] == ["restarted"]:  # Unlike with "supervised", only the child has the socket.
     supervise()
     habits = habits[1:]
+if habits[:1] == ["holding"]:
+    held.extend(open_in("early", "kept") for _ in range(int(habits[1])))
+    habits = habits[2:]
 if habits[:1] == ["sandboxed"]:
     start_sandboxed_worker()
     habits = habits[1:]
