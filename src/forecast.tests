@@ -64,3 +64,44 @@ test "a leak that's too thinly spread to be sure of in any one worker still has 
     forecasts(round => List.filled_by(4, pid => process(pid, files("/a", (round + 10 * pid) / 40))))
   expect found is [some((_, rounds_left))] and 20_000 <= rounds_left <= 50_000
 }
+
+test "a pool that's shrinking doesn't put off a leak's forecast" {
+  found = forecasts(round => [
+    process(1, files("/own", 4) + files("/a", 2 * round) + files("/b", 100 - round / 2)),
+  ])
+  expect found == [some((1, 385))]
+}
+
+test "a forecast goes at the leak's pace, whatever else its process opens or closes" {
+  pace = each(2..=5)
+  (filled_from, closed) = (each(70, 80, 100), each(0, 1))
+  others = List.filled_by(101, round => {
+    files("/filling", 2 * max(round - filled_from, 0)) + files("/shrinking", 100 - closed * round)
+  })
+
+  free = 1024 - 100 * pace - others[100].size
+  expect forecasts(round => [process(1, files("/a", pace * round) + others[round])])
+    == [some((1, free / pace))]
+}
+
+// A worker is added in each round, and keeps two files in /a.
+fn workers_by(round: Int) -> List<Holder> {
+  List.filled_by(round, index => process(2 + index, files("/own", 3) + files("/a", 2)))
+}
+
+test "a parent with a leak of its own isn't blamed for one that only grows as workers pile up" {
+  (kept, pace) = (each(1, 50), each(2, 5))
+  history = history_of(100, round => {
+    [process(1, files("/own", 4) + files("/a", kept) + files("/b", pace * round))]
+      + workers_by(round)
+  })
+
+  leaks = findings.find(history, warmup: 20).filter(finding => finding.trend is some(:leaking))
+  by_folder = Map.of(leaks, leak => (leak.group.folder, leak.forecast))
+  open = 4 + kept + 100 * pace
+  expect by_folder["/a"] is none
+  expect by_folder["/b"] is some(forecast)
+    and forecast.pid == 1
+    and forecast.open == open
+    and forecast.rounds_left == (1024 - open) / pace
+}
