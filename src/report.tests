@@ -106,6 +106,31 @@ test "a leak of processes is reported with no forecast" {
   )
 }
 
+test "a leak that sped up too late for its forecast gets a warning" {
+  history = history_of(100, round => {
+    [process(7, files("/own", 4) + files("/a", round + 29 * max(round - 88, 0)))]
+  })
+
+  expect report_of(history).ends_with("""
+    Leak: files in /a grow by 1 a round.
+      Process 7 (server) has 452 open, and will hit its limit of 1,024 in about 570 rounds.
+      One of them is /a/447
+    Sooner: process 7 (server) has lately gained 30 a round, and would hit its limit in about 19 rounds.
+
+    Counted 100 rounds, with 20 of them as warm-up.
+    FAIL: the server leaks descriptors.
+
+    """)
+}
+
+test "so does a slow leak beside a fast group that's still unclear" {
+  report = report_of(history_of(100, round => [
+    process(7, files("/own", 4) + files("/a", round / 10) + files("/b", 8 * max(round - 70, 0))),
+  ]))
+  expect report.contains("has 254 open, and will hit its limit of 1,024 in about 7,700 rounds.")
+  expect report.contains("has lately gained 8 a round, and would hit its limit in about 96 rounds.")
+}
+
 expect describe_rate(Rate { gain: 150, rounds: 60 }) == "2.5 a round"
 expect describe_rate(Rate { gain: 600, rounds: 60 }) == "10 a round"
 expect describe_rate(Rate { gain: 40, rounds: 60 }) == "0.7 a round"
