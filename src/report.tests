@@ -1,5 +1,5 @@
 import ./groups { Group }
-import ./history { History }
+import ./history { History, Holder }
 import ./samples { files, history_of, open_in, process }
 
 fn report_of(history: History, stop: Stop? = none) -> Text {
@@ -129,6 +129,79 @@ test "so does a slow leak beside a fast group that's still unclear" {
   ]))
   expect report.contains("has 254 open, and will hit its limit of 1,024 in about 7,700 rounds.")
   expect report.contains("has lately gained 8 a round, and would hit its limit in about 96 rounds.")
+}
+
+fn sooner_lines(report: Str) -> List<Text> {
+  report.lines().filter(line => line.starts_with("Sooner:")).map(line => copy line)
+}
+
+// A worker that gains descriptors in each of the last 9 of 44 rounds, but for at most one of them.
+type Spurt { gains: [Gain; 9], rests_in: RestRound?, free: Free }
+type Gain = Int where 1 <= it <= 5
+type RestRound = Int where 0 <= it <= 8
+type Free = Int where 10 <= it <= 99
+
+fn Spurt.open_in_round(self, round: Int) -> Int {
+  List.filled_by(max(round - 35, 0), i => if @rests_in == i { 0 } else { Int(@gains[i]) }).sum()
+}
+
+test "the first steady riser to run out is named if it has under half the rounds" (
+  spurts: [Spurt; 3],
+  forecast: Free,
+) {
+  history = history_of(44, round => {
+    [process(9, files("/a", round), limit: 44 + forecast)] + List.filled_by(3, pid => {
+      limit = Size(spurts[pid].open_in_round(44) + spurts[pid].free)
+      process(pid, files("/b", spurts[pid].open_in_round(round)), limit)
+    })
+  })
+
+  var expected = List<Text>(), to_beat = (forecast + 1) / 2
+  for pid, spurt in spurts {
+    gain = spurt.open_in_round(44) - spurt.open_in_round(36)
+    left = 8 * spurt.free / gain
+    if (spurt.rests_in else 0) == 0 and left < to_beat {
+      to_beat = left
+      pace = describe_rate(Rate { gain, rounds: 8 })
+      expected = [
+        "Sooner: process {pid} (server) has lately gained {pace}, and would hit its limit in about {left} rounds.",
+      ]
+    }
+  }
+
+  expect sooner_lines(report_of(history)) == expected
+}
+
+test "a warning takes under half the rounds of every forecast, before they're rounded" {
+  // The nearer forecast is 924 rounds, which is given as 920.
+  left = each(461, 462)
+  report = report_of(history_of(100, round => [
+    process(1, files("/a", round), limit: 9000),
+    process(2, files("/b", round)),
+    process(3, files("/c", max(round - 92, 0)), limit: Size(8 + left)),
+  ]))
+  expect sooner_lines(report).size == if left == 461 { 1 } else { 0 }
+}
+
+test "a warning takes a leak, though that needn't have a forecast" {
+  workers_a_round = each(0, 1)
+  report = report_of(history_of(50, round => {
+    [process(99, files("/b", max(round - 42, 0)))]
+      + List.filled_by(workers_a_round * round, pid => process(pid, files("/a", 2)))
+  }))
+
+  expect sooner_lines(report).size == workers_a_round
+}
+
+test "there's no warning for a worker that's under 8 rounds old, or whose limit is 0" {
+  (born, limit) = (each(92, 93), Size(each(0, 100)))
+  report = report_of(history_of(100, round => {
+    var holders: List<Holder> = [process(1, files("/a", round))]
+    if round >= born { holders.push(process(2, files("/b", round - 80), limit)) }
+    holders
+  }))
+
+  expect sooner_lines(report).size == if born == 92 and limit > 0 { 1 } else { 0 }
 }
 
 expect describe_rate(Rate { gain: 150, rounds: 60 }) == "2.5 a round"
