@@ -3,9 +3,6 @@
 ## Open questions about the spec
 - **Should a very fast leak be called one?** 25 a round reaches a limit of 1,024 before there are
   enough rounds to judge, so the report says that it's running out, and gives no verdict.
-- **Should a forecast follow growth that's too recent to judge?** It doesn't, since that may be a burst
-  or a pool. So a leak that goes from 1 to 30 a round in round 89 is given 570 rounds, and has 19.
-  And 8 a round from round 71, in an unclear group beside a slow leak, is left out: 7,700, and not 95.
 
 ## Rules that must always hold
 1. A pool that fills during warm-up and then holds steady is never called a leak.
@@ -50,6 +47,11 @@
   digits. There's none if the leak only grows because processes pile up.
 - A forecast names the first to run out of the processes in which the group is leaking by itself. One
   in which it's only unclear is named just if there are none of those.
+- The "Sooner" line goes by the exact average of all that the process gained in the last 8 rounds. So 8
+  a round and one more file, with 770 free, are 8.1 a round and 94 rounds. Without that file it's 96.
+- The "Sooner" line compares whole rounds, before they're rounded to two digits. If no leak has a
+  forecast, it has none to beat. It leaves out a process that wasn't there before the last 8 rounds,
+  or whose limit is 0.
 - Eight or more subfolders of one folder, which hold the same kind of descriptor and weren't in use
   before the first round, are one group, such as `/tmp/*`, even if just one of them leaks. Folders that
   were in use by then are judged apart, so a leak that's spread over 256 of them may get no verdict.

@@ -148,6 +148,44 @@ fn Suspect.comes_before(self, other: Suspect) -> Bool {
   }
 }
 
+// A process whose open count rose in each of the last rounds, and what that comes to at its average
+// pace in them.
+pub data Surge { pace: Rate, forecast: Forecast }
+
+const rounds_in_surge = 8
+
+// Forecasts leave out growth that's too recent to judge. This returns the surge that runs out
+// first, if it has under half the rounds of every one of them.
+pub fn sooner_than(forecasts: [Forecast], history: History) -> Surge? {
+  first = try surges(history).min_by(surge => surge.forecast.rounds_left)
+  left = first.forecast.rounds_left
+  if forecasts.all(forecast => 2 * left < forecast.rounds_left) { first } else { none }
+}
+
+fn surges(history: History) -> List<Surge> {
+  from = history.rounds - rounds_in_surge
+  watched = Set.of(history.latest.filter_map(holder => {
+    if holder.limit > 0 and history.first_rounds[holder.id] <= from {
+      some(holder.id)
+    } else {
+      none
+    }
+  }))
+
+  open = history.counts_by(holding => if watched.has(holding.process) {
+    some(holding.process)
+  } else {
+    none
+  })
+
+  history.latest.filter_map(holder => {
+    counts = (try open.get(holder.id))[from..]
+    if any i in 1..counts.size { counts[i] <= counts[i - 1] } { return none }
+    pace = Rate { gain: counts[rounds_in_surge] - counts[0], rounds: rounds_in_surge }
+    some(Surge { pace, forecast: try forecast_for(holder, pace) })
+  })
+}
+
 fn forecast_for(holder: Holder, rate: Rate) -> Forecast? {
   spec free = holder.limit - holder.descriptors.size
   claim (result is none) == (rate.gain <= 0)

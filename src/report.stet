@@ -3,7 +3,7 @@ import printf
 import unicode
 import unix
 import ./findings { Finding }
-import ./forecast { Forecast }
+import ./forecast { Forecast, Surge }
 import ./trend { Rate, Trend }
 import ./verdict { Exit, Outcome, Run, Stop, Verdict }
 
@@ -15,12 +15,8 @@ pub fn render(outcome: Outcome) -> Text {
   found = outcome.findings.sorted_by(finding => (rank(finding.trend), finding.group.name()))
   var paragraphs = List<Text>()
   if not found.is_empty() { paragraphs.push(table_of(found, run.warmup)) }
-  for finding in found {
-    if finding.trend is some(:leaking) {
-      paragraphs.push(lines(describe_leak(finding, run.warmup)))
-    }
-  }
-
+  leaks = found.filter(finding => finding.trend is some(:leaking))
+  if not leaks.is_empty() { paragraphs.push(describe_leaks(leaks, run)) }
   paragraphs.push(lines(describe_run(run) + describe_doubts(found) + [last_line(outcome.verdict)]))
   paragraphs.join("\n")
 }
@@ -69,6 +65,13 @@ fn chart(counts: [Size]) -> Text {
   floors.map(floor => bars[(floor - low) * steps / max(spread, steps)]).join("")
 }
 
+fn describe_leaks(leaks: [Finding], run: Run) -> Text {
+  text = leaks.map(leak => lines(describe_leak(leak, run.warmup))).join("\n")
+  surge =
+    forecast.sooner_than(leaks.filter_map(leak => leak.forecast), run.history) else return text
+  text + lines([describe_surge(surge)])
+}
+
 fn describe_leak(leak: Finding, warmup: Size) -> List<Text> {
   pace = describe_rate(trend.rate(leak.counts[warmup + 1..]))
   var texts: List<Text> = [
@@ -93,13 +96,20 @@ fn describe_forecast(forecast: Forecast?) -> Text {
   some(Forecast { name, pid, open, limit, rounds_left }) = forecast
     else return "They aren't growing in any one process that's still running, so there's no forecast."
 
-  when = if rounds_left == 0 {
+  "Process {pid} ({name}) has {open.with_commas()} open, and will hit its limit of {limit.with_commas()} in {describe_time_left(rounds_left)}."
+}
+
+fn describe_surge(surge: Surge) -> Text {
+  Forecast { name, pid, rounds_left, .. } = surge.forecast
+  "Sooner: process {pid} ({name}) has lately gained {describe_rate(surge.pace)}, and would hit its limit in {describe_time_left(rounds_left)}."
+}
+
+fn describe_time_left(rounds: Size) -> Text {
+  if rounds == 0 {
     "the next round"
   } else {
-    "about {roughly(rounds_left).with_noun("round", "rounds")}"
+    "about {roughly(rounds).with_noun("round", "rounds")}"
   }
-
-  "Process {pid} ({name}) has {open.with_commas()} open, and will hit its limit of {limit.with_commas()} in {when}."
 }
 
 // Rounds to two significant digits.

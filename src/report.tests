@@ -124,11 +124,15 @@ test "a leak that sped up too late for its forecast gets a warning" {
 }
 
 test "so does a slow leak beside a fast group that's still unclear" {
-  report = report_of(history_of(100, round => [
-    process(7, files("/own", 4) + files("/a", round / 10) + files("/b", 8 * max(round - 70, 0))),
-  ]))
+  // The slow leak adds to the pace only if one of its files comes in the last 8 rounds.
+  (first_round, pace, left) = each((1, "8", 96), (10, "8.1", 94))
+  report = report_of(history_of(100, round => {
+    slow = files("/a", (round + 10 - first_round) / 10)
+    [process(7, files("/own", 4) + slow + files("/b", 8 * max(round - 70, 0)))]
+  }))
+
   expect report.contains("has 254 open, and will hit its limit of 1,024 in about 7,700 rounds.")
-  expect report.contains("has lately gained 8 a round, and would hit its limit in about 96 rounds.")
+  expect report.contains("gained {pace} a round, and would hit its limit in about {left} rounds.")
 }
 
 fn sooner_lines(report: Str) -> List<Text> {

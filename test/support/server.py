@@ -42,6 +42,10 @@ def late(request):
         held.append(open_in("late", "kept"))
 
 
+def speed_up(request):
+    held.extend(open_in("d", "kept") for _ in range(1 if request < 89 else 30))
+
+
 def noise(request):
     while in_flight:
         os.close(in_flight.pop())
