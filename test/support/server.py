@@ -46,6 +46,15 @@ def speed_up(request):
     held.extend(open_in("d", "kept") for _ in range(1 if request < 89 else 30))
 
 
+def flood(request):
+    held.extend(open_in("d", "kept") for _ in range(25))
+
+
+def huge_pool(request):
+    if request <= 5:
+        held.extend(open_in("pool", "kept") for _ in range(196))
+
+
 def noise(request):
     while in_flight:
         os.close(in_flight.pop())
