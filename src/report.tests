@@ -208,6 +208,41 @@ test "there's no warning for a worker that's under 8 rounds old, or whose limit 
   expect sooner_lines(report).size == if born == 92 and limit > 0 { 1 } else { 0 }
 }
 
+// What the report says right after it says that process 7 is running out.
+fn line_after_running_out(history: History) -> Text {
+  report = report_of(history, :out_of_descriptors(7, 60, 64))
+  (_, some(rest)) = report.cut_text("(60 open, of 64).\n") else panic("the stop is reported")
+  rest.lines()[0]
+}
+
+type Few = Int where 0 <= it <= 3
+
+// For each of three rounds, how many files processes 6 and 7 have in /b, /a and /c.
+test "the group that gained most in the full process is named" (open: [[[Few; 3]; 2]; 3]) {
+  history = history_of(2, round => List.filled_by(2, index => {
+    [b, a, c] = open[round][index]
+    process(6 + index, files("/b", b) + files("/a", a) + files("/c", c))
+  }))
+
+  var expected = "Too few rounds to judge: it takes 24 after a warm-up of 20.", most = 0
+  for (folder, at) in [("/a", 1), ("/b", 0), ("/c", 2)] {
+    (from, to) = (open[0][1][at], open[2][1][at])
+    if to - from > most {
+      most = to - from
+      expected = "Its largest growth is files in {folder}, from {from} to {to}."
+    }
+  }
+
+  expect line_after_running_out(history) == expected
+}
+
+test "growth is by the report's own groups, and a worker that came later starts from 0" {
+  jobs = List.filled_by(1200, job => files("/tmp/job-{job}", 1)[0])
+  history = history_of(1, round => [process(6 + round, files("/db", 9) + jobs[..1200 * round])])
+  expect line_after_running_out(history)
+    == "Its largest growth is files in /tmp/*, from 0 to 1,200."
+}
+
 expect describe_rate(Rate { gain: 150, rounds: 60 }) == "2.5 a round"
 expect describe_rate(Rate { gain: 600, rounds: 60 }) == "10 a round"
 expect describe_rate(Rate { gain: 40, rounds: 60 }) == "0.7 a round"
