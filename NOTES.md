@@ -1,8 +1,7 @@
 # Notes
 
 ## Open questions about the spec
-- **Should a very fast leak be called one?** 25 a round reaches a limit of 1,024 before there are
-  enough rounds to judge, so the report says that it's running out, and gives no verdict.
+None.
 
 ## Rules that must always hold
 1. A pool that fills during warm-up and then holds steady is never called a leak.
@@ -14,6 +13,7 @@
 6. A forecast is about the process that holds the leak, and that process's own limit.
 7. Watching never takes or changes a request.
 8. There's no pass once everything that listened before the first round has ended.
+9. The "Sooner" and "largest growth" lines never change a trend or the exit code.
 
 ## Other rules that a user would notice
 - Warm-up is the first fifth of the rounds, unless `--warmup` says otherwise. A pool that's still
@@ -27,6 +27,9 @@
 - The run ends with no pass when a process has fewer than 8 descriptors free, or fewer than a
   twentieth of its limit. A leak would level off there, and look like a pool. One that stalls short of
   that margin, as at 920 of 1,024, can pass, since a wider margin would refuse large pools.
+- A leak that reaches the margin before it can be judged isn't called one. The report names the group that
+  gained most in that process since the start, if any did, and ties go to the first by name. A process
+  that began after the start is counted from 0.
 - A process whose limit is 0 isn't running out. Its descriptors still count.
 - Workers are all of the server's descendants, even detached ones, and the shell that runs it. A
   descriptor that several of them share counts once for each.

@@ -81,6 +81,25 @@ pub proof fn level_total_is_no_leak(history: History, warmup: Size) {
 
 pub spec fn groups_in(holders: [Holder]) -> [Group] { holdings(holders).map(held => held.group) }
 
+// One process's count of a group, at the baseline and at the end.
+pub data Growth { group: Group, from: Size, to: Size } where from < to
+
+// The group that gained most in this process, if any gained. Ties go to the first by name.
+pub fn largest_growth(history: History, pid: Int) -> Growth? {
+  process = (try history.latest.first_where(holder => holder.id.pid == pid)).id
+  counted_in = merged_groups(history)
+  by_group = history.counts_by(holding => {
+    if holding.process == process { counted_in.get(holding.group) } else { none }
+  })
+
+  grown = by_group.filter_map((group, counts) => {
+    (from, to) = (counts[0], counts[history.rounds])
+    if from < to { some(Growth { group, from, to }) } else { none }
+  })
+
+  grown.min_by(growth => (growth.from - growth.to, growth.group.name()))
+}
+
 // The group that each one in the history is counted in.
 fn merged_groups(history: History) -> Map<Group, Group> {
   claim every round in 0..history.seen.size {

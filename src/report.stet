@@ -138,6 +138,13 @@ fn describe_run(run: Run) -> List<Text> {
   }
 
   if run.stop is some(stop) { texts.push("Stopped early: {describe_stop(stop)}.") }
+  if run.stop is some(:out_of_descriptors(pid, _, _))
+      and findings.largest_growth(run.history, pid) is some(growth) {
+    texts.push(
+      "Its largest growth is {growth.group.name()}, from {growth.from.with_commas()} to {growth.to.with_commas()}."
+    )
+  }
+
   if not run.can_be_judged() {
     texts.push(
       "Too few rounds to judge: it takes {trend.min_rounds} after a warm-up of {run.warmup.with_commas()}."
