@@ -28,10 +28,13 @@ pub fn of_processes(pids: [Int]) -> Map<Int, List<Link>> {
 // For each named pipe that's open to read, returns when it was last written to, unless its times
 // show a read since. The pipes aren't opened.
 pub fn pipe_write_times(open: Map<Int, List<Link>>) -> Map<Text, Timestamp> {
-  var pipe_at = Map<Text, Text>()
+  // Workers may share a pipe many times over. Its first descriptor is the likeliest to stay open.
+  var pipe_at = Map<Text, Text>(), pipes = Set<Text>()
   for pid, held in open {
     for link in held {
-      if link.reads_named_pipe() { pipe_at["/proc/{pid}/fd/{link.number}"] = link.target }
+      if not link.reads_named_pipe() or pipes.has(link.target) { continue }
+      pipes.add(link.target)
+      pipe_at["/proc/{pid}/fd/{link.number}"] = link.target
     }
   }
 

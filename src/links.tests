@@ -66,6 +66,13 @@ test "times are only asked for if a named pipe is open to read" {
   expect pipe_write_times(Map.of_pairs([(7, held)])).is_empty() and Exec.calls.is_empty()
 }
 
+test "a pipe's times are asked for once, however many have it open" {
+  lister_prints("")
+  held: List<Link> = [pipe_link(3, "/in"), pipe_link(4, "/in")]
+  _ = pipe_write_times(Map.of_pairs([(7, held), (8, held)]))
+  expect Exec.calls[0].filter(word => word.starts_with("/proc/")) == ["/proc/7/fd/3"]
+}
+
 test "garbled times are refused" {
   lister_prints(each("/proc/7/fd/3,1.0\n", "/proc/7/fd/3,1,2\n", "/etc,2.0,1.0\n"))
   held: List<Link> = [pipe_link(3, "/in")]
