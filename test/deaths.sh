@@ -26,8 +26,3 @@ done
 # Here the shell is the server, and what it runs only inherits its named pipe.
 run 3 -s 'mkfifo requests; exec 3<>requests; sleep 0.5; cat <&3' -w 'sleep 0.2; echo >requests' -n 6
 says "^Counted 6 rounds"
-
-# Under a supervisor that has no socket, the child is the server. Under one that has, it's a worker.
-run 3 -s "$server restarted killed_after_ten" -w "$client || { sleep 1; $client; }"
-says "^Stopped early: the server died\.$"
-run 0 -s "$server supervised retired_after_ten" -w "$client" --settle 100ms

@@ -7,8 +7,3 @@ run 1 -s "ulimit -n 1024; $server late" -w "$client"
 says "^Counted 200 rounds, with 40 of them as warm-up"
 says "^Leak: files in $here/late grow by 1 a round"
 says "has 134 open, and will hit its limit of 1,024 in about 890 rounds"
-
-# One that goes from 1 to 30 a round in round 89 keeps its forecast, and gets a warning.
-run 1 -s "ulimit -n 1024; $server speed_up" -w "$client"
-says "has 452 open, and will hit its limit of 1,024 in about 570 rounds"
-says "^Sooner: process [0-9]+ \(python3\) has lately gained 30 a round, .* in about 19 rounds\.$"

@@ -9,6 +9,10 @@ import sys
 import time
 
 
+def idle_socket():
+    return socket.create_server(f"idle-{os.getpid()}.sock", family=socket.AF_UNIX)
+
+
 def kept_open():
     pipe = os.open("in.pipe", os.O_RDWR)
     while True:
@@ -23,8 +27,9 @@ def reopened():
 
 
 def opened_late():
-    """It has no descriptor for the pipe until the first request comes."""
-    pipe = open("in.pipe", "rb")
+    """It has no descriptor for the pipe until the first request comes, so a socket shows it's ready."""
+    with idle_socket():
+        pipe = open("in.pipe", "rb")
     os.open("in.pipe", os.O_WRONLY)
     yield from pipe
 
@@ -62,7 +67,7 @@ def beside_idle_doors():
     """It also has a socket and a second pipe, where nothing ever comes."""
     os.mkfifo(f"idle-{os.getpid()}.pipe")
     os.open(f"idle-{os.getpid()}.pipe", os.O_RDWR)
-    with socket.create_server(f"idle-{os.getpid()}.sock", family=socket.AF_UNIX):
+    with idle_socket():
         yield from kept_open()
 
 

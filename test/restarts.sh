@@ -1,0 +1,8 @@
+#!/bin/sh
+# Under a supervisor that has no socket, the child is the server. Under one that has, it's a worker.
+set -e
+. "$(dirname "$0")/support/helpers.sh"
+
+run 3 -s "$server restarted killed_after_ten" -w "$client || { sleep 1; $client; }"
+says "^Stopped early: the server died\.$"
+run 0 -s "$server supervised retired_after_ten" -w "$client" --settle 100ms
