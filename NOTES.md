@@ -30,7 +30,8 @@ None.
 - A leak that reaches the margin before it can be judged isn't called one. The report names the group that
   gained most in that process since the start, if any did, and ties go to the first by name. A process
   that began after the start is counted from 0.
-- A process whose limit is 0 isn't running out. Its descriptors still count.
+- A process whose limit is 0 isn't running out. Its descriptors still count, and if it leaked before
+  it set that limit, it still has its forecast.
 - Workers are all of the server's descendants, even detached ones, and the shell that runs it. A
   descriptor that several of them share counts once for each.
 - The server has died if its shell has ended, or a process that was listening before the first round
