@@ -14,6 +14,10 @@ None.
 7. Watching never takes or changes a request.
 8. There's no pass once everything that listened before the first round has ended.
 9. The "Sooner" and "largest growth" lines never change a trend or the exit code.
+10. With steps, each descriptor of a leak is on exactly one of its lines, so they add up to its End.
+11. What one step opens, and a later step of that round closes, is never called a leak or said to be
+    left open.
+12. A round that didn't finish all its steps is never counted, and its run never passes.
 
 ## Other rules that a user would notice
 - Warm-up is the first fifth of the rounds, unless `--warmup` says otherwise. A pool that's still
@@ -70,8 +74,18 @@ None.
   rounds begin then anyway, with a warning.
 - A server isn't ready while it has a socket that's bound to a file but isn't listening. If that lasts
   until `--start-timeout`, the rounds begin with a warning.
-- A round lasts until all of the workload's processes have exited, even those in the background, but
+- A workload or a step lasts until all of its processes have exited, even those in the background, but
   only the shell's exit code counts.
-- Both commands get no input. Their output is discarded, and their errors go to standard error.
+- Step names that differ only in case are different names.
+- A stop before the first round names no step. A process that's running out at the last step's count
+  stops the run in that step, but the round is whole, and is counted.
+- A step's request is unread if nothing shows reading since the count just before that step.
+- When a step's count stops the run, its folders are merged with the rounds' for the largest growth
+  alone. So that line can name `/tmp/*` while the table doesn't.
+- Settling doesn't compare descriptors' numbers, though telling which step left one open does.
+- A deleted file's descriptor that's replaced by a live file's, of the same name and number, is a new one.
+- With steps, a forecast uses the limit that the process had at the end of the last whole round. The
+  "Sooner" line names no step.
+- The commands get no input. Their output is discarded, and their errors go to standard error.
 - Stopping is SIGTERM, and SIGKILL two seconds later. A second Ctrl-C kills everything at once, with
   no report.
