@@ -1,4 +1,4 @@
-// Starts and stops the user's two shell commands. Each runs as a tree, so stopping it stops all
+// Starts and stops the user's shell commands. Each runs as a tree, so stopping it stops all
 // that it started, and the tree is killed even if this program is.
 import exec
 import ./verdict { Exit, Stop }

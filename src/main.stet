@@ -8,7 +8,7 @@ import ./endpoint { Endpoint }
 import ./observer { Observer, ProcFolder }
 import ./report
 import ./verdict
-import ./watch { Plan }
+import ./watch { Plan, Step }
 
 // Runs a workload against a server again and again, and reports which kinds of open descriptors
 // keep growing.
@@ -39,7 +39,7 @@ type Time = Duration where it > 0s, "has to be more than 0s"
 fn Options.plan(self) -> Plan {
   Plan {
     server: @server,
-    workload: @workload,
+    steps: [Step { name: none, command: @workload }],
     start_timeout: @start_timeout,
     rounds: @rounds,
     max_rounds: @max_rounds else (8 * @rounds),

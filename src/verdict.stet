@@ -1,6 +1,6 @@
 // How a run went, and whether that's a pass.
 import ./findings { Finding }
-import ./history { History, ProcessId }
+import ./history { History, Holder, ProcessId }
 
 pub type Exit = code(Int) | signal(Int)
 
@@ -17,13 +17,20 @@ pub type Stop =
   | unreadable(reason: Text)
 
 // `unsettled_rounds` is how many rounds were counted while descriptors were still changing.
-// `listeners` are the processes that were listening before the first round.
+// `listeners` are the processes that were listening before the first round. `step` names the latest
+// step that was begun. `mid_round` is the latest count in a round that isn't finished.
 pub data Run {
   history: History,
   warmup: Size,
   listeners: List<ProcessId> = [],
   unsettled_rounds: Size = 0,
+  step: Text? = none,
+  mid_round: List<Holder>? = none,
   stop: Stop? = none,
+}
+
+pub fn Run.last_count(self) -> [Holder] {
+  if @mid_round is some(holders) { holders } else { @history.latest }
 }
 
 pub table Verdict | exit_code: u8 {

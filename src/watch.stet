@@ -1,4 +1,4 @@
-// Runs the rounds: starts the server, repeats the workload, and counts after each round settles.
+// Runs the rounds: starts the server, repeats the steps, and counts after each one settles.
 import exec
 import tasks
 import ./commands
@@ -9,11 +9,16 @@ import ./observer { Observer }
 import ./requests
 import ./verdict { Run, Stop }
 
-// A round has settled when two looks that are `settle` apart find the same descriptors, and
+// One command of a round. A plain workload is a round's only step, and has no name.
+pub data Step { name: Text?, command: Text }
+
+pub type Steps = List<Step> where it.size > 0
+
+// A step has settled when two looks that are `settle` apart find the same descriptors, and
 // neither finds its request unread.
 pub data Plan {
   server: Text,
-  workload: Text,
+  steps: Steps,
   start_timeout: Duration,
   rounds: Size,
   max_rounds: Int,
@@ -30,6 +35,9 @@ const poll_interval = 50ms
 
 type Reading { holders: List<Holder>, is_settled: Bool }
 
+// What the steps so far will add to the run, if their round is finished.
+type Round { is_settled: Bool = true }
+
 // `ready` is the socket or named pipe to wait for before the first round, if the user named one.
 pub fn watch(plan: Plan, ready: Endpoint? = none) -> Run {
   claim after commands.start_server(_) returned started { commands.stop(started) called }
@@ -41,8 +49,11 @@ pub fn watch(plan: Plan, ready: Endpoint? = none) -> Run {
     2 * result.history.rounds > plan.max_rounds or not result.is_undecided()
   }
 
-  // It also has one unless there was a workload for each round, which was waited for and succeeded.
-  claim if result.stop is none { commands.start_workload.calls.size == result.history.rounds }
+  // It also has one unless each step of each round was run, was waited for and succeeded.
+  claim if result.stop is none {
+    commands.start_workload.calls.size == result.history.rounds * plan.steps.size
+  }
+
   claim if result.stop is none { every_workload_succeeded() }
 
   // Once the server has been seen gone, that's the reason given, unless the user interrupts.
@@ -123,7 +134,10 @@ fn run_rounds(edit run: Run, server: exec.Child, pid: Int, plan: Plan) {
     2 * run.history.rounds > plan.max_rounds or not run.is_undecided()
   }
 
-  claim if succeeds { commands.start_workload.calls.size == run.history.rounds }
+  claim if succeeds {
+    commands.start_workload.calls.size == run.history.rounds * plan.steps.size
+  }
+
   claim if succeeds { every_workload_succeeded() }
   claim if succeeds { always_had_room(run.history) }
   claim if succeeds {
@@ -157,7 +171,7 @@ fn run_round(edit run: Run, server: exec.Child, pid: Int, plan: Plan) {
 
   claim if succeeds { run.history.rounds == old run.history.rounds + 1 }
   claim if succeeds {
-    commands.start_workload.calls.size == 1 and every_workload_succeeded()
+    commands.start_workload.calls.size == plan.steps.size and every_workload_succeeded()
   }
 
   claim if succeeds and always_had_room(old run.history) { always_had_room(run.history) }
@@ -168,20 +182,47 @@ fn run_round(edit run: Run, server: exec.Child, pid: Int, plan: Plan) {
     last Observer.look returned answer and answer is :seen(seen) and seen == holders
   }
 
-  // A round isn't counted while its request seems unread.
-  claim if succeeds {
-    not requests.is_one_unread(old run.history.latest, run.history.latest)
+  var round = Round {}
+  last = plan.steps.size - 1
+  for step in plan.steps[..last] {
+    holders = run_step(edit run, edit round, step, server, pid, plan)
+    run.mid_round = holders
+    check_room(holders)
   }
 
-  run_workload(server, plan)
-  reading = read_when_settled(pid, plan, now => requests.is_one_unread(run.history.latest, now))
+  holders = run_step(edit run, edit round, plan.steps[last], server, pid, plan)
+  run.history.add_round(holders)
+  run.mid_round = none
+  if not round.is_settled { run.unsettled_rounds += 1 }
+  check_room(holders)
+}
+
+// Returns the step's count.
+fn run_step(
+  edit run: Run,
+  edit round: Round,
+  step: Step,
+  server: exec.Child,
+  pid: Int,
+  plan: Plan,
+) -> List<Holder> {
+  claim if Observer.look returned :gone { fails Stop.server_died(_) }
+
+  // A step isn't counted while its request seems unread.
+  claim if succeeds { not requests.is_one_unread((old run).last_count(), result) }
+
+  run.step = step.name
+  run_workload(step.command, server, plan)
+  reading = read_when_settled(pid, plan, now => requests.is_one_unread(run.last_count(), now))
   if has_server_died(run, pid, reading.holders) { fail Stop.server_died(none) }
 
-  run.history.add_round(reading.holders)
-  if not reading.is_settled { run.unsettled_rounds += 1 }
+  if not reading.is_settled { round.is_settled = false }
+  reading.holders
+}
 
-  // From here on a leak would level off, and look like a pool that has filled.
-  if reading.holders.first_where(holder => holder.is_nearly_full()) is some(full) {
+// Near its limit a leak would level off, and look like a pool that has filled.
+fn check_room(holders: [Holder]) {
+  if holders.first_where(holder => holder.is_nearly_full()) is some(full) {
     fail Stop.out_of_descriptors(full.id.pid, full.descriptors.size, full.limit)
   }
 }
@@ -191,10 +232,10 @@ fn has_server_died(run: Run, pid: Int, running: [Holder]) -> Bool {
     or listeners.have_all_ended(run.listeners, running)
 }
 
-fn run_workload(server: exec.Child, plan: Plan) {
+fn run_workload(command: Str, server: exec.Child, plan: Plan) {
   claim after commands.start_workload(_) returned started { commands.stop(started) called }
 
-  workload = commands.start_workload(plan.workload)
+  workload = commands.start_workload(command)
 
   // A client of a named pipe would wait forever for a server that has died.
   exit = tasks.limit_waits(plan.workload_timeout, () => {
@@ -237,7 +278,7 @@ fn hold_the_same(one: [Holder], other: [Holder]) -> Bool {
   one.size == other.size and every i in 0..one.size { one[i].holds_same_as(other[i]) }
 }
 
-// Tries again for as long as a round may take to settle, since a failure may be a passing one.
+// Tries again for as long as a step may take to settle, since a failure may be a passing one.
 fn look(pid: Int, plan: Plan) -> List<Holder> {
   claim if Observer.look returned :gone { fails Stop.server_died(_) }
 

@@ -10,7 +10,7 @@ import ./verdict { Verdict }
 
 const plan = Plan {
   server: "serve",
-  workload: "work",
+  steps: [Step { name: none, command: "work" }],
   start_timeout: 10s,
   rounds: 30,
   max_rounds: 120,
@@ -268,6 +268,131 @@ test "a slow leak gets more rounds until it shows, or they're used up" {
   set_counts(Size(rounds), round => round / 13)
   run = watch(Plan { ..plan, max_rounds })
   expect run.history.rounds == rounds and verdict.conclude(run).verdict == expected
+}
+
+const step_names: List<Text> = ["login", "upload", "logout"]
+
+// Each step's command is its name, and takes a second.
+fn set_steps(rounds: Size, server_life: Duration = 24h) -> Plan {
+  set_commands(server_life: server_life)
+  for name in step_names {
+    Exec.register("/bin/sh", Script { steps: [:sleep(1s)] }, [name])
+  }
+
+  Plan { ..plan, rounds, steps: step_names.map(name => Step { name, command: name }) }
+}
+
+// Has the next run find a baseline of one descriptor, and then these counts, step by step.
+fn set_step_counts(counts: [Int]) {
+  set_counts(counts.size, at => if at == 0 { 0 } else { counts[at - 1] - 1 })
+}
+
+fn steps_run() -> List<Text> { Exec.calls[1..].map(words => copy words[2]) }
+
+test "a round runs every step in order, and has the last one's count" {
+  stepped = set_steps(rounds: 2)
+  set_step_counts([7, 8, 2, 9, 10, 3])
+  run = watch(stepped)
+  expect run.stop is none and run.history.totals == [1, 2, 3]
+  expect steps_run() == step_names + step_names
+}
+
+test "each step has the whole of the time limit" {
+  stepped = set_steps(rounds: 2)
+  expect watch(Plan { ..stepped, workload_timeout: 1.5s }).stop is none
+}
+
+test "a step that fails or hangs ends the run there, and its round isn't counted" {
+  stepped = set_steps(rounds: 2)
+  at = each(0..3)
+  (script, stop) = each(
+    (Script { code: 4 }, Stop.workload_failed(:code(4))),
+    (Script { steps: [:sleep(24h)] }, Stop.workload_hung(1m)),
+  )
+  Exec.register("/bin/sh", script, [step_names[at]])
+  run = watch(stepped)
+  expect run.stop == stop and run.step == step_names[at] and run.history.rounds == 0
+  expect steps_run() == step_names[..at + 1]
+}
+
+test "the server's death and an interruption are put down to the step that they came in" {
+  // The baseline takes 100ms, and each step 1.1s with its count.
+  (done, is_death) = (each(0..6), each(true, false))
+  delay = 100ms + 1.1s * done + each(500ms, 1050ms)
+  stepped = set_steps(rounds: 2, server_life: if is_death { delay } else { 24h })
+  run = tasks.cancel_when(
+    () => watch(stepped),
+    () => {
+      _ = tasks.sleep(if is_death { 24h } else { delay })
+    },
+  )
+  expect run.stop == if is_death { Stop.server_died(:code(9)) } else { Stop.interrupted }
+  expect run.step == step_names[done % 3] and run.history.rounds == done / 3
+}
+
+test "a stop before the first round is in no step" {
+  run = watch(set_steps(rounds: 2, server_life: 50ms))
+  expect run.stop == Stop.server_died(:code(9)) and run.step is none
+}
+
+test "a listener that's replaced ends the run in that step" {
+  stepped = set_steps(rounds: 2)
+  for listener in [2, 2, 2, 2, 2, 3, 3] { Observer.look.answer_next(supervising([listener])) }
+  run = watch(stepped)
+  expect run.stop == Stop.server_died(none) and steps_run() == ["login", "upload"]
+}
+
+test "running out ends the run at any step, and only the last step's count makes a round" {
+  stepped = set_steps(rounds: 2)
+  done = each(0..6)
+  set_step_counts(List.filled(done, 973) + [974])
+  run = watch(stepped)
+  expect run.stop == Stop.out_of_descriptors(1, 974, 1024) and run.step == step_names[done % 3]
+  expect run.history.rounds == (done + 1) / 3 and steps_run().size == done + 1
+  expect run.last_count()[0].descriptors.size == 974
+}
+
+test "reading one step's request doesn't stand for reading the next one's" {
+  stepped = set_steps(rounds: 2)
+  done = each(0..6)
+  set_pipe_looks(1, sent: 0, taken: 0, held: 0)
+  for count in 0..=done { set_pipe_looks(2, sent: count, taken: count, held: 0) }
+  set_pipe_looks(21, sent: done + 1, taken: done, held: 0)
+  run = watch(stepped)
+  expect run.stop == Stop.not_reading and run.step == step_names[done % 3]
+  expect run.history.rounds == done / 3
+}
+
+test "a round is unsettled once if any of its steps was" {
+  stepped = set_steps(rounds: 2)
+  restless = [each(false, true), each(false, true), each(false, true)]
+  set_step_counts([])
+  for is_restless in restless {
+    counts = if is_restless { List.filled_by(21, i => 10 + i) } else { List.filled(2, 3) }
+    for count in counts { Observer.look.answer_next(holding(count)) }
+  }
+
+  run = watch(stepped)
+  expect run.stop is none and run.unsettled_rounds == if restless.has(true) { 1 } else { 0 }
+}
+
+test "an unfinished round isn't among the unsettled ones" {
+  stepped = set_steps(rounds: 2)
+  Exec.register("/bin/sh", Script { code: 1 }, ["logout"])
+  set_step_counts([])
+  for count in 10..31 { Observer.look.answer_next(holding(count)) }
+  run = watch(stepped)
+  expect run.step == "logout" and run.unsettled_rounds == 0
+}
+
+test "a worker that comes and goes within a round isn't in the history" {
+  stepped = set_steps(rounds: 1)
+  for look in 0..9 {
+    Observer.look.answer_next(if 3 <= look < 7 { supervising([2, 3]) } else { supervising([2]) })
+  }
+
+  run = watch(stepped)
+  expect run.stop is none and run.history.first_rounds.keys().map(id => id.pid) == [1, 2]
 }
 
 // A run with the default options is judged up to four times, and noise gets a new chance each time.
