@@ -14,7 +14,8 @@ import ./watch { Plan, Step }
 // keep growing.
 data Options {
   server: ShellLine,  // the shell command that runs the server, in the foreground
-  workload: ShellLine,  // the shell command for one round of work
+  workload: ShellLine?,  // the shell command for one round of work
+  steps: NamedLines,  // one step of each round, in place of --workload
   ready: cli.File?,  // the server's socket or named pipe, to wait for before the first round
   start_timeout: Time = 10s,  // how long to wait for the server to be ready
   rounds: Rounds = 100,  // how many times to run the workload
@@ -22,12 +23,16 @@ data Options {
   warmup: Size?,  // how many rounds aren't judged, a fifth by default
   settle: Time = 100ms,  // how long descriptors have to stay the same to be counted
   settle_timeout: Time = 2s,  // when to count them even if they're still changing
-  workload_timeout: Time = 1m,  // how long one round of work may take
-} where (max_rounds else rounds) >= rounds, "--max-rounds is below --rounds"
+  workload_timeout: Time = 1m,  // how long the workload, or one step, may take
+}
+  where (max_rounds else rounds) >= rounds, "--max-rounds is below --rounds",
+    workload is not none or steps.size > 0, "--workload or --step is needed",
+    workload is none or steps.size == 0, "--workload and --step can't both be given"
 
 Options is cli.Cli {
   server as "-s --server COMMAND"
   workload as "-w --workload COMMAND"
+  steps as "--step NAME=COMMAND"
   ready as "--ready PATH"
   rounds as "-n --rounds"
 }
@@ -36,10 +41,38 @@ type ShellLine = Text where not it.is_blank(), "can't be blank"
 type Rounds = Int where 1 <= it <= Size.largest()
 type Time = Duration where it > 0s, "has to be more than 0s"
 
+// Each is NAME=COMMAND. A name may begin with a dash, which cli's own pairs refuse.
+type NamedLines = List<cli.AnyText>
+  where steps_in(it).size == it.size,
+    "takes a name of ASCII letters, digits, - or _, then = and a command",
+    has_distinct_names(steps_in(it)), "a name is given twice"
+
+fn steps_in(lines: [cli.AnyText]) -> List<Step> {
+  lines.filter_map(line => parse_step(line.text()))
+}
+
+fn parse_step(text: Str) -> Step? {
+  (name, some(command)) = text.cut('=') else return none
+  if is_step_name(name) and not command.is_blank() { Step { name, command } } else { none }
+}
+
+fn is_step_name(name: Str) -> Bool {
+  name.size > 0 and name.bytes.all(c => c is 'a'..='z' | 'A'..='Z' | '0'..='9' | '-' | '_')
+}
+
+fn has_distinct_names(steps: [Step]) -> Bool {
+  Set.of(steps.map(step => step.name)).size == steps.size
+}
+
 fn Options.plan(self) -> Plan {
+  steps: List<Step> = match @workload {
+    some(command) => [Step { name: none, command }]
+    none => steps_in(@steps)
+  }
+
   Plan {
     server: @server,
-    steps: [Step { name: none, command: @workload }],
+    steps,
     start_timeout: @start_timeout,
     rounds: @rounds,
     max_rounds: @max_rounds else (8 * @rounds),
