@@ -137,9 +137,12 @@ fn describe_run(run: Run) -> List<Text> {
     )
   }
 
-  if run.stop is some(stop) { texts.push("Stopped early: {describe_stop(stop)}.") }
-  if run.stop is some(:out_of_descriptors(pid, _, _))
-      and findings.largest_growth(run.history, pid) is some(growth) {
+  if run.stop is some(stop) {
+    place = run.step.map(name => " in step {name}") else ""
+    texts.push("Stopped early{place}: {describe_stop(stop)}.")
+  }
+
+  if run.stop is some(:out_of_descriptors(pid, _, _)) and run.largest_growth(pid) is some(growth) {
     texts.push(
       "Its largest growth is {growth.group.name()}, from {growth.from.with_commas()} to {growth.to.with_commas()}."
     )

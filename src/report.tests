@@ -243,6 +243,33 @@ test "growth is by the report's own groups, and a worker that came later starts 
     == "Its largest growth is files in /tmp/*, from 0 to 1,200."
 }
 
+test "every early stop in a step names it, with no pass" (stop: Stop) {
+  history = history_of(44, _ => [process(7, files("/db", 1))])
+  report = render(verdict.conclude(Run { history, warmup: 20, step: "upload", stop }))
+  expect report
+    == report_of(history, stop).replace("\nStopped early: ", "\nStopped early in step upload: ")
+}
+
+test "an unfinished round gives the largest growth, and adds nothing else" {
+  history = history_of(2, round => [process(7, files("/db", round))])
+  jobs = List.filled_by(980, job => files("/tmp/job-{job}", 1)[0])
+  (pid, mid_round) =
+    each((7, List.filled(1, process(7, jobs))), (8, history.latest + [process(8, jobs)]))
+  stop = Stop.out_of_descriptors(pid, 980, 1024)
+  expect render(verdict.conclude(Run { history, warmup: 20, step: "login", mid_round, stop }))
+    == """
+      Trend     Start  Warm  End  Over time  Descriptors
+      unjudged      0     -    2  ▁▂▃        files in /db
+
+      Counted 2 rounds, with 2 of them as warm-up.
+      Stopped early in step login: process {pid} is running out of descriptors (980 open, of 1,024).
+      Its largest growth is files in /tmp/*, from 0 to 980.
+      Too few rounds to judge: it takes 24 after a warm-up of 20.
+      NO VERDICT: this is not a pass.
+
+      """
+}
+
 expect describe_rate(Rate { gain: 150, rounds: 60 }) == "2.5 a round"
 expect describe_rate(Rate { gain: 600, rounds: 60 }) == "10 a round"
 expect describe_rate(Rate { gain: 40, rounds: 60 }) == "0.7 a round"

@@ -1,5 +1,5 @@
 // How a run went, and whether that's a pass.
-import ./findings { Finding }
+import ./findings { Finding, Growth }
 import ./history { History, Holder, ProcessId }
 
 pub type Exit = code(Int) | signal(Int)
@@ -31,6 +31,13 @@ pub data Run {
 
 pub fn Run.last_count(self) -> [Holder] {
   if @mid_round is some(holders) { holders } else { @history.latest }
+}
+
+// The group that had gained most in this process by the last count, even in an unfinished round.
+pub fn Run.largest_growth(self, pid: Int) -> Growth? {
+  var counted = copy @history
+  if @mid_round is some(holders) { counted.add_round(holders) }
+  findings.largest_growth(counted, pid)
 }
 
 pub table Verdict | exit_code: u8 {
