@@ -44,7 +44,7 @@ pub fn find(history: History, warmup: Size) -> List<Finding> {
   // A forecast is about a process that has some of that finding's descriptors open.
   claim every finding in result {
     if finding.forecast is some(found) {
-      forecast.is_about_a_holder(found, finding.group, history.latest, merged)
+      forecast.is_about_a_holder(found, finding.group, history, merged)
     }
   }
 

@@ -2,9 +2,11 @@
 // leak that's spread over four workers lasts four times as long.
 import ./groups { Group }
 import ./history { History, Holder, Holding }
+import ./ledger { Peak }
 import ./trend { Rate }
 
-pub data Forecast { name: Text, pid: Int, open: Size, limit: Size, rounds_left: Size }
+// A process runs out at its busiest step, so `open` and `step` are its peak in the latest round.
+pub data Forecast { name: Text, pid: Int, open: Size, step: Text?, limit: Size, rounds_left: Size }
 
 // A process in which a leak may be growing. `is_sure` says that it's a leak there by itself.
 type Suspect { leak: Group, is_sure: Bool, forecast: Forecast }
@@ -17,9 +19,7 @@ pub fn for_leaks(
   warmup: Size,
   leak_of: Map<Group, Group>,
 ) -> Map<Group, Forecast> {
-  claim every leak, forecast in result {
-    is_about_a_holder(forecast, leak, history.latest, leak_of)
-  }
+  claim every leak, forecast in result { is_about_a_holder(forecast, leak, history, leak_of) }
 
   first_to_run_out(suspects(history, warmup, leak_of))
 }
@@ -28,25 +28,26 @@ pub fn for_leaks(
 pub spec fn is_about_a_holder(
   forecast: Forecast,
   leak: Group,
-  holders: [Holder],
+  history: History,
   leak_of: Map<Group, Group>,
 ) -> Bool {
-  any holder in holders {
-    describes(forecast, holder)
+  any holder in history.latest {
+    describes(forecast, holder, history.ledger.peak_of(holder))
       and any open in holder.descriptors { leak_of.get(open.group) == leak }
   }
 }
 
-pub spec fn describes(forecast: Forecast, holder: Holder) -> Bool {
+pub spec fn describes(forecast: Forecast, holder: Holder, peak: Peak) -> Bool {
   forecast.pid == holder.id.pid
     and forecast.name == holder.name
     and forecast.limit == holder.limit
-    and forecast.open == holder.descriptors.size
+    and forecast.open == peak.open
+    and forecast.step == peak.step
 }
 
 fn suspects(history: History, warmup: Size, leak_of: Map<Group, Group>) -> List<Suspect> {
   claim every suspect in result {
-    is_about_a_holder(suspect.forecast, suspect.leak, history.latest, leak_of)
+    is_about_a_holder(suspect.forecast, suspect.leak, history, leak_of)
   }
 
   running = Set.of(history.latest.map(holder => holder.id))
@@ -69,7 +70,8 @@ fn suspects(history: History, warmup: Size, leak_of: Map<Group, Group>) -> List<
     from = max(warmup + 1, history.first_rounds[holder.id])
     held = leaks_held(holder, leak_of)
     if held.is_empty() or history.rounds + 1 - from < trend.min_rounds { continue }
-    forecast = forecast_for(holder, trend.rate(all_leaks[holder.id][from..])) else continue
+    pace = trend.rate(all_leaks[holder.id][from..])
+    forecast = forecast_for(holder, history.ledger.peak_of(holder), pace) else continue
     for leak in held {
       counts = leaks[Holding { process: holder.id, group: leak }][from..]
       if trend.judge(counts) is not :steady {
@@ -182,14 +184,14 @@ fn surges(history: History) -> List<Surge> {
     counts = (try open.get(holder.id))[from..]
     if any i in 1..counts.size { counts[i] <= counts[i - 1] } { return none }
     pace = Rate { gain: counts[rounds_in_surge] - counts[0], rounds: rounds_in_surge }
-    some(Surge { pace, forecast: try forecast_for(holder, pace) })
+    some(Surge { pace, forecast: try forecast_for(holder, history.ledger.peak_of(holder), pace) })
   })
 }
 
-fn forecast_for(holder: Holder, rate: Rate) -> Forecast? {
-  spec free = holder.limit - holder.descriptors.size
+fn forecast_for(holder: Holder, peak: Peak, rate: Rate) -> Forecast? {
+  spec free = holder.limit - peak.open
   claim (result is none) == (rate.gain <= 0)
-  claim if result is some(forecast) { describes(forecast, holder) }
+  claim if result is some(forecast) { describes(forecast, holder, peak) }
 
   // The descriptors last for that many rounds at this rate, and not for one more.
   claim if result is some(forecast) and free >= 0 {
@@ -199,7 +201,7 @@ fn forecast_for(holder: Holder, rate: Rate) -> Forecast? {
   if rate.gain <= 0 { return none }
 
   // A process can be over its limit, if the limit was lowered.
-  open = holder.descriptors.size
+  Peak { open, step } = peak
   rounds_left = max(holder.limit - open, 0) * rate.rounds / rate.gain
-  Forecast { name: holder.name, pid: holder.id.pid, open, limit: holder.limit, rounds_left }
+  Forecast { name: holder.name, pid: holder.id.pid, open, step, limit: holder.limit, rounds_left }
 }

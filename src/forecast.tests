@@ -1,5 +1,5 @@
 import ./findings
-import ./samples { files, history_of, process }
+import ./samples { files, history_of, history_of_steps, process }
 
 // Returns the pid and the rounds left for each leak, after 100 rounds.
 fn forecasts(holders_at: fn(Int) -> List<Holder>) -> List<(Int, Int)?> {
@@ -104,4 +104,33 @@ test "a parent with a leak of its own isn't blamed for one that only grows as wo
     and forecast.pid == 1
     and forecast.open == open
     and forecast.rounds_left == (1024 - open) / pace
+}
+
+type Few = Int where 0 <= it <= 3
+
+test "a forecast starts from the last round's highest count, at the rounds' own pace" (
+  extra: [Few; 4],
+) {
+  names = ["d", "c", "b", "a"]
+  history = history_of_steps(30, names, (round, step) => {
+    busy = if (round, step) == (29, 0) { 500 } else { 10 * extra[step] }
+    [process(1, files("/a", 2 * round) + files("/busy", busy))]
+  })
+
+  most = max(max(extra[0], extra[1]), max(extra[2], extra[3]))
+  step: Text? = if extra[3] == most { none } else { extra.find(most).map(at => copy names[at]) }
+  open = Size(60 + 10 * most)
+  expect findings.find(history, warmup: 6).filter_map(finding => finding.forecast) == [
+    Forecast { name: "server", pid: 1, open, step, limit: 1024, rounds_left: (1024 - open) / 2 },
+  ]
+}
+
+test "the worker that runs out first is found by its own busiest step" {
+  history = history_of_steps(30, ["login", "upload", "logout"], (round, step) => [
+    process(1, files("/a", round) + files("/busy", [200, 100, 100][step])),
+    process(2, files("/a", round) + files("/busy", [0, 300, 0][step])),
+  ])
+  expect findings.find(history, warmup: 6).filter_map(finding => finding.forecast) == [
+    Forecast { name: "server", pid: 2, open: 330, step: "upload", limit: 1024, rounds_left: 694 },
+  ]
 }

@@ -2,6 +2,7 @@
 part proofs/history
 
 import ./groups { Group, Role }
+import ./ledger { Ledger }
 
 // A pid can be reused, but not with the same start time.
 pub data ProcessId { pid: Int, start_time: Int }
@@ -85,6 +86,8 @@ pub type History {
   pub readonly rounds: Size = 0,
   pub readonly baseline: List<Holder>,
   pub readonly latest: List<Holder>,
+  // What the steps had shown by the end of the latest round.
+  pub readonly ledger: Ledger,
   // The first round in which each process was seen.
   pub readonly first_rounds: Map<ProcessId, Size>,
   // How many descriptors were open in all, in each round.
@@ -108,6 +111,7 @@ pub fn History.new(baseline: [Holder]) -> History {
   History {
     baseline,
     latest: baseline,
+    ledger: Ledger.new(),
     first_rounds: Map.of(baseline, holder => (holder.id, Size(0))),
     totals: [total_open(baseline)],
     changes: changes_between([], baseline, round: 0),
@@ -115,7 +119,7 @@ pub fn History.new(baseline: [Holder]) -> History {
   }
 }
 
-pub fn History.add_round(edit self, holders: [Holder]) {
+pub fn History.add_round(edit self, holders: [Holder], take ledger: Ledger = Ledger.new()) {
   claim @rounds == old @rounds + 1 and @seen == old @seen + [holders]
 
   @rounds += 1
@@ -128,6 +132,7 @@ pub fn History.add_round(edit self, holders: [Holder]) {
 
   @totals.push(total_open(holders))
   @latest = holders
+  @ledger = ledger
   @seen = proof_only(@seen + [holders])
 }
 

@@ -93,10 +93,11 @@ fn describe_rate(rate: Rate) -> Text {
 }
 
 fn describe_forecast(forecast: Forecast?) -> Text {
-  some(Forecast { name, pid, open, limit, rounds_left }) = forecast
+  some(Forecast { name, pid, open, step, limit, rounds_left }) = forecast
     else return "They aren't growing in any one process that's still running, so there's no forecast."
 
-  "Process {pid} ({name}) has {open.with_commas()} open, and will hit its limit of {limit.with_commas()} in {describe_time_left(rounds_left)}."
+  when = step.map(busiest => " after step {busiest}") else ""
+  "Process {pid} ({name}) has {open.with_commas()} open{when}, and will hit its limit of {limit.with_commas()} in {describe_time_left(rounds_left)}."
 }
 
 fn describe_surge(surge: Surge) -> Text {

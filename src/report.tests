@@ -1,6 +1,6 @@
 import ./groups { Group }
 import ./history { History, Holder }
-import ./samples { files, history_of, open_in, process }
+import ./samples { files, history_of, history_of_steps, open_in, process }
 
 fn report_of(history: History, stop: Stop? = none) -> Text {
   render(verdict.conclude(Run { history, warmup: 20, stop }))
@@ -206,6 +206,17 @@ test "there's no warning for a worker that's under 8 rounds old, or whose limit 
   }))
 
   expect sooner_lines(report).size == if born == 92 and limit > 0 { 1 } else { 0 }
+}
+
+test "a forecast and a warning both start from the busiest step" {
+  report = report_of(history_of_steps(100, ["login", "logout"], (round, step) => {
+    [process(7, files("/own", [304, 4][step]) + files("/a", round + 29 * max(round - 88, 0)))]
+  }))
+
+  expect report.contains(
+    "has 752 open after step login, and will hit its limit of 1,024 in about 270 rounds."
+  )
+  expect report.contains("has lately gained 30 a round, and would hit its limit in about 9 rounds.")
 }
 
 // What the report says right after it says that process 7 is running out.

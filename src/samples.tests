@@ -2,6 +2,7 @@
 import random
 import ./groups { Group }
 import ./history { Descriptor, History, Holder, IoCounts, PipeWrite, ProcessId }
+import ./ledger { Ledger }
 
 pub fn open_in(group: Group, count: Int) -> List<Descriptor> {
   List.filled_by(count, i => Descriptor { group, target: "{group.folder}/{i}" })
@@ -27,6 +28,22 @@ pub fn pipe_reader(pid: Int, written_at: Int, bytes_read: Int, pipe: Str = "/run
 pub fn history_of(rounds: Size, holders_at: fn(Int) -> List<Holder>) -> History {
   var history = History.new(holders_at(0))
   for round in 1..=rounds { history.add_round(holders_at(round)) }
+  history
+}
+
+// `holders_at` takes a round and a step's position. The baseline is the last step of round 0.
+pub fn history_of_steps(
+  rounds: Size,
+  names: [Str],
+  holders_at: fn(Int, Int) -> List<Holder>,
+) -> History {
+  var history = History.new(holders_at(0, names.size - 1))
+  for round in 1..=rounds {
+    var ledger = Ledger.new()
+    for at, name in names { ledger.add_step(name, holders_at(round, at)) }
+    history.add_round(holders_at(round, names.size - 1), ledger)
+  }
+
   history
 }
 

@@ -4,6 +4,7 @@ import tasks
 import ./commands
 import ./endpoint { Endpoint }
 import ./history { History, Holder, ProcessId }
+import ./ledger { Ledger }
 import ./listeners
 import ./observer { Observer }
 import ./requests
@@ -36,7 +37,7 @@ const poll_interval = 50ms
 type Reading { holders: List<Holder>, is_settled: Bool }
 
 // What the steps so far will add to the run, if their round is finished.
-type Round { is_settled: Bool = true }
+type Round { ledger: Ledger, is_settled: Bool = true }
 
 // `ready` is the socket or named pipe to wait for before the first round, if the user named one.
 pub fn watch(plan: Plan, ready: Endpoint? = none) -> Run {
@@ -178,11 +179,11 @@ fn run_round(edit run: Run, server: exec.Child, pid: Int, plan: Plan) {
 
   // What goes into the history is what was last seen, after the work.
   claim before Observer.look(_) { run_workload returned _ }
-  claim before History.add_round(_, holders) {
+  claim before History.add_round(_, holders, _) {
     last Observer.look returned answer and answer is :seen(seen) and seen == holders
   }
 
-  var round = Round {}
+  var round = Round { ledger: Ledger.new() }
   last = plan.steps.size - 1
   for step in plan.steps[..last] {
     holders = run_step(edit run, edit round, step, server, pid, plan)
@@ -191,7 +192,7 @@ fn run_round(edit run: Run, server: exec.Child, pid: Int, plan: Plan) {
   }
 
   holders = run_step(edit run, edit round, plan.steps[last], server, pid, plan)
-  run.history.add_round(holders)
+  run.history.add_round(holders, round.ledger)
   run.mid_round = none
   if not round.is_settled { run.unsettled_rounds += 1 }
   check_room(holders)
@@ -217,6 +218,7 @@ fn run_step(
   if has_server_died(run, pid, reading.holders) { fail Stop.server_died(none) }
 
   if not reading.is_settled { round.is_settled = false }
+  if step.name is some(name) { round.ledger.add_step(name, reading.holders) }
   reading.holders
 }
 
