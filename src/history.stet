@@ -7,7 +7,7 @@ import ./ledger { Ledger }
 // A pid can be reused, but not with the same start time.
 pub data ProcessId { pid: Int, start_time: Int }
 
-pub data Descriptor { group: Group, target: Text, role: Role = :other }
+pub data Descriptor { number: Size, group: Group, target: Text, role: Role = :other }
 
 // All that a process has read and written so far, from any file.
 pub data IoCounts { bytes_read: Int, bytes_written: Int }
@@ -32,11 +32,16 @@ pub data Holder {
   pipe_writes: List<PipeWrite> = [],
 }
 
-// Whether nothing has changed, apart from what has been read and written.
+// Whether nothing has changed, apart from descriptors' numbers and what has been read and written.
 pub fn Holder.holds_same_as(self, other: Holder) -> Bool {
   (@id, @parent, @is_shell, @limit) == (other.id, other.parent, other.is_shell, other.limit)
     and @name == other.name
-    and @descriptors == other.descriptors
+    and @descriptors.size == other.descriptors.size
+    and every at, open in @descriptors { open.is_like(other.descriptors[at]) }
+}
+
+fn Descriptor.is_like(self, other: Descriptor) -> Bool {
+  @group == other.group and @target == other.target and @role == other.role
 }
 
 pub fn Holder.has(self, role: Role) -> Bool { @descriptors.any(open => open.role == role) }
@@ -105,13 +110,13 @@ pub type History {
   // The changes add up to what each round had.
   claim every round in 0..@seen.size { adds_up(@changes, round, holdings(@seen[round])) }
 
-pub fn History.new(baseline: [Holder]) -> History {
+pub fn History.new(baseline: [Holder], take ledger: Ledger = Ledger.new([])) -> History {
   claim result.seen == [baseline]
 
   History {
     baseline,
     latest: baseline,
-    ledger: Ledger.new(),
+    ledger,
     first_rounds: Map.of(baseline, holder => (holder.id, Size(0))),
     totals: [total_open(baseline)],
     changes: changes_between([], baseline, round: 0),
@@ -119,7 +124,7 @@ pub fn History.new(baseline: [Holder]) -> History {
   }
 }
 
-pub fn History.add_round(edit self, holders: [Holder], take ledger: Ledger = Ledger.new()) {
+pub fn History.add_round(edit self, holders: [Holder], take ledger: Ledger = Ledger.new([])) {
   claim @rounds == old @rounds + 1 and @seen == old @seen + [holders]
 
   @rounds += 1

@@ -1,17 +1,61 @@
-// What the counts after each step show, and the rounds' counts don't.
+// What the counts after each step show, and the rounds' counts don't: the step at which each
+// descriptor appeared, and each process's busiest step.
 import ./history { Holder, ProcessId }
 
-// `steps` are those of the latest round that have been counted. With a plain workload it's empty.
-pub type Ledger { pub readonly steps: List<StepCount> = [] }
+// `steps` are those of this round that have been counted, and `entries` has each descriptor of the
+// latest count. With a plain workload, both are empty.
+pub type Ledger {
+  pub readonly round: Size,
+  pub readonly steps: List<StepCount>,
+  pub readonly entries: Map<Slot, Entry>,
+}
 
 // How many descriptors each process had open after a step.
 pub data StepCount { name: Text, open: Map<ProcessId, Size> }
 
-pub fn Ledger.new() -> Ledger { Ledger {} }
+pub data Slot { process: ProcessId, number: Size }
+pub data Entry { target: Text, origin: Origin }
+
+// The count since which a descriptor has been in every one. `step` is a position in the round, and
+// round 0 is the baseline.
+pub data Origin { round: Size, step: Size }
+
+pub fn Ledger.new(baseline: [Holder]) -> Ledger {
+  origin = Origin { round: 0, step: 0 }
+  Ledger { round: 0, steps: [], entries: entries_of(baseline, Map(), origin) }
+}
+
+// This is a copy, so a round that isn't finished leaves no trace.
+pub fn Ledger.for_next_round(self) -> Ledger {
+  Ledger { round: @round + 1, steps: [], entries: @entries }
+}
 
 pub fn Ledger.add_step(edit self, name: Str, holders: [Holder]) {
+  @entries = entries_of(holders, @entries, Origin { round: @round, step: @steps.size })
   open = Map.of(holders, holder => (holder.id, Size(holder.descriptors.size)))
   @steps.push(StepCount { name, open })
+}
+
+fn entries_of(holders: [Holder], earlier: Map<Slot, Entry>, now: Origin) -> Map<Slot, Entry> {
+  var entries = Map<Slot, Entry>()
+  for holder in holders {
+    for open in holder.descriptors {
+      slot = Slot { process: holder.id, number: open.number }
+      origin = match earlier.get(slot) {
+        some(had) if had.is_still(open.target) => had.origin
+        else => now
+      }
+
+      entries[slot] = Entry { target: open.target, origin }
+    }
+  }
+
+  entries
+}
+
+// A file can be deleted while it's open, but it never comes back.
+fn Entry.is_still(self, target: Str) -> Bool {
+  target == @target or target.strip_suffix(" (deleted)") == @target
 }
 
 // A process's highest count in a round. `step` is the first that had it, or none if the last did.

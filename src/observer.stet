@@ -52,6 +52,7 @@ fn read_holders(server_pid: Int) -> List<Holder>? {
 
     descriptors = held.map(link => {
       Descriptor {
+        number: link.number,
         group: groups.group_of(link, sockets),
         target: link.target,
         role: groups.role_of(link, sockets),

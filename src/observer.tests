@@ -37,6 +37,7 @@ test "the server, its workers and its orphans are read, and nobody else" {
   expect folders_listed() == ["/proc/12/fd", "/proc/14/fd", "/proc/13/fd"]
   expect holders.map(holder => (Int(holder.limit), holder.descriptors[0].group.name()))
     == [(1200, "Unix sockets in /run"), (1400, "files in /a"), (1300, "other sockets")]
+  expect holders.map(holder => holder.descriptors[0].number) == [3, 0, 3]
 }
 
 test "a server is gone once it has exited, even if a worker hasn't" {

@@ -5,21 +5,23 @@ import ./history { Descriptor, History, Holder, IoCounts, PipeWrite, ProcessId }
 import ./ledger { Ledger }
 
 pub fn open_in(group: Group, count: Int) -> List<Descriptor> {
-  List.filled_by(count, i => Descriptor { group, target: "{group.folder}/{i}" })
+  List.filled_by(count, i => Descriptor { number: i, group, target: "{group.folder}/{i}" })
 }
 
 pub fn files(folder: Str, count: Int) -> List<Descriptor> {
   open_in(Group { kind: :file, folder }, count)
 }
 
-pub fn process(pid: Int, descriptors: [Descriptor], limit: Size = 1024) -> Holder {
+// Numbers the descriptors in order.
+pub fn process(pid: Int, open: [Descriptor], limit: Size = 1024) -> Holder {
+  descriptors = List.filled_by(open.size, number => Descriptor { ..open[number], number })
   Holder { id: ProcessId { pid, start_time: 1 }, name: "server", parent: 0, limit, descriptors }
 }
 
 pub fn pipe_reader(pid: Int, written_at: Int, bytes_read: Int, pipe: Str = "/run/in") -> Holder {
   group = Group { kind: :named_pipe, folder: "/run" }
   Holder {
-    ..process(pid, [Descriptor { group, target: pipe, role: :endpoint }]),
+    ..process(pid, [Descriptor { number: 0, group, target: pipe, role: :endpoint }]),
     io_counts: IoCounts { bytes_read, bytes_written: 0 },
     pipe_writes: [PipeWrite { pipe, time: (written_at, 0) }],
   }
@@ -37,9 +39,10 @@ pub fn history_of_steps(
   names: [Str],
   holders_at: fn(Int, Int) -> List<Holder>,
 ) -> History {
-  var history = History.new(holders_at(0, names.size - 1))
+  baseline = holders_at(0, names.size - 1)
+  var history = History.new(baseline, Ledger.new(baseline))
   for round in 1..=rounds {
-    var ledger = Ledger.new()
+    var ledger = history.ledger.for_next_round()
     for at, name in names { ledger.add_step(name, holders_at(round, at)) }
     history.add_round(holders_at(round, names.size - 1), ledger)
   }

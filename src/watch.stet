@@ -145,7 +145,9 @@ fn run_rounds(edit run: Run, server: exec.Child, pid: Int, plan: Plan) {
     listeners.one_remains(run.history.baseline, run.history.latest)
   }
 
-  run.history = History.new(read_when_settled(pid, plan, _ => false).holders)
+  baseline = read_when_settled(pid, plan, _ => false).holders
+  has_named_steps = plan.steps.any(step => step.name is not none)
+  run.history = History.new(baseline, Ledger.new(if has_named_steps { baseline } else { [] }))
 
   // Those that were found ready stand if nothing listens now, as in the middle of a restart.
   listening = listeners.all_in(run.history.baseline)
@@ -183,7 +185,7 @@ fn run_round(edit run: Run, server: exec.Child, pid: Int, plan: Plan) {
     last Observer.look returned answer and answer is :seen(seen) and seen == holders
   }
 
-  var round = Round { ledger: Ledger.new() }
+  var round = Round { ledger: run.history.ledger.for_next_round() }
   last = plan.steps.size - 1
   for step in plan.steps[..last] {
     holders = run_step(edit run, edit round, step, server, pid, plan)

@@ -71,6 +71,18 @@ test "a round that never settles is counted anyway, and noted" {
   expect run.stop is none and run.unsettled_rounds == 1
 }
 
+test "descriptors that only change their numbers have settled, unlike ones that change targets" {
+  set_commands()
+  is_renamed = each(false, true)
+  set_counts(0, _ => 0)
+  for number in 0..21 {
+    open = Descriptor { ..files("/a", 21)[if is_renamed { number } else { 0 }], number }
+    Observer.look.answer_next(:seen([Holder { ..process(1, []), descriptors: [open] }]))
+  }
+
+  expect watch(Plan { ..plan, rounds: 1 }).unsettled_rounds == if is_renamed { 1 } else { 0 }
+}
+
 // Has the next looks see a server that was sent so many requests, has read so many, and holds a
 // file for so many.
 fn set_pipe_looks(looks: Size, sent: Int, taken: Int, held: Int) {
@@ -383,6 +395,22 @@ test "an unfinished round isn't among the unsettled ones" {
   for count in 10..31 { Observer.look.answer_next(holding(count)) }
   run = watch(stepped)
   expect run.step == "logout" and run.unsettled_rounds == 0
+}
+
+test "the ledger is that of the last whole round, whatever the next one closed or opened" {
+  stepped = set_steps(rounds: 3)
+  set_step_counts([2, 5, 3, 3, 4, 5, 1, 974])
+  ledger = watch(stepped).history.ledger
+  expect ledger.entries.map((_, entry) => "{entry.origin.round}.{entry.origin.step}")
+    == ["0.0", "1.0", "1.1", "2.1", "2.2"]
+  expect ledger.steps.map(step => "{step.name} {step.open.values()}")
+    == ["login [3]", "upload [4]", "logout [5]"]
+}
+
+test "a plain workload keeps nothing in the ledger" {
+  set_commands()
+  ledger = watch(plan).history.ledger
+  expect ledger.steps.is_empty() and ledger.entries.is_empty()
 }
 
 test "a worker that comes and goes within a round isn't in the history" {
