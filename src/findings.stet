@@ -4,17 +4,19 @@ part proofs/findings
 import ./forecast { Forecast }
 import ./groups { Group }
 import ./history { History, Holder, are_counts, holdings }
+import ./shares { Share }
 import ./trend { Trend }
 import ./wildcards
 
 // `counts` is indexed by round, and begins with the baseline. `trend` is none if there are too few
 // rounds to judge. `example` is one of the group's descriptors that was open at the end.
-// Only a leak has a `forecast`.
+// Only a run with steps has `shares`, and only a leak has a `forecast`.
 pub data Finding {
   group: Group,
   counts: List<Size>,
   trend: Trend?,
   example: Text? = none,
+  shares: List<Share> = [],
   forecast: Forecast? = none,
 }
 
@@ -53,7 +55,7 @@ pub fn find(history: History, warmup: Size) -> List<Finding> {
   findings = judge_each(by_group, history.totals, warmup)
   examples = examples_in(history.latest, counted_in)
   forecasts = forecast.for_leaks(history, warmup, leaks_in(findings, counted_in))
-  with_details(findings, examples, forecasts)
+  with_details(findings, examples, shares.by_group(history, warmup, counted_in), forecasts)
 }
 
 // Whatever happened during warm-up, a server that then has as many descriptors of each kind and
@@ -132,6 +134,7 @@ fn judge_each(by_group: Map<Group, List<Size>>, totals: [Size], warmup: Size) ->
 fn with_details(
   findings: [Finding],
   examples: Map<Group, Text>,
+  shared_out: Map<Group, List<Share>>,
   forecasts: Map<Group, Forecast>,
 ) -> List<Finding> {
   claim result.size == findings.size
@@ -145,6 +148,7 @@ fn with_details(
   findings.map(finding => Finding {
     ..finding,
     example: examples.get(finding.group),
+    shares: shared_out.get(finding.group) else [],
     forecast: forecasts.get(finding.group),
   })
 }

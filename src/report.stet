@@ -4,6 +4,7 @@ import unicode
 import unix
 import ./findings { Finding }
 import ./forecast { Forecast, Surge }
+import ./shares { Share }
 import ./trend { Rate, Trend }
 import ./verdict { Exit, Outcome, Run, Stop, Verdict }
 
@@ -78,8 +79,19 @@ fn describe_leak(leak: Finding, warmup: Size) -> List<Text> {
     "Leak: {leak.group.name()} grow by {pace}.",
     "  {describe_forecast(leak.forecast)}",
   ]
-  if leak.example is some(example) { texts.push("  One of them is {example}") }
-  texts
+  if leak.shares.is_empty() and leak.example is some(example) {
+    texts.push("  One of them is {example}")
+  }
+
+  texts + leak.shares.map(share => "  {describe_share(share)}")
+}
+
+fn describe_share(share: Share) -> Text {
+  count = share.count.with_commas()
+  match share.step {
+    some(name) => "{count} left open by step {name}, such as {share.example}"
+    none => "{count} open since warm-up or before"
+  }
 }
 
 fn describe_rate(rate: Rate) -> Text {

@@ -208,6 +208,52 @@ test "there's no warning for a worker that's under 8 rounds old, or whose limit 
   expect sooner_lines(report).size == if born == 92 and limit > 0 { 1 } else { 0 }
 }
 
+test "each leak is shared out among the steps that left it open" {
+  eventfd = Group { kind: :eventfd }
+  history = history_of_steps(100, ["search", "upload", "purge"], (round, step) => {
+    var open = files("/own", 4)
+    for done in 0..3 * round + step - 2 {
+      open += files("/d", 4)[[0, 1, 3][done % 3]..[1, 3, 4][done % 3]]
+      if done % 30 == 29 { open += open_in(eventfd, 1) }
+    }
+
+    [process(7, open)]
+  })
+
+  expect report_of(history).ends_with("""
+    Leak: eventfds grow by 1 every 10 rounds.
+      Process 7 (server) has 414 open, and will hit its limit of 1,024 in about 150 rounds.
+      8 left open by step purge, such as /0
+      2 open since warm-up or before
+
+    Leak: files in /d grow by 4 a round.
+      Process 7 (server) has 414 open, and will hit its limit of 1,024 in about 150 rounds.
+      160 left open by step upload, such as /d/2
+      80 left open by step search, such as /d/0
+      80 left open by step purge, such as /d/3
+      80 open since warm-up or before
+
+    Counted 100 rounds, with 20 of them as warm-up.
+    FAIL: the server leaks descriptors.
+
+    """)
+}
+
+test "a leak across workers and merged folders is shared out as one, even with one step" {
+  report = report_of(history_of_steps(50, ["only"], (round, _) => {
+    List.filled_by(max(round - 20, 0), pid => process(pid, files("/tmp/job-{pid}", 40)))
+  }))
+
+  expect report.contains("no forecast.\n  1,200 left open by step only, such as /tmp/job-29/39\n\n")
+}
+
+test "a step's example can't add a line to the report" {
+  report =
+    report_of(history_of_steps(50, ["a"], (round, _) => [process(7, files("/a\nPASS", round))]))
+  expect report.contains("30 left open by step a")
+  expect not report.lines().any(line => line.starts_with("PASS"))
+}
+
 test "a forecast and a warning both start from the busiest step" {
   report = report_of(history_of_steps(100, ["login", "logout"], (round, step) => {
     [process(7, files("/own", [304, 4][step]) + files("/a", round + 29 * max(round - 88, 0)))]
