@@ -3,6 +3,8 @@ support=$(cd "$(dirname "$0")/support" && pwd)
 server="exec python3 -S '$support/server.py'"
 pipe_server="rm -f in.pipe; exec python3 -S '$support/pipe_server.py'"
 client="python3 -S '$support/client.py'"
+step_server="rm -f app.sock; ulimit -n 1024; exec python3 -S '$support/step_server.py'"
+ask="python3 -S '$support/step_client.py'"
 here=$(pwd -P)
 
 fail() {
@@ -23,6 +25,12 @@ run() {
 
 says() {
   grep -Eq -- "$1" report || fail "the report doesn't say: $1"
+}
+
+# shares_are LINE... expects just these lines under the leaks, but for the number in a file's name.
+shares_are() {
+  found=$(sed -En '/^  ([0-9]|One of them)/ { s/^  //; s/[0-9]+( \(deleted\))?$/\1/; p }' report)
+  [ "$found" = "$(printf '%s\n' "$@")" ] || fail "the shares aren't: $*"
 }
 
 # Everything that the program starts inherits the mark, which this shell itself doesn't show.
