@@ -43,6 +43,13 @@ pub fn find(history: History, warmup: Size) -> List<Finding> {
     finding.trend == trend_after(warmup, finding.counts, history.totals)
   }
 
+  // With steps, a finding's shares add up to its last count.
+  claim if history.ledger.steps.size > 0 {
+    every finding in result {
+      finding.shares.sum(share => share.count) == finding.counts[history.rounds]
+    }
+  }
+
   // A forecast is about a process that has some of that finding's descriptors open.
   claim every finding in result {
     if finding.forecast is some(found) {
@@ -142,6 +149,7 @@ fn with_details(
     result[i].group == finding.group
       and result[i].counts == finding.counts
       and result[i].trend == finding.trend
+      and result[i].shares == (shared_out.get(finding.group) else [])
       and result[i].forecast == forecasts.get(finding.group)
   }
 

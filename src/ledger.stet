@@ -31,12 +31,47 @@ pub fn Ledger.for_next_round(self) -> Ledger {
 }
 
 pub fn Ledger.add_step(edit self, name: Str, holders: [Holder]) {
+  claim are_entries_of(@entries, holders)
+  claim origins_follow(@entries, old @entries, Origin { round: @round, step: old @steps.size })
+
   @entries = entries_of(holders, @entries, Origin { round: @round, step: @steps.size })
   open = Map.of(holders, holder => (holder.id, Size(holder.descriptors.size)))
   @steps.push(StepCount { name, open })
 }
 
+// Every open descriptor has an entry, and one that has been closed has none.
+spec fn are_entries_of(entries: Map<Slot, Entry>, holders: [Holder]) -> Bool {
+  (every holder in holders {
+    every open in holder.descriptors {
+      entries.has(Slot { process: holder.id, number: open.number })
+    }
+  })
+    and every slot, entry in entries {
+      any holder in holders {
+        holder.id == slot.process and any open in holder.descriptors {
+          open.number == slot.number and open.target == entry.target
+        }
+      }
+    }
+}
+
+// A descriptor keeps its origin if it was in the count before, and otherwise it's from `now`.
+spec fn origins_follow(entries: Map<Slot, Entry>, earlier: Map<Slot, Entry>, now: Origin) -> Bool {
+  every slot, entry in entries {
+    if earlier.get(slot) is some(had)
+        and (entry.target == had.target
+          or entry.target.bytes == had.target.bytes + " (deleted)".bytes) {
+      entry.origin == had.origin
+    } else {
+      entry.origin == now
+    }
+  }
+}
+
 fn entries_of(holders: [Holder], earlier: Map<Slot, Entry>, now: Origin) -> Map<Slot, Entry> {
+  claim are_entries_of(result, holders)
+  claim origins_follow(result, earlier, now)
+
   var entries = Map<Slot, Entry>()
   for holder in holders {
     for open in holder.descriptors {

@@ -1,6 +1,6 @@
 // Shares out each group's descriptors among the steps that left them open.
 import ./groups { Group }
-import ./history { Descriptor, History, Holder }
+import ./history { Descriptor, History, Holder, holdings, holdings_of }
 import ./ledger { Ledger, Slot }
 
 // `step` is none for those that have been open since warm-up or before.
@@ -15,18 +15,48 @@ pub fn by_group(
   warmup: Size,
   counted_in: Map<Group, Group>,
 ) -> Map<Group, List<Share>> {
-  ledger = history.ledger
-  if ledger.steps.is_empty() { return Map() }
-  leftovers = history.latest.flat_map(holder => {
-    holder.descriptors.map(open => leftover_of(holder, open, ledger, warmup))
-  })
-
-  var shares = Map<Group, List<Share>>()
-  for group, in_group in leftovers.group_by(left => copy counted_in[left.group]) {
-    shares[group] = share_out(in_group, ledger)
+  // No descriptor is left out of its group's shares, or is in two of them.
+  claim if history.ledger.steps.size > 0 {
+    every group: Group {
+      (result.get(group) else []).sum(share => share.count)
+        == holdings(history.latest).count(held => counted_in.get(held.group) == group)
+    }
   }
 
-  shares
+  // No share is empty, and none names a descriptor that was closed by the end of the round.
+  claim every group, shares in result {
+    every share in shares {
+      share.count > 0 and any holder in history.latest {
+        any open in holder.descriptors {
+          open.target == share.example and counted_in.get(open.group) == group
+        }
+      }
+    }
+  }
+
+  if history.ledger.steps.is_empty() { return Map() }
+  share_out_each(leftovers_of(history.latest, history.ledger, warmup), history.ledger, counted_in)
+}
+
+fn leftovers_of(holders: [Holder], ledger: Ledger, warmup: Size) -> List<Leftover> {
+  claim result.map(left => left.group) == holdings(holders).map(held => held.group)
+  claim every left in result {
+    any holder in holders {
+      any open in holder.descriptors { open.target == left.target and open.group == left.group }
+    }
+  }
+
+  var leftovers = List<Leftover>()
+  for at, holder in holders {
+    invariant leftovers.map(left => left.group) == holdings(holders[..at]).map(held => held.group)
+
+    held_here = holder.descriptors.map(open => leftover_of(holder, open, ledger, warmup))
+    prove held_here.map(left => left.group) == holdings_of(holder).map(held => held.group)
+    prove holdings(holders[..at + 1]) == holdings(holders[..at]) + holdings_of(holder)
+    leftovers += held_here
+  }
+
+  leftovers
 }
 
 fn leftover_of(holder: Holder, open: Descriptor, ledger: Ledger, warmup: Size) -> Leftover {
@@ -35,10 +65,68 @@ fn leftover_of(holder: Holder, open: Descriptor, ledger: Ledger, warmup: Size) -
   Leftover { group: open.group, target: open.target, step }
 }
 
+fn share_out_each(
+  leftovers: [Leftover],
+  ledger: Ledger,
+  counted_in: Map<Group, Group>,
+) -> Map<Group, List<Share>> {
+  claim every group: Group {
+    (result.get(group) else []).sum(share => share.count)
+      == leftovers.count(left => counted_in.get(left.group) == group)
+  }
+
+  claim every group, shares in result {
+    every share in shares {
+      share.count > 0 and any left in leftovers {
+        left.target == share.example and counted_in.get(left.group) == group
+      }
+    }
+  }
+
+  in_groups = leftovers.group_by(left => counted_in.get(left.group))
+  var shares = Map<Group, List<Share>>()
+  for key, in_group in in_groups {
+    invariant every group: Group {
+      shares.has(group) == (in_groups.has(some(group)) and not _rest.has(some(group)))
+    }
+
+    invariant every group, done in shares {
+      done.sum(share => share.count) == leftovers.count(left => counted_in.get(left.group) == group)
+    }
+
+    invariant every group, done in shares {
+      every share in done {
+        share.count > 0 and any left in leftovers {
+          left.target == share.example and counted_in.get(left.group) == group
+        }
+      }
+    }
+
+    shares[key else panic("every group is counted in one")] = share_out(in_group, ledger)
+  }
+
+  shares
+}
+
 // The steps come largest first, with ties in the order given, and then the older descriptors.
 fn share_out(leftovers: [Leftover], ledger: Ledger) -> List<Share> {
-  by_step = leftovers.group_by(left => left.step).entry_list()
-  in_order = by_step.sorted_by(entry => (entry.key is none, -entry.value.size, entry.key else 0))
+  claim result.sum(share => share.count) == leftovers.size
+  claim every share in result {
+    share.count > 0 and any left in leftovers { left.target == share.example }
+  }
+
+  by_step = leftovers.group_by(left => left.step)
+  in_order = by_step.entry_list()
+    .sorted_by(entry => (entry.key is none, -entry.value.size, entry.key else 0))
+  proof sum_by_groups(leftovers, left => left.step, by_step, _ => 1)
+  proof sum_same(by_step.entry_list(), entry => entry.value.sum(_ => 1), entry => entry.value.size)
+  proof permutation_sum(by_step.entry_list(), in_order, entry => entry.value.size)
+  prove in_order.sum(entry => entry.value.size) == leftovers.size
+  prove every entry in in_order { by_step.get(entry.key) == entry.value }
+  prove every entry in in_order {
+    entry.value.size > 0 and leftovers.has(entry.value[entry.value.size - 1])
+  }
+
   in_order.map(entry => Share {
     step: entry.key.map(at => copy ledger.steps[at].name),
     count: entry.value.size,

@@ -65,8 +65,9 @@ pub fn watch(plan: Plan, ready: Endpoint? = none) -> Run {
     listeners.one_remains(result.history.baseline, result.history.latest)
   }
 
-  // Nor once a process is short of descriptors, in any round.
+  // Nor once a process is short of descriptors, in any round or at any step.
   claim if result.stop is none { always_had_room(result.history) }
+  claim if result.stop is none { every_step_had_room() }
 
   // No round of the warm-up that was asked for is judged.
   claim result.warmup >= plan.warmup
@@ -92,6 +93,10 @@ spec fn every_workload_succeeded() -> Bool {
 
 spec fn always_had_room(history: History) -> Bool {
   every round in 1..history.seen.size { all_have_room(history.seen[round]) }
+}
+
+spec fn every_step_had_room() -> Bool {
+  every run_step(_, _, _, _, _, _) returned holders { all_have_room(holders) }
 }
 
 spec fn all_have_room(holders: [Holder]) -> Bool {
@@ -141,6 +146,7 @@ fn run_rounds(edit run: Run, server: exec.Child, pid: Int, plan: Plan) {
 
   claim if succeeds { every_workload_succeeded() }
   claim if succeeds { always_had_room(run.history) }
+  claim if succeeds { every_step_had_room() }
   claim if succeeds {
     listeners.one_remains(run.history.baseline, run.history.latest)
   }
@@ -178,6 +184,17 @@ fn run_round(edit run: Run, server: exec.Child, pid: Int, plan: Plan) {
   }
 
   claim if succeeds and always_had_room(old run.history) { always_had_room(run.history) }
+  claim if succeeds { every_step_had_room() }
+
+  // The steps are run in the order given, and a round is counted only once all have succeeded.
+  claim before commands.start_workload(line) {
+    plan.steps.get(commands.start_workload.calls.size) is some(step) and line == step.command
+  }
+
+  claim if not identical(run.history, old run.history)
+      or run.unsettled_rounds != old run.unsettled_rounds {
+    commands.start_workload.calls.size == plan.steps.size and every_workload_succeeded()
+  }
 
   // What goes into the history is what was last seen, after the work.
   claim before Observer.look(_) { run_workload returned _ }
@@ -210,6 +227,12 @@ fn run_step(
   plan: Plan,
 ) -> List<Holder> {
   claim if Observer.look returned :gone { fails Stop.server_died(_) }
+
+  // The count is what was last seen, after the work.
+  claim before Observer.look(_) { run_workload returned _ }
+  claim if succeeds {
+    last Observer.look returned answer and answer is :seen(seen) and seen == result
+  }
 
   // A step isn't counted while its request seems unread.
   claim if succeeds { not requests.is_one_unread((old run).last_count(), result) }
