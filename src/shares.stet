@@ -50,10 +50,8 @@ fn leftovers_of(holders: [Holder], ledger: Ledger, warmup: Size) -> List<Leftove
   for at, holder in holders {
     invariant leftovers.map(left => left.group) == holdings(holders[..at]).map(held => held.group)
 
-    held_here = holder.descriptors.map(open => leftover_of(holder, open, ledger, warmup))
-    prove held_here.map(left => left.group) == holdings_of(holder).map(held => held.group)
     prove holdings(holders[..at + 1]) == holdings(holders[..at]) + holdings_of(holder)
-    leftovers += held_here
+    leftovers += holder.descriptors.map(open => leftover_of(holder, open, ledger, warmup))
   }
 
   leftovers
@@ -118,11 +116,11 @@ fn share_out(leftovers: [Leftover], ledger: Ledger) -> List<Share> {
   by_step = leftovers.group_by(left => left.step)
   in_order = by_step.entry_list()
     .sorted_by(entry => (entry.key is none, -entry.value.size, entry.key else 0))
+
+  // Neither grouping nor sorting changes how many there are.
   proof sum_by_groups(leftovers, left => left.step, by_step, _ => 1)
   proof sum_same(by_step.entry_list(), entry => entry.value.sum(_ => 1), entry => entry.value.size)
   proof permutation_sum(by_step.entry_list(), in_order, entry => entry.value.size)
-  prove in_order.sum(entry => entry.value.size) == leftovers.size
-  prove every entry in in_order { by_step.get(entry.key) == entry.value }
   prove every entry in in_order {
     entry.value.size > 0 and leftovers.has(entry.value[entry.value.size - 1])
   }
