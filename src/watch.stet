@@ -133,6 +133,7 @@ fn wait_until_ready(pid: Int, plan: Plan, ready: Endpoint?) -> List<ProcessId> {
 }
 
 fn run_rounds(edit run: Run, server: exec.Child, pid: Int, plan: Plan) {
+  proved require run.mid_round is none
   claim if Observer.look returned :gone { fails Stop.server_died(_) }
   claim run.warmup >= old run.warmup
   claim if succeeds { run.history.rounds >= plan.rounds }
@@ -171,6 +172,8 @@ fn run_rounds(edit run: Run, server: exec.Child, pid: Int, plan: Plan) {
 }
 
 fn run_round(edit run: Run, server: exec.Child, pid: Int, plan: Plan) {
+  proved require run.mid_round is none
+  claim if succeeds { run.mid_round is none }
   claim if Observer.look returned :gone { fails Stop.server_died(_) }
   claim run.warmup == old run.warmup
   claim run.listeners == old run.listeners and run.history.baseline == old run.history.baseline
@@ -200,6 +203,15 @@ fn run_round(edit run: Run, server: exec.Child, pid: Int, plan: Plan) {
   claim before Observer.look(_) { run_workload returned _ }
   claim before History.add_round(_, holders, _) {
     last Observer.look returned answer and answer is :seen(seen) and seen == holders
+  }
+
+  // Each step's request is judged from the count just before it.
+  claim before run_step(so_far, _, _, _, _, _) {
+    if run_step called {
+      last run_step returned holders and so_far.last_count() == holders
+    } else {
+      so_far.last_count() == old run.history.latest
+    }
   }
 
   var round = Round { ledger: run.history.ledger.for_next_round() }
