@@ -8,3 +8,10 @@ run 3 -s "exec python3 -S '$support/crowd.py'" -w true -n 20 --settle-timeout 30
 says "^Counted 20 rounds"
 says "^unjudged( +20,[01][0-9][0-9]){3} .* files in $here/data$"
 if grep -q "^Stopped early" report; then fail "the run was cut short"; fi
+
+# The same with steps, where each descriptor is followed from count to count.
+rm -r data app.sock
+run 3 -s "exec python3 -S '$support/crowd.py'" --step a=true --step b=true -n 5 --settle-timeout 300ms
+says "^Counted 5 rounds"
+says "^unjudged( +20,[01][0-9][0-9]){3} .* files in $here/data$"
+if grep -q "^Stopped early" report; then fail "the run was cut short"; fi
