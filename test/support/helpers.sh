@@ -4,7 +4,8 @@ server="exec python3 -S '$support/server.py'"
 pipe_server="rm -f in.pipe; exec python3 -S '$support/pipe_server.py'"
 client="python3 -S '$support/client.py'"
 step_server="rm -f app.sock; ulimit -n 1024; exec python3 -S '$support/step_server.py'"
-ask="python3 -S '$support/step_client.py'"
+# A run has hundreds of steps, so they skip any slow wrapper that stands for python3.
+ask="'$(python3 -S -c 'import sys; print(sys.executable)')' -S '$support/step_client.py'"
 here=$(pwd -P)
 
 fail() {
