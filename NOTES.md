@@ -1,14 +1,19 @@
 # Notes
 
 ## Open questions about the spec
-None.
+- Should a full pool that moves out of an ignored folder be called a leak where it arrives? The ticket
+  for `--ignore` says that the remaining rows decide, and they only show growth. Rule 1 says never, and
+  is kept: the row is unclear, and gets more rounds, if the ignored descriptors fall in every judged
+  round by exactly what it gains, or what all the rows do. The price is that a real leak which matches
+  them that exactly is found later, or gets no verdict. It doesn't pass.
 
 ## Rules that must always hold
 1. A pool that fills during warm-up and then holds steady is never called a leak.
 2. A slow real leak shows through noisy counts.
 3. There is no pass if the server died, the run was cut short, or there were too few rounds to judge,
    and the report says which.
-4. Every descriptor of the server and its workers is counted, in exactly one group, and nobody else's is.
+4. Every descriptor of the server and its workers is counted, in exactly one group or on exactly one
+   "Ignored" line, and nobody else's is.
 5. Everything that the program started is stopped at the end, even after an interruption.
 6. A forecast is about the process that holds the leak, and that process's own limit.
 7. Watching never takes or changes a request.
@@ -18,6 +23,8 @@ None.
 11. What one step opens, and a later step of that round closes, is never called a leak or said to be
     left open.
 12. A round that didn't finish all its steps is never counted, and its run never passes.
+13. An ignored descriptor is never reported as a leak, or as part of one.
+14. Without `--ignore`, nothing is ignored, and the option costs no time.
 
 ## Other rules that a user would notice
 - Warm-up is the first fifth of the rounds, unless `--warmup` says otherwise. A pool that's still
@@ -48,7 +55,8 @@ None.
   every 25 judged rounds, unless it's level for the second half. So a noisy server takes more rounds,
   and so does one whose pool is still shrinking.
 - A growing group is unclear, and not leaking, while the server's total gains less than half as much.
-  It may be a full pool that's moving there from another folder or kind.
+  It may be a full pool that's moving there from another folder or kind. That total leaves out ignored
+  descriptors.
 - A leak's rate is its pace where the last quarter of the judged rounds begins, however late it began
   or sped up before that. A change of pace within the last quarter isn't in the rate or the forecast.
 - A forecast uses the soft limit, and all the leaks in that process together. It's rounded to two
@@ -63,6 +71,7 @@ None.
 - Eight or more subfolders of one folder, which hold the same kind of descriptor and weren't in use
   before the first round, are one group, such as `/tmp/*`, even if just one of them leaks. Folders that
   were in use by then are judged apart, so a leak that's spread over 256 of them may get no verdict.
+  An ignored folder isn't one of the eight.
 - A Unix socket is grouped by the folder that it, or its listener, is bound in. A socket that isn't
   in the kernel's tables for Unix, TCP or UDP is among the "other sockets".
 - A file whose name really ends in " (deleted)" is taken for a deleted one.
@@ -86,6 +95,13 @@ None.
 - A deleted file's descriptor that's replaced by a live file's, of the same name and number, is a new one.
 - With steps, a forecast uses the limit that the process had at the end of the last whole round. The
   "Sooner" line names no step.
+- Ignored descriptors still use up their process's limit. So they count toward running out, a forecast's
+  open count and the "Sooner" line, and "largest growth" can name them. They aren't in a forecast's pace.
+- Ignored descriptors have to settle too, and an ignored socket or named pipe still shows that the server
+  is ready, alive or not reading.
+- For `--ignore`, a Unix socket that was bound by a relative path, as `cache/a.sock`, is taken to start
+  from the current folder, where the server starts. One that was bound by a bare name is in no folder,
+  so nothing covers it, even `--ignore /`.
 - The commands get no input. Their output is discarded, and their errors go to standard error.
 - Stopping is SIGTERM, and SIGKILL two seconds later. A second Ctrl-C kills everything at once, with
   no report.
