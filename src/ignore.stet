@@ -1,0 +1,44 @@
+// The folders that the user asked to ignore, and which descriptors they cover. Paths are worked out
+// from their text alone, so no link is followed, and a folder needn't exist.
+import ./groups { Group }
+
+// The names that lead to a folder from the root.
+pub type Folder { names: List<Text> }
+
+pub fn Folder.path(self) -> Text { "/" + @names.join("/") }
+
+// Where a path leads, if a relative one starts here. The root is its own parent.
+fn Folder.resolve(self, path: Str) -> Folder {
+  var names = if path.starts_with("/") { List<Text>() } else { copy @names }
+  for name in path.split('/') {
+    match name {
+      "" | "." => {}
+      ".." => _ = names.pop()
+      else => names.push(name)
+    }
+  }
+
+  Folder { names }
+}
+
+// `folders` are in the order given, with any repeats.
+pub type Ignored { current: Folder, pub readonly folders: List<Folder> }
+
+pub const no_folders = Ignored { current: Folder { names: [] }, folders: [] }
+
+pub fn Ignored.new(paths: [Text], current_folder: Str) -> Ignored {
+  current = Folder { names: [] }.resolve(current_folder)
+  Ignored { current, folders: paths.map(path => current.resolve(path)) }
+}
+
+// The position of the first folder that the group is in, or below. The group mustn't be a merged
+// one.
+pub fn Ignored.first_to_cover(self, group: Group) -> Int? {
+  if @folders.is_empty() or group.folder.is_empty() { return none }
+
+  // A Unix socket's folder is spelled as the server bound it, and may be relative.
+  place = @current.resolve(group.folder)
+  @folders.find_where(folder => place.names.starts_with(folder.names))
+}
+
+pub fn Ignored.covers(self, group: Group) -> Bool { @first_to_cover(group) is not none }
