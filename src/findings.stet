@@ -1,9 +1,10 @@
-// Turns a history into one finding for each group of descriptors.
+// Turns a history into one finding for each group of descriptors that aren't ignored.
 part proofs/findings
 
 import ./forecast { Forecast }
 import ./groups { Group }
 import ./history { History, Holder, are_counts, holdings }
+import ./ignore { Ignored, no_folders }
 import ./shares { Share }
 import ./trend { Trend }
 import ./wildcards
@@ -20,15 +21,17 @@ pub data Finding {
   forecast: Forecast? = none,
 }
 
-pub fn find(history: History, warmup: Size) -> List<Finding> {
-  spec merged = merged_groups(history)
+pub fn find(history: History, warmup: Size, ignored: Ignored = no_folders) -> List<Finding> {
+  spec merged = merged_groups(history, ignored)
 
-  // Each descriptor of each round belongs to exactly one finding, which is of its own kind.
+  // Each descriptor of each round is ignored, or belongs to exactly one finding, of its own kind.
   claim every round in 0..history.seen.size {
     every held in holdings(history.seen[round]) {
-      merged.get(held.group) is some(group)
-        and group.kind == held.group.kind
-        and any finding in result { finding.group == group }
+      if not ignored.covers(held.group) {
+        merged.get(held.group) is some(group)
+          and group.kind == held.group.kind
+          and any finding in result { finding.group == group }
+      }
     }
   }
 
@@ -40,7 +43,7 @@ pub fn find(history: History, warmup: Size) -> List<Finding> {
   }
 
   claim every finding in result {
-    finding.trend == trend_after(warmup, finding.counts, history.totals)
+    finding.trend == trend_after(warmup, finding.counts, remaining_totals(history, ignored))
   }
 
   // With steps, a finding's shares add up to its last count.
@@ -57,9 +60,9 @@ pub fn find(history: History, warmup: Size) -> List<Finding> {
     }
   }
 
-  counted_in = merged_groups(history)
+  counted_in = merged_groups(history, ignored)
   by_group = history.counts_by(holding => counted_in.get(holding.group))
-  findings = judge_each(by_group, history.totals, warmup)
+  findings = judge_each(by_group, remaining_totals(history, ignored), warmup)
   examples = examples_in(history.latest, counted_in)
   forecasts = forecast.for_leaks(history, warmup, leaks_in(findings, counted_in))
   with_details(findings, examples, shares.by_group(history, warmup, counted_in), forecasts)
@@ -74,7 +77,13 @@ pub proof fn full_pools_are_steady(history: History, warmup: Size) {
   }
 
   claim every finding in find(history, warmup) { finding.trend is some(:steady) } by {
-    counts_stay_level(history, warmup, merged_groups(history), finding.group, finding.counts)
+    counts_stay_level(
+      history,
+      warmup,
+      merged_groups(history, no_folders),
+      finding.group,
+      finding.counts,
+    )
   }
 }
 
@@ -93,10 +102,11 @@ pub spec fn groups_in(holders: [Holder]) -> [Group] { holdings(holders).map(held
 // One process's count of a group, at the baseline and at the end.
 pub data Growth { group: Group, from: Size, to: Size } where from < to
 
-// The group that gained most in this process, if any gained. Ties go to the first by name.
+// The group that gained most in this process, if any gained. Ties go to the first by name. Nothing
+// is ignored here, since every descriptor uses up the limit.
 pub fn largest_growth(history: History, pid: Int) -> Growth? {
   process = (try history.latest.first_where(holder => holder.id.pid == pid)).id
-  counted_in = merged_groups(history)
+  counted_in = merged_groups(history, no_folders)
   by_group = history.counts_by(holding => {
     if holding.process == process { counted_in.get(holding.group) } else { none }
   })
@@ -109,17 +119,25 @@ pub fn largest_growth(history: History, pid: Int) -> Growth? {
   grown.min_by(growth => (growth.from - growth.to, growth.group.name()))
 }
 
-// The group that each one in the history is counted in.
-fn merged_groups(history: History) -> Map<Group, Group> {
+fn remaining_totals(history: History, ignored: Ignored) -> List<Size> {
+  history.totals_where(holding => not ignored.covers(holding.group))
+}
+
+// The group that each one in the history is counted in. An ignored one is counted in none.
+fn merged_groups(history: History, ignored: Ignored) -> Map<Group, Group> {
   claim every round in 0..history.seen.size {
     every held in holdings(history.seen[round]) {
-      result.get(held.group) is some(group) and group.kind == held.group.kind
+      if not ignored.covers(held.group) {
+        result.get(held.group) is some(group) and group.kind == held.group.kind
+      }
     }
   }
 
   known =
     history.baseline.flat_map(holder => holder.descriptors.map(open => copy open.group.folder))
-  wildcards.merge(history.groups(), known)
+  var remaining = history.groups()
+  remaining.retain(group => not ignored.covers(group))
+  wildcards.merge(remaining, known)
 }
 
 fn judge_each(by_group: Map<Group, List<Size>>, totals: [Size], warmup: Size) -> List<Finding> {
@@ -165,7 +183,9 @@ fn with_details(
 fn examples_in(holders: [Holder], counted_in: Map<Group, Group>) -> Map<Group, Text> {
   var examples = Map<Group, Text>()
   for holder in holders {
-    for open in holder.descriptors { examples[counted_in[open.group]] = open.target }
+    for open in holder.descriptors {
+      if counted_in.get(open.group) is some(group) { examples[group] = open.target }
+    }
   }
 
   examples

@@ -1,4 +1,5 @@
-import ./samples { files, history_of, process }
+import ./history { Descriptor }
+import ./samples { files, history_of, history_of_steps, ignoring, process }
 
 fn trends(found: [Finding]) -> List<(Text, Trend?)> {
   found.map(finding => (finding.group.name(), finding.trend))
@@ -96,4 +97,60 @@ test "16 workers with a folder each aren't a leak while they're replaced one by 
   }))
 
   expect find(history, warmup: 20).all(finding => finding.trend is not some(:leaking))
+}
+
+test "a folder is ignored by its real name, and never by a merged one" {
+  history = history_of(100, round => {
+    [process(1, List.filled_by(round, job => files("/jobs/j{job + 1}", 1)[0]))]
+  })
+
+  (path, warm, end, newest) =
+    each(("/jobs/j7", 19, 99, 100), ("/jobs/j100", 20, 99, 99), ("/jobs/*", 20, 100, 100))
+  found = find(history, 20, ignoring([path]))
+  expect trends(found) == [("files in /jobs/*", some(:leaking))]
+  expect found[0].counts[20] == warm and found[0].counts[100] == end
+  expect found[0].example == "/jobs/j{newest}/0"
+  expect find(history, 20, ignoring(["/jobs"])).is_empty()
+}
+
+test "an ignored cache that's filling doesn't make a leak of a pool that's moving" {
+  history = history_of(100, round => {
+    [process(1, files("/old", 100 - round) + files("/new", round) + files("/cache", round))]
+  })
+
+  expect trends(find(history, 20, ignoring(["/cache"])))
+    == [("files in /old", some(:unclear)), ("files in /new", some(:unclear))]
+}
+
+test "an ignored cache that's emptying casts no doubt on a leak" {
+  closed = each(2, 4, 9)
+  history = history_of(100, round => {
+    [process(1, files("/cache", 900 - closed * round) + files("/d", 3 * round))]
+  })
+
+  expect trends(find(history, 20, ignoring(["/cache"]))) == [("files in /d", some(:leaking))]
+}
+
+// Bit j of a mask stands for descriptor j, which is a file in /tmp/job-j.
+fn job_files(mask: u16) -> List<Descriptor> {
+  List
+    .filled_by(16, number => Descriptor { ..files("/tmp/job-{number}", 1)[0], number })
+    .filter(open => (mask >> open.number) % 2 == 1)
+}
+
+// `open` has a mask for each step of three rounds.
+fn history_of_jobs(open: [u16]) -> History {
+  history_of_steps(3, ["browse", "upload"], (round, step) => {
+    descriptors = job_files(if round == 0 { 0 } else { open[2 * round + step - 2] })
+    [Holder { ..process(1, []), descriptors }]
+  })
+}
+
+test "the findings are those of a server that never opened the ignored files" (
+  open: [u16; 6],
+  ignored: u16,
+) {
+  found =
+    find(history_of_jobs(open), 1, ignoring(job_files(ignored).map(file => copy file.group.folder)))
+  expect found == find(history_of_jobs(open.map(mask => mask & ~ignored)), 1)
 }

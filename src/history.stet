@@ -250,6 +250,13 @@ pub fn History.counts_by<K: Key + Copy>(self, key_of: fn(Holding) -> K?) -> Map<
   counts
 }
 
+// How many descriptors passed the test, in each round.
+pub fn History.totals_where(self, passes: fn(Holding) -> Bool) -> List<Size> {
+  claim are_counts(result, @seen, passes)
+
+  @counts_by(holding => some(passes(holding))).get(true) else List.filled(@rounds + 1, Size(0))
+}
+
 // How much each key's count changed in each round.
 fn amounts_by<K: Key + Copy>(
   changes: [Change],

@@ -2,6 +2,7 @@
 import random
 import ./groups { Group }
 import ./history { Descriptor, History, Holder, IoCounts, PipeWrite, ProcessId }
+import ./ignore { Ignored }
 import ./ledger { Ledger }
 
 pub fn open_in(group: Group, count: Int) -> List<Descriptor> {
@@ -11,6 +12,8 @@ pub fn open_in(group: Group, count: Int) -> List<Descriptor> {
 pub fn files(folder: Str, count: Int) -> List<Descriptor> {
   open_in(Group { kind: :file, folder }, count)
 }
+
+pub fn ignoring(paths: [Text]) -> Ignored { Ignored(paths, "/") }
 
 // Numbers the descriptors in order.
 pub fn process(pid: Int, open: [Descriptor], limit: Size = 1024) -> Holder {

@@ -100,7 +100,8 @@ fn share_out_each(
       }
     }
 
-    shares[key else panic("every group is counted in one")] = share_out(in_group, ledger)
+    // Ignored descriptors are counted in no group.
+    if key is some(counted) { shares[counted] = share_out(in_group, ledger) }
   }
 
   shares
