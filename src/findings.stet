@@ -23,6 +23,7 @@ pub data Finding {
 
 pub fn find(history: History, warmup: Size, ignored: Ignored = no_folders) -> List<Finding> {
   spec merged = merged_groups(history, ignored)
+  spec remaining = remaining_totals(history, ignored)
 
   // Each descriptor of each round is ignored, or belongs to exactly one finding, of its own kind.
   claim every round in 0..history.seen.size {
@@ -43,7 +44,7 @@ pub fn find(history: History, warmup: Size, ignored: Ignored = no_folders) -> Li
   }
 
   claim every finding in result {
-    finding.trend == trend_after(warmup, finding.counts, remaining_totals(history, ignored))
+    finding.trend == trend_after(warmup, finding.counts, remaining, history.totals)
   }
 
   // With steps, a finding's shares add up to its last count.
@@ -62,7 +63,7 @@ pub fn find(history: History, warmup: Size, ignored: Ignored = no_folders) -> Li
 
   counted_in = merged_groups(history, ignored)
   by_group = history.counts_by(holding => counted_in.get(holding.group))
-  findings = judge_each(by_group, remaining_totals(history, ignored), warmup)
+  findings = judge_each(by_group, remaining_totals(history, ignored), history.totals, warmup)
   examples = examples_in(history.latest, counted_in)
   forecasts = forecast.for_leaks(history, warmup, leaks_in(findings, counted_in))
   with_details(findings, examples, shares.by_group(history, warmup, counted_in), forecasts)
@@ -88,13 +89,13 @@ pub proof fn full_pools_are_steady(history: History, warmup: Size) {
 }
 
 // A server that has as many descriptors in all, in every round after warm-up, isn't said to leak,
-// however they move between kinds, folders and processes.
-pub proof fn level_total_is_no_leak(history: History, warmup: Size) {
+// however they move between kinds, folders and processes, and whichever folders are ignored.
+pub proof fn level_total_is_no_leak(history: History, warmup: Size, ignored: Ignored) {
   require every round in warmup + 1..history.seen.size {
     holdings(history.seen[round]).size == holdings(history.latest).size
   }
 
-  claim every finding in find(history, warmup) { finding.trend is not some(:leaking) }
+  claim every finding in find(history, warmup, ignored) { finding.trend is not some(:leaking) }
 }
 
 pub spec fn groups_in(holders: [Holder]) -> [Group] { holdings(holders).map(held => held.group) }
@@ -140,19 +141,26 @@ fn merged_groups(history: History, ignored: Ignored) -> Map<Group, Group> {
   wildcards.merge(remaining, known)
 }
 
-fn judge_each(by_group: Map<Group, List<Size>>, totals: [Size], warmup: Size) -> List<Finding> {
+fn judge_each(
+  by_group: Map<Group, List<Size>>,
+  remaining: [Size],
+  whole: [Size],
+  warmup: Size,
+) -> List<Finding> {
   claim every group, _ in by_group {
     any finding in result { finding.group == group }
   }
 
   claim result.all_distinct(finding => finding.group)
   claim every finding in result { by_group.get(finding.group) == finding.counts }
-  claim every finding in result { finding.trend == trend_after(warmup, finding.counts, totals) }
+  claim every finding in result {
+    finding.trend == trend_after(warmup, finding.counts, remaining, whole)
+  }
 
   by_group.map((group, counts) => Finding {
     group,
     counts,
-    trend: trend_after(warmup, counts, totals),
+    trend: trend_after(warmup, counts, remaining, whole),
   })
 }
 
@@ -202,12 +210,13 @@ fn leaks_in(findings: [Finding], counted_in: Map<Group, Group>) -> Map<Group, Gr
   leak_of
 }
 
-fn trend_after(warmup: Size, counts: [Size], totals: [Size]) -> Trend? {
+fn trend_after(warmup: Size, counts: [Size], remaining: [Size], whole: [Size]) -> Trend? {
   claim (result is none) == (counts.size - 1 - warmup < 24)
 
   // It's the trend of the rounds after warm-up: all of them, and no others.
   claim if result is some(found) {
-    found == trend.judge_among(counts[warmup + 1..], totals[warmup + 1..])
+    found
+      == trend.judge_ignoring(counts[warmup + 1..], remaining[warmup + 1..], whole[warmup + 1..])
   }
 
   // Whatever happened during warm-up, a count that holds steady afterward passes.
@@ -217,7 +226,7 @@ fn trend_after(warmup: Size, counts: [Size], totals: [Size]) -> Trend? {
   }
 
   if not can_judge(counts.size - 1, warmup) { return none }
-  trend.judge_among(counts[warmup + 1..], totals[warmup + 1..])
+  trend.judge_ignoring(counts[warmup + 1..], remaining[warmup + 1..], whole[warmup + 1..])
 }
 
 pub fn can_judge(rounds: Int, warmup: Size) -> Bool { rounds >= warmup + trend.min_rounds }

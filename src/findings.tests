@@ -131,6 +131,24 @@ test "an ignored cache that's emptying casts no doubt on a leak" {
   expect trends(find(history, 20, ignoring(["/cache"]))) == [("files in /d", some(:leaking))]
 }
 
+test "a full pool isn't a leak while it moves out of an ignored folder, beside a real leak" {
+  history = history_of(100, round => {
+    [process(1, files("/cache", 100 - round) + files("/new", round) + files("/d", 2 * round))]
+  })
+
+  expect trends(find(history, 20, ignoring(["/cache"])))
+    == [("files in /new", some(:unclear)), ("files in /d", some(:leaking))]
+}
+
+test "nor while it moves from there to several folders" {
+  history = history_of(100, round => {
+    [process(1, files("/cache", 200 - 2 * round) + files("/a", round) + files("/b", round))]
+  })
+
+  expect trends(find(history, 20, ignoring(["/cache"])))
+    == [("files in /a", some(:unclear)), ("files in /b", some(:unclear))]
+}
+
 // Bit j of a mask stands for descriptor j, which is a file in /tmp/job-j.
 fn job_files(mask: u16) -> List<Descriptor> {
   List

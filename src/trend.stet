@@ -97,6 +97,17 @@ pub fn judge_among(counts: [Size], totals: [Size]) -> Trend {
   }
 }
 
+// Judges one group when some descriptors may be ignored. `remaining` is the server's total without
+// them, and `whole` is with them. They have no say, unless a full pool may be moving out of them.
+pub fn judge_ignoring(counts: [Size], remaining: [Size], whole: [Size]) -> Trend {
+  require counts.size >= min_rounds, remaining.size == counts.size, whole.size == counts.size
+
+  among_rest = judge_among(counts, remaining)
+  if among_rest is not :leaking { return among_rest }
+  with_ignored = List.filled_by(counts.size, i => Size(counts[i] + whole[i] - remaining[i]))
+  if is_level(with_ignored) or is_level(whole) { :unclear } else { :leaking }
+}
+
 // Whether the server's other groups, taken together, never have fewer than in an earlier round.
 pub spec fn others_never_fall(counts: [Size], totals: [Size]) -> Bool {
   totals.size == counts.size and every late in 0..counts.size {
