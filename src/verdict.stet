@@ -1,6 +1,7 @@
 // How a run went, and whether that's a pass.
 import ./findings { Finding, Growth }
 import ./history { History, Holder, ProcessId }
+import ./ignore { Ignored }
 
 pub type Exit = code(Int) | signal(Int)
 
@@ -22,6 +23,7 @@ pub type Stop =
 pub data Run {
   history: History,
   warmup: Size,
+  ignored: Ignored = ignore.no_folders,
   listeners: List<ProcessId> = [],
   unsettled_rounds: Size = 0,
   step: Text? = none,
@@ -52,7 +54,7 @@ pub fn conclude(take run: Run) -> Outcome {
   spec passes = result.verdict.exit_code == 0
 
   // The findings are this run's own.
-  claim result.findings == findings.find(old run.history, old run.warmup)
+  claim result.findings == findings.find(old run.history, old run.warmup, old run.ignored)
 
   // A run that was cut short, or had too few rounds, never passes.
   claim if passes {
@@ -75,7 +77,7 @@ pub fn conclude(take run: Run) -> Outcome {
   claim (result.verdict.exit_code == 1)
     == any finding in result.findings { finding.trend is some(:leaking) }
 
-  found = findings.find(run.history, run.warmup)
+  found = findings.find(run.history, run.warmup, run.ignored)
   verdict: Verdict = if found.any(finding => finding.trend is some(:leaking)) {
     :leak
   } else if run.stop is none
@@ -91,12 +93,12 @@ pub fn conclude(take run: Run) -> Outcome {
 
 // Whether only unclear groups stand between this run and a verdict.
 pub fn Run.is_undecided(self) -> Bool {
-  spec found = findings.find(@history, @warmup)
+  spec found = findings.find(@history, @warmup, @ignored)
   claim result
     == ((any finding in found { finding.trend is some(:unclear) })
       and every finding in found { finding.trend is not some(:leaking) })
 
-  trends = findings.find(@history, @warmup).filter_map(finding => finding.trend)
+  trends = findings.find(@history, @warmup, @ignored).filter_map(finding => finding.trend)
   trends.has(:unclear) and not trends.has(:leaking)
 }
 

@@ -4,6 +4,7 @@ import tasks
 import ./commands
 import ./endpoint { Endpoint }
 import ./history { History, Holder, ProcessId }
+import ./ignore { Ignored }
 import ./ledger { Ledger }
 import ./listeners
 import ./observer { Observer }
@@ -20,6 +21,7 @@ pub type Steps = List<Step> where it.size > 0
 pub data Plan {
   server: Text,
   steps: Steps,
+  ignored: Ignored = ignore.no_folders,
   start_timeout: Duration,
   rounds: Size,
   max_rounds: Int,
@@ -72,7 +74,7 @@ pub fn watch(plan: Plan, ready: Endpoint? = none) -> Run {
   // No round of the warm-up that was asked for is judged.
   claim result.warmup >= plan.warmup
 
-  var run = Run { history: History.new([]), warmup: plan.warmup }
+  var run = Run { history: History.new([]), warmup: plan.warmup, ignored: plan.ignored }
   server = commands.start_server(plan.server) catch stop { return Run { ..run, stop } }
   pid = Exec.pid(server)
   {

@@ -4,7 +4,7 @@ import file_details
 import random
 import system { FakeDisk }
 import ./history { Descriptor }
-import ./samples { Noise, files, pipe_reader, process }
+import ./samples { Noise, files, ignoring, pipe_reader, process }
 import ./trend
 import ./verdict { Verdict }
 
@@ -272,6 +272,40 @@ test "a pool that outlasts warm-up gets more rounds, and passes" {
   run = watch(plan)
   expect (run.history.rounds, run.warmup) == (60, 12)
   expect verdict.conclude(run).verdict == :pass
+}
+
+test "an ignored pool that outlasts warm-up gets no more rounds, and passes" {
+  set_commands()
+  full_at = each(22, 30)
+  set_counts(30, round => min(round, full_at))
+  run = watch(Plan { ..plan, ignored: ignoring(["/a"]) })
+  expect run.history.rounds == 30 and verdict.conclude(run).verdict == :pass
+}
+
+test "ignored descriptors can still run a process out" {
+  set_commands()
+  set_counts(2, round => [0, 972, 973][round])
+  expect watch(Plan { ..plan, ignored: ignoring(["/a"]) }).stop
+    == Stop.out_of_descriptors(1, 974, 1024)
+}
+
+test "a server whose socket is ignored can still die" {
+  set_commands()
+  for listener in [2, 2, 2, 3, 3] { Observer.look.answer_next(supervising([listener])) }
+  expect watch(Plan { ..plan, ignored: ignoring(["/a"]) }).stop == Stop.server_died(none)
+}
+
+test "more rounds tell a pool that left an ignored folder from a leak that matches its pace" {
+  set_commands()
+  (most, expected) = each((30, Verdict.pass), (60, Verdict.leak))
+  Observer.look.answer_next(holding(1))
+  for round in 0..=60 {
+    open = files("/cache", max(30 - round, 0)) + files("/new", min(round, most))
+    for _ in 0..2 { Observer.look.answer_next(:seen([process(1, open)])) }
+  }
+
+  run = watch(Plan { ..plan, ignored: ignoring(["/cache"]) })
+  expect run.history.rounds == 60 and verdict.conclude(run).verdict == expected
 }
 
 test "a slow leak gets more rounds until it shows, or they're used up" {
