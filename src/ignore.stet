@@ -1,6 +1,7 @@
 // The folders that the user asked to ignore, and which descriptors they cover. Paths are worked out
 // from their text alone, so no link is followed, and a folder needn't exist.
 import ./groups { Group }
+import ./history { History }
 
 // The names that lead to a folder from the root.
 pub type Folder { names: List<Text> }
@@ -42,3 +43,13 @@ pub fn Ignored.first_to_cover(self, group: Group) -> Int? {
 }
 
 pub fn Ignored.covers(self, group: Group) -> Bool { @first_to_cover(group) is not none }
+
+// How many descriptors each folder was the first to cover, in the latest round.
+pub fn Ignored.counts_in(self, history: History) -> List<Size> {
+  by_folder = history.counts_by(holding => @first_to_cover(holding.group))
+  List.filled_by(@folders.size, at => if by_folder.get(at) is some(counts) {
+    counts[history.rounds]
+  } else {
+    0
+  })
+}

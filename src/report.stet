@@ -137,6 +137,11 @@ fn describe_run(run: Run) -> List<Text> {
   var texts: List<Text> = [
     "Counted {rounds.with_noun("round", "rounds")}, with {min(run.warmup, rounds).with_commas()} of them as warm-up.",
   ]
+  for at, count in run.ignored.counts_in(run.history) {
+    path = run.ignored.folders[at].path()
+    texts.push("Ignored {count.with_noun("descriptor", "descriptors")} in {path}.")
+  }
+
   if run.unsettled_rounds > 0 {
     texts.push(
       "In {run.unsettled_rounds.with_noun("round", "rounds")}, the descriptors were still changing when they were counted."

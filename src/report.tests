@@ -1,6 +1,6 @@
 import ./groups { Group }
 import ./history { History, Holder }
-import ./samples { files, history_of, history_of_steps, open_in, process }
+import ./samples { files, history_of, history_of_steps, ignoring, open_in, process }
 
 fn report_of(history: History, stop: Stop? = none) -> Text {
   render(verdict.conclude(Run { history, warmup: 20, stop }))
@@ -325,6 +325,79 @@ test "an unfinished round gives the largest growth, and adds nothing else" {
       NO VERDICT: this is not a pass.
 
       """
+}
+
+fn report_ignoring(paths: [Text], run: Run) -> Text {
+  render(verdict.conclude(Run { ..run, ignored: ignoring(paths) }))
+}
+
+fn run_with_three_caches() -> Run {
+  deleted = Group { kind: :deleted_file, folder: "/cache/a/b" }
+  history = history_of(100, round => {
+    [process(7, files("/cache", round) + open_in(deleted, round) + files("/cache2", round))]
+  })
+
+  Run { history, warmup: 20 }
+}
+
+test "ignored descriptors are no part of a leak or its pace, but still use up the limit" {
+  expect report_ignoring(["/cache"], run_with_three_caches()) == """
+    Trend    Start  Warm  End  Over time             Descriptors
+    leaking      0    20  100  ▁▁▁▂▂▂▃▃▃▄▄▅▅▅▆▆▆▇▇█  files in /cache2
+
+    Leak: files in /cache2 grow by 1 a round.
+      Process 7 (server) has 300 open, and will hit its limit of 1,024 in about 720 rounds.
+      One of them is /cache2/99
+    Sooner: process 7 (server) has lately gained 3 a round, and would hit its limit in about 240 rounds.
+
+    Counted 100 rounds, with 20 of them as warm-up.
+    Ignored 200 descriptors in /cache.
+    FAIL: the server leaks descriptors.
+
+    """
+}
+
+test "each ignored folder has a line, and a descriptor is on the first that covers it" {
+  paths: List<Text> = ["/cache/a", "/cache", "/cache2", "/cache/a/b", "/cache"]
+  expect report_ignoring(paths, run_with_three_caches()) == """
+    Counted 100 rounds, with 20 of them as warm-up.
+    Ignored 100 descriptors in /cache/a.
+    Ignored 100 descriptors in /cache.
+    Ignored 100 descriptors in /cache2.
+    Ignored 0 descriptors in /cache/a/b.
+    Ignored 0 descriptors in /cache.
+    PASS: no kind of descriptor keeps growing.
+
+    """
+}
+
+test "an ignored folder is counted at the last whole round, and can be the largest growth" {
+  run = Run {
+    history: history_of(2, round => [process(7, files("/cache", [5, 9, 1][round]))]),
+    warmup: 20,
+    unsettled_rounds: 1,
+    step: "browse",
+    mid_round: List.filled(1, process(7, files("/cache", 980))),
+    stop: :out_of_descriptors(7, 980, 1024),
+  }
+
+  expect report_ignoring(["/cache"], run) == """
+    Counted 2 rounds, with 2 of them as warm-up.
+    Ignored 1 descriptor in /cache.
+    In 1 round, the descriptors were still changing when they were counted.
+    Stopped early in step browse: process 7 is running out of descriptors (980 open, of 1,024).
+    Its largest growth is files in /cache, from 5 to 980.
+    Too few rounds to judge: it takes 24 after a warm-up of 20.
+    NO VERDICT: this is not a pass.
+
+    """
+}
+
+test "an ignored folder's line counts every worker, and its name can't add a line" {
+  history = history_of(0, _ => List.filled_by(3, pid => process(pid, files("/a\nPASS", 400))))
+  report = report_ignoring(["/a\nPASS"], Run { history, warmup: 20 })
+  expect report.contains("\nIgnored 1,200 descriptors in /a")
+  expect not report.lines().any(line => line.starts_with("PASS"))
 }
 
 expect describe_rate(Rate { gain: 150, rounds: 60 }) == "2.5 a round"
