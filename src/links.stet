@@ -1,6 +1,6 @@
-// Reads the links in /proc/PID/fd.
+// Reads the links in /proc/PID/fd, and the one to the current folder.
 //
-// Stet's file calls can list that folder, but don't open it, which they'd need to read a link
+// Stet's file calls can list /proc/PID/fd, but don't open it, which they'd need to read a link
 // there. So GNU find reads them, for many processes in one run.
 import exec
 import system
@@ -23,6 +23,14 @@ pub fn of_processes(pids: [Int]) -> Map<Int, List<Link>> {
   }
 
   links
+}
+
+// The current folder, which find inherits. Like a descriptor's path, it has no symbolic link in it.
+// `io.real_path` would need the right to read everything there.
+pub fn current_folder() -> Text {
+  path = system.decode_file_name(run_find("find /proc/self/cwd -maxdepth 0 -printf %l"))
+  if not path.starts_with("/") { fail garbled() }
+  path
 }
 
 // For each named pipe that's open to read, returns when it was last written to, unless its times

@@ -78,3 +78,10 @@ test "garbled times are refused" {
   held: List<Link> = [pipe_link(3, "/in")]
   expect pipe_write_times(Map.of_pairs([(7, held)])) fails Unreadable { .. }
 }
+
+test "the current folder is a full path" {
+  lister_prints("/tmp/my app\n")
+  expect current_folder() == "/tmp/my app\n"
+  lister_prints("", "find: '/proc/self/cwd': No such file or directory\n", code: 1)
+  expect current_folder() fails Unreadable { .. }
+}

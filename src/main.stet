@@ -5,6 +5,8 @@ import io
 import sockets
 import ./commands
 import ./endpoint { Endpoint }
+import ./ignore { Ignored }
+import ./links
 import ./observer { Observer, ProcFolder }
 import ./report
 import ./verdict
@@ -16,6 +18,7 @@ data Options {
   server: ShellLine,  // the shell command that runs the server, in the foreground
   workload: ShellLine?,  // the shell command for one round of work
   steps: NamedLines,  // one step of each round, in place of --workload
+  ignore: List<FolderPath>,  // leave out the descriptors in this folder, and in those below it
   ready: cli.File?,  // the server's socket or named pipe, to wait for before the first round
   start_timeout: Time = 10s,  // how long to wait for the server to be ready
   rounds: Rounds = 100,  // how many times to run the workload
@@ -33,11 +36,13 @@ Options is cli.Cli {
   server as "-s --server COMMAND"
   workload as "-w --workload COMMAND"
   steps as "--step NAME=COMMAND"
+  ignore as "--ignore FOLDER"
   ready as "--ready PATH"
   rounds as "-n --rounds"
 }
 
 type ShellLine = Text where not it.is_blank(), "can't be blank"
+type FolderPath = Text where not it.is_empty(), "can't be empty"
 type Rounds = Int where 1 <= it <= Size.largest()
 type Time = Duration where it > 0s, "has to be more than 0s"
 
@@ -64,6 +69,10 @@ fn has_distinct_names(steps: [Step]) -> Bool {
   Set.of(steps.map(step => step.name)).size == steps.size
 }
 
+fn Options.ignored(self) -> Ignored {
+  if @ignore.is_empty() { ignore.no_folders } else { Ignored(@ignore, links.current_folder()) }
+}
+
 fn Options.plan(self) -> Plan {
   steps: List<Step> = match @workload {
     some(command) => [Step { name: none, command }]
@@ -73,6 +82,7 @@ fn Options.plan(self) -> Plan {
   Plan {
     server: @server,
     steps,
+    ignored: @ignored(),
     start_timeout: @start_timeout,
     rounds: @rounds,
     max_rounds: @max_rounds else (8 * @rounds),
@@ -92,8 +102,12 @@ fn main() -> u8 {
     return io.report(2, "fdwatch: --ready: {e}")
   }
 
+  plan = options.plan() catch e {
+    return io.report(2, "fdwatch: --ignore: the current folder couldn't be found: {e.reason}")
+  }
+
   (exit_code, received) = sockets.until_signal([:int, :term, :hup, :quit], time_to_wind_up, () => {
-    with Observer = ProcFolder {} { watch_and_report(options.plan(), ready) }
+    with Observer = ProcFolder {} { watch_and_report(plan, ready) }
   })
 
   if received is some(signal) { Signals.exit_with_signal(signal) }

@@ -1,12 +1,14 @@
+import exec { FakeExec, FakeStreams, Script, Scripts }
 import system { FakeEnv }
 
-with Env = FakeEnv.new()
+with Env = FakeEnv.new(), Exec, Scripts = FakeExec.new(), Net = FakeStreams.new()
 
 test "by default, a fifth of 100 rounds are warm-up, and they can double to 800" {
   plan = Options {
     server: "serve",
     workload: "work",
     steps: [],
+    ignore: [],
     ready: none,
     max_rounds: none,
     warmup: none,
@@ -20,6 +22,7 @@ test "the rounds that were asked for reach the plan" {
     server: "serve",
     workload: "work",
     steps: [],
+    ignore: [],
     ready: none,
     rounds: 50,
     max_rounds: 70,
@@ -60,4 +63,25 @@ test "so is a repeated name, both options or neither" {
   expect steps_from(["--step", "a=x", "--step", "b=y", "--step", "a=z"]) fails cli.Error { .. }
   expect steps_from(["--step", "a=true", "-w", "true"]) fails cli.Error { .. }
   expect steps_from([]) fails cli.Error { .. }
+}
+
+fn folders_from(words: [Text]) -> List<Text> {
+  Exec.register("find", Script { steps: [:stdout("/tmp/app")] })
+  Env.arguments = ["-s", "serve", "-w", "work"] + words
+  cli.read<Options>("fdwatch").plan().ignored.folders.map(folder => folder.path())
+}
+
+test "ignored folders keep their order and their repeats" {
+  expect folders_from([
+    "--ignore", "b", "--ignore", "/a", "--ignore=b/", "--ignore", " ", "--ignore=-x",
+  ]) == ["/tmp/app/b", "/a", "/tmp/app/b", "/tmp/app/ ", "/tmp/app/-x"]
+}
+
+test "an empty folder is a wrong option" {
+  expect folders_from(["--ignore", ""]) fails cli.Error { .. }
+  expect folders_from(["--ignore", "cache", "--ignore="]) fails cli.Error { .. }
+}
+
+test "without --ignore, the current folder isn't looked up" {
+  expect folders_from([]).is_empty() and Exec.calls.is_empty()
 }
