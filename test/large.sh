@@ -15,3 +15,12 @@ run 3 -s "exec python3 -S '$support/crowd.py'" --step a=true --step b=true -n 5 
 says "^Counted 5 rounds"
 says "^unjudged( +20,[01][0-9][0-9]){3} .* files in $here/data$"
 if grep -q "^Stopped early" report; then fail "the run was cut short"; fi
+
+# The same with a thousand ignored folders, of which the last has them all.
+rm -r data app.sock
+run 3 -s "exec python3 -S '$support/crowd.py'" -w true -n 5 --settle-timeout 300ms \
+  $(seq -f --ignore=data/%g 999) --ignore data
+says "^Counted 5 rounds"
+says "^Ignored 20,[01][0-9][0-9] descriptors in $here/data\.$"
+[ "$(grep -c "^Ignored 0 descriptors" report)" = 999 ] || fail "a folder has no line"
+if grep -q "files in $here/data$" report; then fail "an ignored folder has a row"; fi

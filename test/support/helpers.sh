@@ -34,6 +34,17 @@ shares_are() {
   [ "$found" = "$(printf '%s\n' "$@")" ] || fail "the shares aren't: $*"
 }
 
+# leaks_are LINE... expects just these lines after "Leak: ".
+leaks_are() {
+  [ "$(grep '^Leak: ' report)" = "$(printf 'Leak: %s\n' "$@")" ] || fail "the leaks aren't: $*"
+}
+
+# ignored_are LINE... expects these lines after "Ignored ", and no others between 100 rounds and the verdict.
+ignored_are() {
+  found=$(sed -n '/^Counted 100 rounds/,$p' report | sed '1d; $d')
+  [ "$found" = "$(printf 'Ignored %s\n' "$@")" ] || fail "the ignored lines aren't: $*"
+}
+
 # Everything that the program starts inherits the mark, which this shell itself doesn't show.
 export STARTED_BY="fdwatch-test-$$"
 leftovers() {
