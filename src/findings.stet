@@ -23,7 +23,7 @@ pub data Finding {
 
 pub fn find(history: History, warmup: Size, ignored: Ignored = no_folders) -> List<Finding> {
   spec merged = merged_groups(history, ignored)
-  spec remaining = remaining_totals(history, ignored)
+  spec remaining = remaining_totals(history, merged)
 
   // Each descriptor of each round is ignored, or belongs to exactly one finding, of its own kind.
   claim every round in 0..history.seen.size {
@@ -38,6 +38,9 @@ pub fn find(history: History, warmup: Size, ignored: Ignored = no_folders) -> Li
 
   claim result.all_distinct(finding => finding.group)
 
+  // An ignored descriptor belongs to none.
+  claim every group, _ in merged { not ignored.covers(group) }
+
   // A finding's counts are of the descriptors that belong to it, and its trend is of those counts.
   claim every finding in result {
     are_counts(finding.counts, history.seen, held => merged.get(held.group) == finding.group)
@@ -46,6 +49,8 @@ pub fn find(history: History, warmup: Size, ignored: Ignored = no_folders) -> Li
   claim every finding in result {
     finding.trend == trend_after(warmup, finding.counts, remaining, history.totals)
   }
+
+  claim are_counts(remaining, history.seen, held => merged.has(held.group))
 
   // With steps, a finding's shares add up to its last count.
   claim if history.ledger.steps.size > 0 {
@@ -63,25 +68,34 @@ pub fn find(history: History, warmup: Size, ignored: Ignored = no_folders) -> Li
 
   counted_in = merged_groups(history, ignored)
   by_group = history.counts_by(holding => counted_in.get(holding.group))
-  findings = judge_each(by_group, remaining_totals(history, ignored), history.totals, warmup)
+  findings = judge_each(by_group, remaining_totals(history, counted_in), history.totals, warmup)
+  prove every finding in findings {
+    are_counts(finding.counts, history.seen, held => merged.get(held.group) == finding.group)
+  }
+
   examples = examples_in(history.latest, counted_in)
   forecasts = forecast.for_leaks(history, warmup, leaks_in(findings, counted_in))
   with_details(findings, examples, shares.by_group(history, warmup, counted_in), forecasts)
 }
 
 // Whatever happened during warm-up, a server that then has as many descriptors of each kind and
-// folder in every round is found steady, even if they move between its processes.
-pub proof fn full_pools_are_steady(history: History, warmup: Size) {
+// folder in every round is found steady, even if they move between its processes. What it has in
+// ignored folders may do anything.
+pub proof fn full_pools_are_steady(history: History, warmup: Size, ignored: Ignored) {
   require history.rounds >= warmup + 24
   require every round in warmup + 1..history.seen.size {
-    is_permutation(groups_in(history.seen[round]), groups_in(history.seen[history.rounds]))
+    is_permutation(
+      groups_in(history.seen[round], ignored),
+      groups_in(history.seen[history.rounds], ignored),
+    )
   }
 
-  claim every finding in find(history, warmup) { finding.trend is some(:steady) } by {
+  claim every finding in find(history, warmup, ignored) { finding.trend is some(:steady) } by {
     counts_stay_level(
       history,
       warmup,
-      merged_groups(history, no_folders),
+      ignored,
+      merged_groups(history, ignored),
       finding.group,
       finding.counts,
     )
@@ -98,7 +112,40 @@ pub proof fn level_total_is_no_leak(history: History, warmup: Size, ignored: Ign
   claim every finding in find(history, warmup, ignored) { finding.trend is not some(:leaking) }
 }
 
-pub spec fn groups_in(holders: [Holder]) -> [Group] { holdings(holders).map(held => held.group) }
+// Nor is one that has as many outside the ignored folders, however fast those fill.
+pub proof fn ignored_growth_is_no_leak(history: History, warmup: Size, ignored: Ignored) {
+  require every round in warmup + 1..history.seen.size {
+    holdings(history.seen[round]).count(held => not ignored.covers(held.group))
+      == holdings(history.latest).count(held => not ignored.covers(held.group))
+  }
+
+  claim every finding in find(history, warmup, ignored) { finding.trend is not some(:leaking) } by {
+    prove if merged_groups(history, ignored) returns merged {
+      every round in 0..history.seen.size {
+        holdings(history.seen[round]).count(held => merged.has(held.group))
+          == holdings(history.seen[round]).count(held => not ignored.covers(held.group))
+      }
+    }
+  }
+}
+
+// With no folder to ignore, a trend goes by the group's counts and the server's totals alone.
+pub proof fn plain_run_goes_by_totals(history: History, warmup: Size) {
+  claim every finding in find(history, warmup, no_folders) {
+    if finding.trend is some(found) {
+      found == trend.judge_among(finding.counts[warmup + 1..], history.totals[warmup + 1..])
+    }
+  }
+
+  prove if merged_groups(history, no_folders) returns merged {
+    if remaining_totals(history, merged) returns remaining { remaining == history.totals }
+  }
+}
+
+// The group of each descriptor that isn't ignored.
+pub spec fn groups_in(holders: [Holder], ignored: Ignored) -> [Group] {
+  holdings(holders).map(held => held.group).filter(group => not ignored.covers(group))
+}
 
 // One process's count of a group, at the baseline and at the end.
 pub data Growth { group: Group, from: Size, to: Size } where from < to
@@ -120,8 +167,11 @@ pub fn largest_growth(history: History, pid: Int) -> Growth? {
   grown.min_by(growth => (growth.from - growth.to, growth.group.name()))
 }
 
-fn remaining_totals(history: History, ignored: Ignored) -> List<Size> {
-  history.totals_where(holding => not ignored.covers(holding.group))
+// How many descriptors were counted in some group, in each round.
+fn remaining_totals(history: History, counted_in: Map<Group, Group>) -> List<Size> {
+  claim are_counts(result, history.seen, held => counted_in.has(held.group))
+
+  history.totals_where(holding => counted_in.has(holding.group))
 }
 
 // The group that each one in the history is counted in. An ignored one is counted in none.
@@ -133,6 +183,8 @@ fn merged_groups(history: History, ignored: Ignored) -> Map<Group, Group> {
       }
     }
   }
+
+  claim every group, _ in result { not ignored.covers(group) }
 
   known =
     history.baseline.flat_map(holder => holder.descriptors.map(open => copy open.group.folder))

@@ -1,7 +1,7 @@
 // The folders that the user asked to ignore, and which descriptors they cover. Paths are worked out
 // from their text alone, so no link is followed, and a folder needn't exist.
 import ./groups { Group }
-import ./history { History }
+import ./history { History, holdings }
 
 // The names that lead to a folder from the root.
 pub type Folder { names: List<Text> }
@@ -35,6 +35,8 @@ pub fn Ignored.new(paths: [Text], current_folder: Str) -> Ignored {
 // The position of the first folder that the group is in, or below. The group mustn't be a merged
 // one.
 pub fn Ignored.first_to_cover(self, group: Group) -> Int? {
+  claim if result is some(at) { 0 <= at < @folders.size }
+
   if @folders.is_empty() or group.folder.is_empty() { return none }
 
   // A Unix socket's folder is spelled as the server bound it, and may be relative.
@@ -46,6 +48,11 @@ pub fn Ignored.covers(self, group: Group) -> Bool { @first_to_cover(group) is no
 
 // How many descriptors each folder was the first to cover, in the latest round.
 pub fn Ignored.counts_in(self, history: History) -> List<Size> {
+  claim result.size == @folders.size
+  claim every at, count in result {
+    count == holdings(history.latest).count(held => @first_to_cover(held.group) == at)
+  }
+
   by_folder = history.counts_by(holding => @first_to_cover(holding.group))
   List.filled_by(@folders.size, at => if by_folder.get(at) is some(counts) {
     counts[history.rounds]

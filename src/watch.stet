@@ -74,6 +74,9 @@ pub fn watch(plan: Plan, ready: Endpoint? = none) -> Run {
   // No round of the warm-up that was asked for is judged.
   claim result.warmup >= plan.warmup
 
+  // Just the folders that were asked for are ignored.
+  claim result.ignored == plan.ignored
+
   var run = Run { history: History.new([]), warmup: plan.warmup, ignored: plan.ignored }
   server = commands.start_server(plan.server) catch stop { return Run { ..run, stop } }
   pid = Exec.pid(server)

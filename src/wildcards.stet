@@ -16,6 +16,8 @@ pub fn merge(seen: Set<Group>, known: [Text]) -> Map<Group, Group> {
     result.get(group) is some(merged) and merged.kind == group.kind
   }
 
+  claim every group, _ in result { seen.has(group) }
+
   var routes = routes_of(seen, known)
   deepest = routes.map(route => route.names.size).max() else 0
   for depth in 1..deepest { merge_level(edit routes, depth) }
@@ -30,6 +32,8 @@ fn routes_of(seen: Set<Group>, known: [Text]) -> List<Route> {
   claim every group in seen {
     any route in result { route.group == group }
   }
+
+  claim every route in result { seen.has(route.group) }
 
   var known_routes = Set<List<Text>>()
   for folder in known {
