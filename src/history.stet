@@ -254,18 +254,7 @@ pub fn History.counts_by<K: Key + Copy>(self, key_of: fn(Holding) -> K?) -> Map<
 pub fn History.totals_where(self, passes: fn(Holding) -> Bool) -> List<Size> {
   claim are_counts(result, @seen, passes)
 
-  by_answer = @counts_by(holding => some(passes(holding)))
-  prove every round in 0..@seen.size {
-    holdings(@seen[round]).count(held => some(passes(held)) == some(true))
-      == holdings(@seen[round]).count(passes)
-  }
-
-  if by_answer.get(true) is some(counts) { return counts }
-  prove every round in 0..@seen.size {
-    every held in holdings(@seen[round]) { not passes(held) }
-  }
-
-  List.filled(@rounds + 1, Size(0))
+  @counts_by(holding => some(passes(holding))).get(true) else List.filled(@rounds + 1, Size(0))
 }
 
 // How much each key's count changed in each round.

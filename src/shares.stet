@@ -50,7 +50,6 @@ fn leftovers_of(holders: [Holder], ledger: Ledger, warmup: Size) -> List<Leftove
   for at, holder in holders {
     invariant leftovers.map(left => left.group) == holdings(holders[..at]).map(held => held.group)
 
-    prove holdings(holders[..at + 1]) == holdings(holders[..at]) + holdings_of(holder)
     leftovers += holder.descriptors.map(open => leftover_of(holder, open, ledger, warmup))
   }
 
