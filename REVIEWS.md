@@ -1,5 +1,61 @@
 # Reviews
 
+## 2027-01-07, of 0640ed7 (a second look, away from `--ignore`)
+The code is as in the review below, whose findings weren't tried again. Tried on real servers, mostly with
+`--settle 5ms`:
+- **Deaths:** under `make`, `npm`, `timeout`, start scripts, restart loops and a supervisor.
+- **Starting and stopping:** `--ready` with an old socket, a link or a folder that comes later; the limit, umask
+  and signals that the commands inherit; `kill 0`; a worker that forks without end; a suspended fdwatch; a
+  deleted current folder; closed or full output; huge options; two runs at once, and one inside another.
+- **Counting:** odd kinds, files in /proc of dead processes, sharded folders, and a stranger's sockets coming
+  and going.
+- **Size:** 400,000 descriptors (17 s for 3 rounds), 1,200 workers, 3,000 named pipes, 10,000 folders and 2,000
+  rounds. All were counted right.
+- **The noise table** in README.md agrees with 5,000 runs of each cell, by the tests' model with another seed.
+
+Below, `/bin/sh` is dash, and the workload is one request.
+
+### Bugs, worst first
+1. **A server that crashes ten times in a shell's restart loop passes, if the shell opens its named pipe.** The
+   server reads lines from its input, leaks a file for each, and gets SIGSEGV at its tenth. Run it with
+   `-s 'mkfifo in; while :; do python3 server.py <>in; done' -w 'echo go >in'`. SPEC.md gives no pass if the
+   server dies, and NOTES.md says "a shell's restart loop gets no pass", so this should exit 3 with "the server
+   died". It does in bash, or if the server opens `in` itself. It gave exit 0, "10 processes of the server's
+   ended along the way" and PASS. So did `exec 3<>in` before the loop, with `<&3`. README.md warns of "a
+   supervisor that listens too", but the first line gives a user no reason to think that it has one.
+2. **A dead server passes if it ran under a wrapper, and a worker outlives it.** The server listens on `app.sock`,
+   forks a worker that answers there, and waits. It gets SIGKILL in round 50, and nothing restarts it. Run it with
+   `-s 'timeout 600 python3 server.py | tee log'`. By SPEC.md this should exit 3 with "the server died", as it
+   does without `timeout`, or without `| tee log`. It gave exit 0, "Counted 100 rounds" and PASS. So did
+   `make run | tee log`, `npm start | tee log`, and `./start; sleep 600` where the script starts the server with
+   `&`. NOTES.md's rules for a death leave this out, but it isn't under "What can pass, and shouldn't".
+3. **A healthy server that reads its named pipe with `splice` is said not to be reading.** A Rust server opens `in`
+   to read and write, and calls `std::io::copy` from it to the file `log`. The workload is `echo go >in`. It takes
+   each request at once and leaks nothing, so it should pass, as it does with a loop of `read` and `write`. It
+   gave exit 3, "Counted 0 rounds" and "the server isn't reading its requests", with `go` already in `log`.
+   Python's `os.splice` does the same. README.md says that "any read by that process will do", and only warns
+   of the opposite mistake.
+4. **A leak passes if it's in a thread that has its own table of descriptors.** Few servers do this. A thread calls
+   `close_range(1000, 1000, CLOSE_RANGE_UNSHARE)` once, and then opens and keeps a file in `d` each round. Rule 4
+   of NOTES.md counts every descriptor of the server, so this should exit 1. It gave exit 0, with no row for `d`.
+
+### Gaps, for the owner to decide
+- **A server that isn't a descendant passes unwatched.** The server command asks another process to start it, as
+  a container's client would, and stays in the foreground. With `--ready app.sock`, a leak of a file a round gave
+  exit 0 and no warning, though no watched process ever had a socket.
+- **Noise that takes descriptors away hides a slow leak.** A leak of one in ten rounds shares its folder with a pool
+  of 40, which is empty at every 100th count and full at the others. That ran 800 rounds and gave exit 3. So did
+  20 runs of 20 in which the pool dipped by 1 to 40 in a tenth of the rounds, and 12 of 20 with a pool of 16.
+  None passed. SPEC.md says that a slow leak "must still show", and the noise table has no row for dips.
+- **A forecast can be three times too early with many workers.** 64 workers take requests in turn, and leak 20 files
+  for each. The one that's named has 960 free, which last about 3,000 rounds. It said about 960. With one file
+  for each, it was right for 4 and 16 workers, and early for 32 or more. README.md only warns of a late forecast.
+- **"One of them is" can name a file that isn't leaking.** The server leaks in `data`, and a worker holds just
+  `data/db.sqlite`. The report names the server, and then that file, which the server never opened.
+- **One open file with a path of over 4,096 bytes stops the run,** with exit 3 and "File name too long".
+
+A crash under a supervisor that listens too passes, as README.md says.
+
 ## 2027-01-07, of 54a6eaa (`--ignore`)
 Tried on real servers, with `--settle 5ms`:
 - **Ignored folders:** most of the ticket's cases; names with commas, dashes, line breaks or bytes that aren't
