@@ -56,6 +56,15 @@ test "a server whose main thread has exited is read through another thread" {
     and holder.descriptors.size == 1
 }
 
+test "a server whose main thread has exited keeps its sockets" {
+  add_process(12, parent: 11, state: "Z", threads: 2)
+  for thread in [12, 19] { Fs.files["/proc/12/task/{thread}/stat"] = [] }
+  Fs.files["/proc/19/limits"] = Fs.files["/proc/12/limits"]
+  Fs.files["/proc/19/net/unix"] = "0: 2 0 00010000 0001 01 77 @app\n".bytes
+  set_links("/proc/19/fd/3|s|700|socket:[77]|")
+  expect Observer.look(12) is :seen([holder]) and holder.has(:endpoint)
+}
+
 test "a file that can't be read isn't taken for a process that's gone" {
   add_process(12, parent: 11)
   set_links("")
