@@ -65,6 +65,28 @@ test "a server whose main thread has exited keeps its sockets" {
   expect Observer.look(12) is :seen([holder]) and holder.has(:endpoint)
 }
 
+test "a socket has its kind in any process, even if only that process's own table lists it" {
+  add_process(12, parent: 11)
+  add_process(13, parent: 12)
+  add_process(14, parent: 12, state: "Z", threads: 2)
+  for thread in [14, 19] { Fs.files["/proc/14/task/{thread}/stat"] = [] }
+  Fs.files["/proc/19/limits"] = Fs.files["/proc/14/limits"]
+
+  // A process that has a network of its own has its own tables too.
+  for thread in [12, 13, 19] { Fs.files["/proc/{thread}/net/unix"] = [] }
+  thread = each(12, 13, 19)
+  (table, line, kind) = each(
+    ("unix", "0: 2 0 0 1 1 77", Kind.unix_socket),
+    ("tcp6", "0: 0 0 0 0 0 0 0 0 77", Kind.tcp_socket),
+    ("udp", "0: 0 0 0 0 0 0 0 0 77", Kind.udp_socket),
+  )
+  Fs.files["/proc/{thread}/net/{table}"] = line.bytes
+  set_links("/proc/12/fd/0|s|700|socket:[5]|/proc/{thread}/fd/3|s|700|socket:[77]|")
+  expect Observer.look(12) is :seen(holders)
+    and holders.flat_map(holder => holder.descriptors.map(open => open.group.kind))
+      == [:other_socket, kind]
+}
+
 test "a file that can't be read isn't taken for a process that's gone" {
   add_process(12, parent: 11)
   set_links("")
