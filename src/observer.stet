@@ -37,7 +37,7 @@ fn read_holders(server_pid: Int) -> List<Holder>? {
     proc_formats.descendants(all_processes(), server.parent).filter(process => process.is_running())
   thread_ids = family.map(process => live_thread(process))
   open = links.of_processes(thread_ids)
-  sockets = read_sockets(server_pid, open)
+  sockets = read_sockets(open)
 
   // In the other order, a look could see a read and miss its write, which would later seem unread.
   io_counts = thread_ids.map(id => io_counts_of(id))
@@ -115,8 +115,26 @@ fn live_thread(process: Status) -> Int {
   threads.filter_map(name => name.to_int()).first_where(thread => thread != pid) else pid
 }
 
+// Each network namespace has tables of its own, which are shown under any live thread in it.
+fn read_sockets(open: Map<Int, List<Link>>) -> Map<Int, Socket> {
+  inodes = open.values().flat_map(held => socket_inodes(held))
+  var sockets = Map<Int, Socket>(), networks = Set<Int>()
+  for thread, held in open {
+    if socket_inodes(held).all(inode => sockets.has(inode)) { continue }
+    network = io.stat("/proc/{thread}/net/unix")?.inode else continue
+    if not networks.has(network) { add_tables(edit sockets, thread, inodes) }
+    networks.add(network)
+  }
+
+  sockets
+}
+
+fn socket_inodes(held: [Link]) -> List<Int> {
+  held.filter_map(link => groups.socket_inode(link.target))
+}
+
 // The tables for IP are slow to read, so they're left alone once every socket is accounted for.
-fn read_sockets(server_pid: Int, open: Map<Int, List<Link>>) -> Map<Int, Socket> {
+fn add_tables(edit sockets: Map<Int, Socket>, thread: Int, inodes: [Int]) {
   tables: List<(Text, Kind)> = [
     ("unix", :unix_socket),
     ("tcp", :tcp_socket),
@@ -124,18 +142,14 @@ fn read_sockets(server_pid: Int, open: Map<Int, List<Link>>) -> Map<Int, Socket>
     ("udp", :udp_socket),
     ("udp6", :udp_socket),
   ]
-  inodes = open.values().flat_map(held => held.filter_map(link => groups.socket_inode(link.target)))
-  var sockets = Map<Int, Socket>()
   for (name, kind) in tables {
     if inodes.all(inode => sockets.has(inode)) { break }
 
     // A kernel without IPv6 has no tables for it.
-    if read_unless_gone(server_pid, "/proc/{server_pid}/net/{name}") is some(table) {
+    if read_unless_gone(thread, "/proc/{thread}/net/{name}") is some(table) {
       proc_formats.add_sockets(edit sockets, kind, table)
     }
   }
-
-  sockets
 }
 
 // A read fails in other ways than `:missing` if the process exits after its file was opened.
