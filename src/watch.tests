@@ -3,8 +3,10 @@ import exec { FakeExec, FakeStreams, Script, Scripts }
 import file_details
 import random
 import system { FakeDisk }
+import unix
+import ./groups { Group, Kind, Role }
 import ./history { Descriptor }
-import ./samples { Noise, files, ignoring, pipe_reader, process }
+import ./samples { Noise, files, ignoring, open_in, pipe_reader, process }
 import ./trend
 import ./verdict { Verdict }
 
@@ -239,6 +241,50 @@ test "a plain file isn't an endpoint, and no round is run without one" {
   Fs.files["requests"] = []
   expect watch(plan, Endpoint.before_start("requests")).stop is some(:never_ready(_))
   expect Exec.calls.size == 1
+}
+
+// The fake disk can't hold a socket, so every later look at the disk is answered with one.
+fn socket_that_appears() -> Endpoint {
+  ready = Endpoint.before_start("app.sock")
+  Fs.files["app.sock"] = []
+  file = file_details.metadata("app.sock", follow: true) else panic("it was just made")
+  socket = unix.Metadata { ..file, kind: :socket }
+  for _ in 0..500 { FileInfo.stat.answer_next(:ok(socket)) }
+  ready
+}
+
+fn holding_one(kind: Kind, role: Role) -> Observer.look {
+  open = open_in(Group { kind }, 1).map(one => Descriptor { ..one, role })
+  :seen([process(1, []), Holder { ..process(2, open), parent: 1 }])
+}
+
+test "a socket's rounds only begin once a watched process listens on a socket" {
+  set_commands()
+  (kind, role) = (each(Kind.unix_socket, Kind.named_pipe, Kind.tcp_socket), each(Role.all))
+  for _ in 0..each(0, 150) { Observer.look.answer_next(holding_one(:file, :other)) }
+  for _ in 0..300 { Observer.look.answer_next(holding_one(kind, role)) }
+  run = watch(plan, socket_that_appears())
+  if kind is :unix_socket and role is :endpoint {
+    expect run.stop is none
+  } else {
+    expect run.stop is some(:never_ready(_)) and Exec.calls.size == 1
+  }
+}
+
+test "a socket's run doesn't pass if the watched process stops listening for good" {
+  set_commands()
+  (listening, idle) = (each(1, 3, 40), each(70, 340))
+  for _ in 0..listening {
+    Observer.look.answer_next(holding_one(:unix_socket, :endpoint))
+  }
+
+  for _ in 0..idle { Observer.look.answer_next(holding_one(:unix_socket, :other)) }
+  for _ in 0..10 {
+    Observer.look.answer_next(holding_one(:unix_socket, :endpoint))
+  }
+
+  outcome = verdict.conclude(watch(plan, socket_that_appears()))
+  expect outcome.verdict == if idle == 70 { Verdict.pass } else { Verdict.no_verdict }
 }
 
 test "a run ends when a process has fewer than a twentieth of its descriptors left" {
