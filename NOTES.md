@@ -25,6 +25,7 @@
 12. A round that didn't finish all its steps is never counted, and its run never passes.
 13. An ignored descriptor is never reported as a leak, or as part of one.
 14. Without `--ignore`, nothing is ignored, and the option costs no time.
+15. There's no pass if `--ready` names a socket and nothing that's watched listens.
 
 ## Other rules that a user would notice
 - Warm-up is the first fifth of the rounds, unless `--warmup` says otherwise. A pool that's still
@@ -82,7 +83,10 @@
   pipe does. If nothing appears there by `--start-timeout`, there's no pass. Without `--ready`, the
   rounds begin then anyway, with a warning.
 - A server isn't ready while it has a socket that's bound to a file but isn't listening. If that lasts
-  until `--start-timeout`, the rounds begin with a warning.
+  until `--start-timeout`, the rounds begin with a warning, unless `--ready` names a socket and nothing
+  that's watched listens on one.
+- If `--ready` names a socket and nothing that's watched listens on one at the last round's count, the
+  server has to become ready again, within `--start-timeout`, or there's no pass.
 - A workload or a step lasts until all of its processes have exited, even those in the background, but
   only the shell's exit code counts.
 - Step names that differ only in case are different names.

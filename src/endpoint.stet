@@ -7,9 +7,16 @@ pub type Endpoint { pub readonly path: Path, before: io.Stat? }
 
 pub fn Endpoint.before_start(path: Path) -> Endpoint { Endpoint { path, before: io.stat(path) } }
 
+// What's at the path.
+pub type Door = socket | pipe | missing
+
 // A socket that was there before the server started is a dead one, since binding makes a new file.
 // An old named pipe is as good as a new one, and holds a client until the server opens it.
-pub fn Endpoint.has_appeared(self) -> Bool {
+pub fn Endpoint.door(self) -> Door {
   now = io.stat(@path) catch e { fail Stop.never_ready("{e.unquoted()}") }
-  now?.kind is some(:pipe) or (now?.kind is some(:socket) and now != @before)
+  match now?.kind {
+    some(:pipe) => :pipe
+    some(:socket) if now != @before => :socket
+    else => :missing
+  }
 }

@@ -46,6 +46,10 @@ fn Descriptor.is_like(self, other: Descriptor) -> Bool {
 
 pub fn Holder.has(self, role: Role) -> Bool { @descriptors.any(open => open.role == role) }
 
+pub fn Holder.listens_on_socket(self) -> Bool {
+  @descriptors.any(open => open.role is :endpoint and open.group.kind is :unix_socket)
+}
+
 pub fn Holder.can_read(self, pipe: Str) -> Bool {
   @descriptors.any(open => open.role is :endpoint and open.target == pipe)
 }

@@ -2,8 +2,8 @@
 import exec
 import tasks
 import ./commands
-import ./endpoint { Endpoint }
-import ./history { History, Holder, ProcessId }
+import ./endpoint { Door, Endpoint }
+import ./history { History, Holder }
 import ./ignore { Ignored }
 import ./ledger { Ledger }
 import ./listeners
@@ -81,8 +81,14 @@ pub fn watch(plan: Plan, ready: Endpoint? = none) -> Run {
   server = commands.start_server(plan.server) catch stop { return Run { ..run, stop } }
   pid = Exec.pid(server)
   {
-    run.listeners = wait_until_ready(pid, plan, ready)
+    (door, holders) = wait_until_ready(pid, plan, ready)
+    run.listeners = listeners.all_in(holders)
     run_rounds(edit run, server, pid, plan)
+
+    // What listened at first may have left the work to a server that isn't watched.
+    if door is some(:socket) and not is_listening(door, run.history.latest) {
+      _ = wait_until_ready(pid, plan, ready)
+    }
   } catch stop {
     run.stop = root_cause(stop, server, pid, run)
   }
@@ -110,31 +116,47 @@ spec fn all_have_room(holders: [Holder]) -> Bool {
   }
 }
 
-// Returns the processes that were listening when it stopped waiting.
-fn wait_until_ready(pid: Int, plan: Plan, ready: Endpoint?) -> List<ProcessId> {
+// Returns what it last found at the `ready` path, if there is one, and its last look.
+fn wait_until_ready(pid: Int, plan: Plan, ready: Endpoint?) -> (Door?, List<Holder>) {
   claim if Observer.look returned :gone { fails Stop.server_died(_) }
 
   deadline = Clock.monotonic() + plan.start_timeout
-  var listening = List<ProcessId>()
+  var holders = List<Holder>()
   while Clock.monotonic() < deadline {
     // A socket's file appears before it listens, so the look has to come second.
-    has_appeared = ready.map(named => named.has_appeared())
+    door = ready.map(named => named.door())
     holders = look(pid, plan)
-    listening = listeners.all_in(holders)
-    has_endpoint = has_appeared else (not listening.is_empty())
-    if has_endpoint and not holders.any(holder => holder.has(:future_endpoint)) { return listening }
+    if is_listening(door, holders) and not holders.any(holder => holder.has(:future_endpoint)) {
+      return (door, holders)
+    }
+
     pause(poll_interval)
   }
 
-  if ready is some(named) and not named.has_appeared() {
+  door = ready.map(named => named.door())
+  if ready is some(named) and door is some(:missing) {
     fail Stop.never_ready(
       "no new socket or named pipe at {named.path.display()} after {plan.start_timeout}"
     )
   }
 
+  if door is some(:socket) and not is_listening(door, holders) {
+    fail Stop.never_ready("nothing that the server command started is listening")
+  }
+
   // A server that's waiting to open its named pipe has no descriptor for it yet.
   Log.line("fdwatch: the server doesn't seem to be listening yet. Going on anyway (see --ready)")
-  listening
+  (door, holders)
+}
+
+// Any socket will do for the one that the user named, which may have been renamed or be a link.
+fn is_listening(door: Door?, holders: [Holder]) -> Bool {
+  match door {
+    some(:socket) => holders.any(holder => holder.listens_on_socket())
+    some(:pipe) => true
+    some(:missing) => false
+    none => holders.any(holder => holder.has(:endpoint))
+  }
 }
 
 fn run_rounds(edit run: Run, server: exec.Child, pid: Int, plan: Plan) {

@@ -267,7 +267,8 @@ test "a socket's rounds only begin once a watched process listens on a socket" {
   if kind is :unix_socket and role is :endpoint {
     expect run.stop is none
   } else {
-    expect run.stop is some(:never_ready(_)) and Exec.calls.size == 1
+    expect run.stop == Stop.never_ready("nothing that the server command started is listening")
+    expect Exec.calls.size == 1
   }
 }
 
