@@ -100,6 +100,11 @@ def orphan(request):
         os.kill(os.getpid(), signal.SIGKILL)
 
 
+def kill_parent(request):
+    if request == 50:
+        os.kill(os.getppid(), signal.SIGKILL)
+
+
 def early_crash(request):
     if request == 5:
         os.kill(os.getpid(), signal.SIGKILL)
