@@ -150,6 +150,37 @@ test "the server has died in the round when the last of its first listeners is r
   expect run.stop == if run.history.rounds < 3 { some(Stop.server_died(none)) } else { none }
 }
 
+type Position = Int where 0 <= it <= 5
+
+// A process whose `parent` isn't before it has been detached.
+data Member { parent: Position, is_shell: Bool, listens: Bool }
+
+test "a process's end is the server's death just if it listened, and nothing above it did" (
+  tree: [Member; 6],
+  ended: Position,
+) {
+  set_commands()
+  holders = List.filled_by(6, at => {
+    Member { parent, is_shell, listens } = tree[at]
+    role: Role = if listens { :endpoint } else { :other }
+    open = open_in(Group { kind: :unix_socket }, 1).map(one => Descriptor { ..one, role })
+    Holder { ..process(at + 1, open), parent: if parent < at { parent + 1 } else { 0 }, is_shell }
+  })
+
+  var is_server = tree[ended].listens, above = ended
+  while tree[above].parent < above {
+    above = tree[above].parent
+    if tree[above].listens { is_server = false }
+  }
+
+  looks_until_ready = if tree.any(member => member.listens) { 1 } else { 200 }
+  for _ in 0..looks_until_ready + 2 { Observer.look.answer_next(:seen(holders)) }
+  left = holders.filter(holder => holder.id.pid != ended + 1)
+  for _ in 0..2 { Observer.look.answer_next(:seen(left)) }
+  expect watch(Plan { ..plan, rounds: 1 }).stop
+    == if is_server { some(Stop.server_died(none)) } else { none }
+}
+
 test "a server that was ready, and is being restarted at the baseline, has died" {
   set_commands()
   for answer in [supervising([2]), supervising([]), supervising([])] {
