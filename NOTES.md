@@ -17,7 +17,7 @@
 5. Everything that the program started is stopped at the end, even after an interruption.
 6. A forecast is about the process that holds the leak, and that process's own limit.
 7. Watching never takes or changes a request.
-8. There's no pass once everything that listened before the first round has ended.
+8. There's no pass once a process that listened before the first round, with none above it, has ended.
 9. The "Sooner" and "largest growth" lines never change a trend or the exit code.
 10. With steps, each descriptor of a leak is on exactly one of its lines, so they add up to its End.
 11. What one step opens, and a later step of that round closes, is never called a leak or said to be
@@ -46,10 +46,11 @@
   it set that limit, it still has its forecast.
 - Workers are all of the server's descendants, even detached ones, and the shell that runs it. A
   descriptor that several of them share counts once for each.
-- The server has died if its shell has ended, or a process that was listening before the first round
-  and has only shells above it: sh, bash, dash or their scripts. So a shell's restart loop gets no pass.
-- It has also died once all the processes that were listening before the first round have ended. Those
-  are the ones at the last look before that round, or if there are none, when it was found ready.
+- The server has died if its shell has ended, or a process that was listening before the first round with
+  no listening process above it, whatever started it. So a restart loop gets no pass. That goes by the last
+  look before that round, or if nothing listens there, by the one that found the server ready.
+- A detached process has nothing above it. So one that has a listening socket is the server too, even if
+  it inherited that. One that only has named pipes which the oldest listener has too is a helper.
 - Any other worker that exits isn't the server's death. The report says how many did, since they take
   their leaks with them.
 - A group doesn't pass while its floor sinks, or both falls and rises, over more than one level for

@@ -3,25 +3,27 @@
 // answering.
 import ./history { Holder, ProcessId }
 
-// Whether a process that was the server at the baseline isn't running any more.
-pub fn has_one_died(shell_pid: Int, baseline: [Holder], running: [Holder]) -> Bool {
-  not among(baseline, shell_pid).all(id => running.any(holder => holder.id == id))
+// The processes that are known to be the server. It has died once any of them has ended.
+pub type Server { pub readonly processes: Set<ProcessId> }
+
+// Goes by a look from before the first round.
+pub fn Server.new(holders: [Holder]) -> Server {
+  highest = highest_above(holders, holder => holder.has(:endpoint))
+  listeners = holders.filter(holder => highest.get(holder.id.pid) == holder.id)
+  oldest = listeners.min_by(holder => (holder.id.start_time, holder.id.pid))
+    else return Server { processes: Set() }
+
+  // One that was detached has nothing above it, though it may have just inherited a pipe.
+  pids = Set.of(holders.map(holder => holder.id.pid))
+  own = listeners.filter(holder => {
+    holder.id == oldest.id or pids.has(holder.parent) or not has_only_pipes_of(holder, oldest)
+  })
+
+  Server { processes: Set.of(own.map(holder => holder.id)) }
 }
 
-pub fn all_in(holders: [Holder]) -> List<ProcessId> {
-  claim every holder in holders {
-    if listens(holder) { result.has(holder.id) }
-  }
-
-  claim every id in result {
-    any holder in holders { listens(holder) and holder.id == id }
-  }
-
-  holders.filter(holder => holder.has(:endpoint)).map(holder => holder.id)
-}
-
-pub fn have_all_ended(listeners: [ProcessId], running: [Holder]) -> Bool {
-  not listeners.is_empty() and not running.any(holder => listeners.has(holder.id))
+pub fn Server.has_died(self, running: [Holder]) -> Bool {
+  not Set.of(running.map(holder => holder.id)).has_all(@processes)
 }
 
 // Whether a process that was listening at the baseline is still running, if there were any.
@@ -37,18 +39,22 @@ pub spec fn listens(holder: Holder) -> Bool {
   any open in holder.descriptors { open.role is :endpoint }
 }
 
-// Goes down from the shell, through any others, to the first processes that have an endpoint. A
-// parent has to come before its children.
-fn among(holders: [Holder], shell_pid: Int) -> List<ProcessId> {
-  var found = List<ProcessId>(), shells = Set<Int>()
+// For each pid, the highest process at or above it that passes the test, if any does. A parent has
+// to come before its children.
+fn highest_above(holders: [Holder], passes: fn(Holder) -> Bool) -> Map<Int, ProcessId> {
+  var highest = Map<Int, ProcessId>()
   for holder in holders {
-    if holder.id.pid != shell_pid and not shells.has(holder.parent) { continue }
-    if holder.has(:endpoint) {
-      found.push(holder.id)
-    } else if holder.is_shell {
-      shells.add(holder.id.pid)
+    if highest.get(holder.parent) is some(id) {
+      highest[holder.id.pid] = id
+    } else if passes(holder) {
+      highest[holder.id.pid] = holder.id
     }
   }
 
-  found
+  highest
+}
+
+fn has_only_pipes_of(holder: Holder, other: Holder) -> Bool {
+  not holder.listens_on_socket()
+    and holder.descriptors.all(open => open.role is not :endpoint or other.can_read(open.target))
 }

@@ -1,30 +1,60 @@
+import ./groups { Group }
 import ./history { Descriptor }
-import ./samples { files, process }
+import ./samples { process }
 
-// Each process is its name, its parent and whether it has an endpoint. Their pids count from 1.
-fn listeners_in(tree: [(Str, Int, Bool)]) -> List<Int> {
-  holders = List.filled_by(tree.size, index => {
-    (name, parent, listens) = tree[index]
-    open =
-      files("/run", if listens { 1 } else { 0 }).map(file => Descriptor { ..file, role: :endpoint })
-    Holder { ..process(index + 1, open), parent, is_shell: name == "sh" }
+// What a process listens on.
+type Door = socket | pipe | other_pipe | nothing
+
+// Each process is its name, its parent and what it listens on. Their pids count from 1.
+fn tree_of(tree: [(Str, Int, Door)]) -> List<Holder> {
+  List.filled_by(tree.size, index => {
+    (name, parent, door) = tree[index]
+    group = Group { kind: if door is :socket { :unix_socket } else { :named_pipe } }
+    open: List<Descriptor> = [Descriptor { number: 0, group, target: door.name, role: :endpoint }]
+    Holder {
+      ..process(index + 1, open.filter(_ => door is not :nothing)),
+      parent,
+      is_shell: name == "sh",
+    }
   })
-
-  among(holders, shell_pid: 1).map(id => id.pid)
 }
 
-test "the server is found below any shells, and its workers and its logger aren't it" {
-  expect listeners_in([("app", 0, true), ("app", 1, true)]) == [1]
-  expect listeners_in([("sh", 0, false), ("app", 1, true), ("tee", 1, false), ("app", 2, true)])
-    == [2]
-  expect listeners_in([("sh", 0, false), ("sh", 1, false), ("app", 2, true)]) == [3]
+fn Server.pids(self) -> List<Int> { @processes.map(id => id.pid).sorted() }
+
+fn listeners_in(tree: [(Str, Int, Door)]) -> List<Int> { Server(tree_of(tree)).pids() }
+
+test "the server is found below anything, and its workers and its logger aren't it" {
+  (door, wrapper) = (each(Door.socket, Door.pipe), each("sh", "timeout"))
+  expect listeners_in([("app", 0, door), ("app", 1, door)]) == [1]
+  expect listeners_in([
+    (wrapper, 0, :nothing),
+    ("app", 1, door),
+    ("tee", 1, :nothing),
+    ("app", 2, door),
+  ]) == [2]
+  expect listeners_in([
+    ("sh", 0, :nothing),
+    (wrapper, 1, :nothing),
+    ("sh", 2, :nothing),
+    ("app", 3, door),
+  ]) == [4]
 }
 
 test "a worker isn't the server, even if it has an endpoint and its parent doesn't" {
-  expect listeners_in([("sh", 0, false), ("app", 1, false), ("sh", 2, false), ("app", 3, true)])
-    .is_empty()
+  expect listeners_in([("app", 0, :socket), ("sh", 1, :nothing), ("app", 2, :socket)]) == [1]
 }
 
 test "a shell that has the endpoint is the server itself" {
-  expect listeners_in([("sh", 0, true), ("sleep", 1, true)]) == [1]
+  expect listeners_in([("sh", 0, :pipe), ("sleep", 1, :pipe)]) == [1]
+}
+
+test "a detached process is the server too, unless it has just inherited a pipe" {
+  expect listeners_in([("sh", 0, :pipe), ("sleep", 0, :pipe)]) == [1]
+  expect listeners_in([("sh", 0, :pipe), ("app", 0, each(Door.socket, Door.other_pipe))]) == [1, 2]
+  expect listeners_in([("sh", 0, :nothing), ("app", 0, :pipe)]) == [2]
+}
+
+test "processes side by side are all the server" {
+  door = each(Door.socket, Door.pipe)
+  expect listeners_in([("sh", 0, :nothing), ("app", 1, door), ("app", 1, door)]) == [2, 3]
 }

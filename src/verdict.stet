@@ -1,7 +1,8 @@
 // How a run went, and whether that's a pass.
 import ./findings { Finding, Growth }
-import ./history { History, Holder, ProcessId }
+import ./history { History, Holder }
 import ./ignore { Ignored }
+import ./listeners { Server }
 
 pub type Exit = code(Int) | signal(Int)
 
@@ -18,13 +19,13 @@ pub type Stop =
   | unreadable(reason: Text)
 
 // `unsettled_rounds` is how many rounds were counted while descriptors were still changing.
-// `listeners` are the processes that were listening before the first round. `step` names the latest
-// step that was begun. `mid_round` is the latest count in a round that isn't finished.
+// `step` names the latest step that was begun. `mid_round` is the latest count in a round that
+// isn't finished.
 pub data Run {
   history: History,
   warmup: Size,
   ignored: Ignored = ignore.no_folders,
-  listeners: List<ProcessId> = [],
+  server: Server = Server.new([]),
   unsettled_rounds: Size = 0,
   step: Text? = none,
   mid_round: List<Holder>? = none,

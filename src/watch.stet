@@ -6,7 +6,7 @@ import ./endpoint { Door, Endpoint }
 import ./history { History, Holder }
 import ./ignore { Ignored }
 import ./ledger { Ledger }
-import ./listeners
+import ./listeners { Server }
 import ./observer { Observer }
 import ./requests
 import ./verdict { Run, Stop }
@@ -82,7 +82,7 @@ pub fn watch(plan: Plan, ready: Endpoint? = none) -> Run {
   pid = Exec.pid(server)
   {
     (door, holders) = wait_until_ready(pid, plan, ready)
-    run.listeners = listeners.all_in(holders)
+    run.server = Server(holders)
     run_rounds(edit run, server, pid, plan)
 
     // What listened at first may have left the work to a server that isn't watched.
@@ -184,8 +184,7 @@ fn run_rounds(edit run: Run, server: exec.Child, pid: Int, plan: Plan) {
   run.history = History.new(baseline, Ledger.new(if has_named_steps { baseline } else { [] }))
 
   // Those that were found ready stand if nothing listens now, as in the middle of a restart.
-  listening = listeners.all_in(run.history.baseline)
-  if not listening.is_empty() { run.listeners = listening }
+  if baseline.any(holder => holder.has(:endpoint)) { run.server = Server(baseline) }
 
   for _ in 0..plan.rounds { run_round(edit run, server, pid, plan) }
 
@@ -203,10 +202,9 @@ fn run_round(edit run: Run, server: exec.Child, pid: Int, plan: Plan) {
   claim if succeeds { run.mid_round is none }
   claim if Observer.look returned :gone { fails Stop.server_died(_) }
   claim run.warmup == old run.warmup
-  claim run.listeners == old run.listeners and run.history.baseline == old run.history.baseline
-  claim if succeeds {
-    not listeners.have_all_ended(run.listeners, run.history.latest)
-  }
+  claim run.server.processes.has_all(old run.server.processes)
+  claim run.history.baseline == old run.history.baseline
+  claim if succeeds { not run.server.has_died(run.history.latest) }
 
   claim if succeeds { run.history.rounds == old run.history.rounds + 1 }
   claim if succeeds {
@@ -279,7 +277,7 @@ fn run_step(
   run.step = step.name
   run_workload(step.command, server, plan)
   reading = read_when_settled(pid, plan, now => requests.is_one_unread(run.last_count(), now))
-  if has_server_died(run, pid, reading.holders) { fail Stop.server_died(none) }
+  if run.server.has_died(reading.holders) { fail Stop.server_died(none) }
 
   if not reading.is_settled { round.is_settled = false }
   if step.name is some(name) { round.ledger.add_step(name, reading.holders) }
@@ -291,11 +289,6 @@ fn check_room(holders: [Holder]) {
   if holders.first_where(holder => holder.is_nearly_full()) is some(full) {
     fail Stop.out_of_descriptors(full.id.pid, full.descriptors.size, full.limit)
   }
-}
-
-fn has_server_died(run: Run, pid: Int, running: [Holder]) -> Bool {
-  listeners.has_one_died(pid, run.history.baseline, running)
-    or listeners.have_all_ended(run.listeners, running)
 }
 
 fn run_workload(command: Str, server: exec.Child, plan: Plan) {
@@ -372,7 +365,7 @@ fn root_cause(stop: Stop, server: exec.Child, pid: Int, run: Run) -> Stop {
   match Observer.look(pid) {
     // Its exit status comes once its workers have been stopped.
     :gone => :server_died(tasks.limit_waits(2 * commands.grace, () => commands.wait(server)))
-    :seen(holders) if has_server_died(run, pid, holders) => :server_died(none)
+    :seen(holders) if run.server.has_died(holders) => :server_died(none)
     else => stop
   }
 }

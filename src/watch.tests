@@ -135,18 +135,18 @@ fn supervising(children: [Int]) -> Observer.look {
   :seen([process(1, [])] + children.map(pid => Holder { ..process(pid, socket), parent: 1 }))
 }
 
-test "the server has died in the round when the last of its first listeners is replaced" {
+test "the server has died in the round when one of its first listeners is replaced" {
   set_commands()
   (first_ends, second_ends) = (each(1..=4), each(1..=4))
   Observer.look.answer_next(supervising([2, 3]))
-  for look in 0..2 * min(max(first_ends, second_ends) + 1, 4) {
+  for look in 0..2 * min(min(first_ends, second_ends) + 1, 4) {
     first = if look / 2 < first_ends { 2 } else { 4 }
     second = if look / 2 < second_ends { 3 } else { 5 }
     Observer.look.answer_next(supervising([first, second]))
   }
 
   run = watch(Plan { ..plan, rounds: 3 })
-  expect run.history.rounds == max(first_ends, second_ends) - 1
+  expect run.history.rounds == min(first_ends, second_ends) - 1
   expect run.stop == if run.history.rounds < 3 { some(Stop.server_died(none)) } else { none }
 }
 
