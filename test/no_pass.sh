@@ -20,6 +20,10 @@ says "the server died \(exit code 127\)"
 run 3 -s "$server &" -w "$client"
 says "It has to stay in the foreground"
 
+# The exit code is cat's. This server did stay in the foreground.
+run 3 -s "${server#exec} killed_in_thirty | cat" -w "$client"
+says "^Stopped early: the server died \(exit code 0\)\.$"
+
 # The server dies while its client waits at a named pipe.
 run 3 -s "mkfifo requests; sleep 2; exit 7" -w "echo go >requests" --ready requests
 says "the server died \(exit code 7\)"

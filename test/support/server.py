@@ -105,6 +105,11 @@ def kill_parent(request):
         os.kill(os.getppid(), signal.SIGKILL)
 
 
+def killed_in_thirty(request):
+    if request == 30:
+        os.kill(os.getpid(), signal.SIGKILL)
+
+
 def early_crash(request):
     if request == 5:
         os.kill(os.getpid(), signal.SIGKILL)
