@@ -72,7 +72,7 @@ test "the report says which early stop it was" {
     (Stop.cannot_start("why"), "the shell couldn't be started (why)"),
     (Stop.never_ready("why"), "the server didn't become ready (why)"),
     (Stop.server_died(none), "the server died"),
-    (Stop.server_died(:code(0)), "the server died (exit code 0). It has to stay in the foreground"),
+    (Stop.server_died(:code(0)), "the server died (exit code 0)"),
     (Stop.server_died(:code(3)), "the server died (exit code 3)"),
     (Stop.server_died(:signal(99)), "the server died (killed by signal 99)"),
     (Stop.not_reading, "the server isn't reading its requests"),
@@ -89,6 +89,15 @@ test "the report says which early stop it was" {
   per_round = each(0, 1)
   report = report_of(history_of(44, round => [process(7, files("/db", per_round * round))]), stop)
   expect report.contains("\nStopped early: {words}.\n")
+}
+
+test "the advice to stay in the foreground is just for a clean exit before any round" (
+  drawn: Stop,
+) {
+  (rounds, stop) = (each(0, 1, 2, 44), each(drawn, Stop.server_died(:code(0))))
+  report = report_of(history_of(Size(rounds), _ => [process(7, files("/db", 1))]), stop)
+  expect report.contains("the server died (exit code 0). It has to stay in the foreground.\n")
+    == (rounds == 0 and stop == Stop.server_died(:code(0)))
 }
 
 test "the report gives a pass only from the 24th round after warm-up, and says why not before" {
