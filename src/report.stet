@@ -157,7 +157,7 @@ fn describe_run(run: Run) -> List<Text> {
 
   if run.stop is some(stop) {
     place = run.step.map(name => " in step {name}") else ""
-    texts.push("Stopped early{place}: {describe_stop(stop)}.")
+    texts.push("Stopped early{place}: {describe_stop(stop, rounds)}.")
   }
 
   if run.stop is some(:out_of_descriptors(pid, _, _)) and run.largest_growth(pid) is some(growth) {
@@ -181,13 +181,13 @@ fn describe_doubts(found: [Finding]) -> List<Text> {
   })
 }
 
-fn describe_stop(stop: Stop) -> Text {
+fn describe_stop(stop: Stop, rounds: Size) -> Text {
   match stop {
     :interrupted => "the run was interrupted"
     :cannot_start(reason) => "the shell couldn't be started ({reason})"
     :never_ready(reason) => "the server didn't become ready ({reason})"
     :server_died(none) => "the server died"
-    :server_died(some(:code(0))) =>
+    :server_died(some(:code(0))) if rounds == 0 =>
       "the server died (exit code 0). It has to stay in the foreground"
     :server_died(some(exit)) => "the server died ({describe_exit(exit)})"
     :not_reading => "the server isn't reading its requests"
