@@ -19,6 +19,11 @@ def kept_open():
         yield os.read(pipe, 3)
 
 
+def from_input():
+    """Its shell has opened the pipe."""
+    yield from sys.stdin.buffer
+
+
 def reopened():
     while True:
         with open("in.pipe", "rb") as pipe:
@@ -80,6 +85,11 @@ def hang(request):
         time.sleep(600)
 
 
+def crash(request):
+    if request == 10:
+        os.kill(os.getpid(), signal.SIGSEGV)
+
+
 def slow(request):
     time.sleep(0.5)
 
@@ -87,7 +97,8 @@ def slow(request):
 signal.alarm(600)  # It stops by itself, even if the program under test fails to stop it.
 way, *habits = sys.argv[1:]
 os.makedirs("d", exist_ok=True)
-os.mkfifo("in.pipe")
+if way != "from_input":
+    os.mkfifo("in.pipe")
 for request, line in enumerate(globals()[way](), start=1):
     if line != b"go\n":
         sys.exit(f"request {request} was {line}")
