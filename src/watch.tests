@@ -181,6 +181,32 @@ test "a process's end is the server's death just if it listened, and nothing abo
     == if is_server { some(Stop.server_died(none)) } else { none }
 }
 
+// A shell holds the pipe, and so does a chain of `depth` processes below it, of which the last has
+// read so much.
+fn below_shell(depth: Int, are_shells: Bool, bytes_read: Int) -> Observer.look {
+  :seen(List.filled_by(1 + depth, at => {
+    reader = pipe_reader(at + 1, 0, if at > 0 and at == depth { bytes_read } else { 0 })
+    Holder { ..reader, parent: at, is_shell: at == 0 or are_shells }
+  }))
+}
+
+test "below a shell that holds the pipe, a program's end is a death just if it took the requests" {
+  set_commands()
+  (depth, are_shells, takes_requests) = (each(1..=3), each(false, true), each(false, true))
+  (begins, lasts) = (each(0..=2), each(3..=5))
+  Observer.look.answer_next(below_shell(0, are_shells, 0))
+  for round in 0..=begins + lasts {
+    // A helper reads too, as it starts.
+    age = round - begins
+    bytes_read = if takes_requests { 3 * age } else { 100 * min(age, 1) }
+    seen = below_shell(if 0 <= age < lasts { depth } else { 0 }, are_shells, bytes_read)
+    for _ in 0..2 { Observer.look.answer_next(seen) }
+  }
+
+  expect watch(Plan { ..plan, rounds: Size(begins + lasts) }).stop
+    == if takes_requests { some(Stop.server_died(none)) } else { none }
+}
+
 test "a server that was ready, and is being restarted at the baseline, has died" {
   set_commands()
   for answer in [supervising([2]), supervising([]), supervising([])] {
