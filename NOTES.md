@@ -51,6 +51,8 @@
   look before that round, or if nothing listens there, by the one that found the server ready.
 - A detached process has nothing above it. So one that has a listening socket is the server too, even if
   it inherited that. One that only has named pipes which the oldest listener has too is a helper.
+- A shell that holds a named pipe doesn't keep a process below it that listens on a socket from being the
+  server.
 - A server command that exits with 0 is told to stay in the foreground only if no round was counted.
 - Any other worker that exits isn't the server's death. The report says how many did, since they take
   their leaks with them.

@@ -50,6 +50,10 @@ pub fn Holder.listens_on_socket(self) -> Bool {
   @descriptors.any(open => open.role is :endpoint and open.group.kind is :unix_socket)
 }
 
+pub fn Holder.reads_named_pipe(self) -> Bool {
+  @descriptors.any(open => open.role is :endpoint and open.group.kind is :named_pipe)
+}
+
 pub fn Holder.can_read(self, pipe: Str) -> Bool {
   @descriptors.any(open => open.role is :endpoint and open.target == pipe)
 }

@@ -1,5 +1,5 @@
 import ./groups { Group }
-import ./history { Descriptor }
+import ./history { Descriptor, IoCounts }
 import ./samples { process }
 
 // What a process listens on.
@@ -57,4 +57,42 @@ test "a detached process is the server too, unless it has just inherited a pipe"
 test "processes side by side are all the server" {
   door = each(Door.socket, Door.pipe)
   expect listeners_in([("sh", 0, :nothing), ("app", 1, door), ("app", 1, door)]) == [2, 3]
+}
+
+test "a shell's pipe doesn't hide a server that listens on a socket, or the wrapper that runs it" {
+  expect listeners_in([("sh", 0, :pipe), ("app", 1, :socket), ("app", 2, :socket)]) == [1, 2]
+  expect listeners_in([("sh", 0, :pipe), ("timeout", 1, :pipe), ("app", 2, :socket)]) == [1, 2]
+}
+
+// The server's pids, once the last process of the tree has read these totals by each count.
+fn after_reading(tree: [(Str, Int, Door)], totals: [Int]) -> List<Int> {
+  counts = totals.map(bytes_read => {
+    var holders = tree_of(tree)
+    holders[tree.size - 1].io_counts = IoCounts { bytes_read, bytes_written: 0 }
+    holders
+  })
+
+  var server = Server(counts[0])
+  for round in 1..counts.size { server.add_round(counts[round - 1], counts[round]) }
+  server.pids()
+}
+
+test "a process with the pipe is the server once it has read in two rounds in a row" {
+  tree: List<(Str, Int, Door)> = [("sh", 0, :pipe), (each("app", "sh"), 1, :pipe)]
+  expect after_reading(tree, [5, 6, 7]) == [1, 2]
+  expect after_reading(tree, [5, 5, 6, 7, 7]) == [1, 2]
+  expect after_reading(tree, [5, 6, 6, 7, 7]) == [1]
+  expect after_reading([("sh", 0, :pipe), ("app", 1, :nothing)], [5, 6, 7]) == [1]
+}
+
+test "a worker that takes the requests stands for the program above it, and may be replaced" {
+  (door, worker) = (each(Door.socket, Door.pipe), each("app", "sh"))
+  expect after_reading([("app", 0, door), (worker, 1, :pipe)], [5, 6, 7]) == [1]
+  expect after_reading([("sh", 0, :pipe), ("app", 1, door), (worker, 2, :pipe)], [5, 6, 7])
+    == [1, 2]
+}
+
+test "a wrapper above the shell doesn't make a worker of the server" {
+  expect after_reading([("timeout", 0, :pipe), ("sh", 1, :pipe), ("app", 2, :pipe)], [5, 6, 7])
+    == [1, 3]
 }

@@ -248,6 +248,7 @@ fn run_round(edit run: Run, server: exec.Child, pid: Int, plan: Plan) {
   }
 
   holders = run_step(edit run, edit round, plan.steps[last], server, pid, plan)
+  run.server.add_round(run.history.latest, holders)
   run.history.add_round(holders, round.ledger)
   run.mid_round = none
   if not round.is_settled { run.unsettled_rounds += 1 }
