@@ -30,12 +30,21 @@ def close_oldest(prefix, count=1):
         os.unlink(path)
 
 
+def move_pool(round):
+    """Opens 200 files in spool in round 1, and then renames one a round into old."""
+    if round == 1:
+        keep("spool/pool", 200)
+    elif held["spool/pool"]:
+        path = held["spool/pool"].pop(0)[1]
+        os.rename(path, path.replace("spool", "old"))
+
+
 def delete_newest(prefix):
     os.unlink(held[prefix][-1][1])
 
 
 signal.alarm(600)  # It stops by itself, even if the program under test fails to stop it.
-for folder in ["d", "cache"]:
+for folder in ["d", "cache", "spool", "old"]:
     os.makedirs(folder, exist_ok=True)
 listener = socket.create_server("app.sock", family=socket.AF_UNIX)
 rounds = collections.Counter()
