@@ -1,5 +1,6 @@
+import random
 import ./history { Descriptor }
-import ./samples { files, history_of, history_of_steps, ignoring, process }
+import ./samples { Noise, files, history_of, history_of_steps, ignoring, process }
 
 fn trends(found: [Finding]) -> List<(Text, Trend?)> {
   found.map(finding => (finding.group.name(), finding.trend))
@@ -147,6 +148,99 @@ test "nor while it moves from there to several folders" {
 
   expect trends(find(history, 20, ignoring(["/cache"])))
     == [("files in /a", some(:unclear)), ("files in /b", some(:unclear))]
+}
+
+// A server whose folders /0, /1 and so on hold so many files in each round.
+fn history_of_counts(rounds: [List<Int>]) -> History {
+  history_of(rounds.size - 1, round => {
+    [
+      process(
+        1,
+        List.filled_by(rounds[round].size, at => files("/{at}", rounds[round][at])).join([]),
+      ),
+    ]
+  })
+}
+
+// Bit j of the mask stands for the folder /j.
+fn ignoring_some(mask: u8) -> Ignored {
+  ignoring(List.filled_by(8, at => at).filter(at => (mask >> at) % 2 == 1).map(at => "/{at}"))
+}
+
+fn leaking_folders(found: [Finding]) -> List<Text> {
+  found.filter(finding => finding.trend is some(:leaking)).map(leak => copy leak.group.folder)
+}
+
+type Few = Int where 0 <= it <= 3
+
+test "a full pool is no leak however it moves, whatever else grows and whatever is ignored" (
+  seed: u64,
+  paces: [Few; 4],
+  ignored: u8,
+) {
+  // The pool is in /0 to /3. It flows toward /3, and may be stirred among the others.
+  [first_flow, last_flow, stirring, growth] = paces
+  var rng = random.new(seed), counts: List<Int> = [30, 30, 30, 0, 0, 0]
+  rounds = List.filled_by(31, _ => {
+    for (from, to, most) in [
+      (0, 1, first_flow),
+      (rng.below(3), rng.below(3), 10 * stirring),
+      (rng.below(3), 3, last_flow),
+    ] {
+      moved = min(counts[from], most)
+      counts[from] -= moved
+      counts[to] += moved
+    }
+
+    counts[4] += growth
+    counts[5] += rng.below(growth + 1)
+    copy counts
+  })
+
+  found = find(history_of_counts(rounds), 6, ignoring_some(ignored))
+  expect leaking_folders(found).all(folder => folder is "/4" | "/5")
+  if growth > 0 {
+    expect found.all(finding => finding.group.folder != "/4" or finding.trend is not some(:steady))
+  }
+}
+
+test "nor is it beside a leak, with work in flight in its own folders or in another" {
+  (noise, noisy) = each(
+    (Noise.jitter, 0),
+    (Noise.bursts, 0),
+    (Noise.jitter, 1),
+    (Noise.bursts, 1),
+    (Noise.wide_jitter, 2),
+  )
+  ignored = ignoring_some(each(0, 1, 5))
+  var rng = random.new(u64(each(1..=5)))
+  extra = noise.draw(101, edit rng)
+  rounds = List.filled_by(101, round => {
+    var counts: List<Int> = [100 - round, round, 0, 2 * round]
+    counts[noisy] += extra[round]
+    counts
+  })
+
+  expect not leaking_folders(find(history_of_counts(rounds), 20, ignored)).has("/1")
+}
+
+test "nor while a cache fills in one of its own folders" {
+  (filling, ignored) = (each(0, 1), ignoring_some(each(0, 1)))
+  rounds = List.filled_by(101, round => {
+    var counts: List<Int> = [100 - round, round]
+    counts[filling] += min(round, 70)
+    counts
+  })
+
+  expect leaking_folders(find(history_of_counts(rounds), 20, ignored)).is_empty()
+}
+
+test "noise in ignored folders doesn't put off a slow leak" {
+  var rng = random.new(u64(each(1..=10)))
+  noise = each(Noise.jitter, Noise.wide_jitter)
+  extra = List.filled_by(3, _ => noise.draw(101, edit rng))
+  rounds = List.filled_by(101, round => extra.map(drawn => drawn[round]) + [round / 10])
+  expect leaking_folders(find(history_of_counts(rounds), 20, ignoring_some(7))) == ["/3"]
 }
 
 // Bit j of a mask stands for descriptor j, which is a file in /tmp/job-j.
