@@ -1,14 +1,13 @@
 # Notes
 
 ## Open questions about the spec
-- Should a full pool that moves out of an ignored folder be called a leak where it arrives? The ticket
-  for `--ignore` says that the remaining rows decide, and they only show growth. Rule 1 says never, and
-  is kept: the row is unclear, and gets more rounds, if the ignored descriptors fall in every judged
-  round by exactly what it gains, or what all the rows do. The price is that a real leak which matches
-  them that exactly is found later, or gets no verdict. It doesn't pass.
+- Should a pool be spared if the folder that it leaves is refilled as it moves? Rule 1 says so, but the counts
+  are then those of a steady folder beside a leak, so it's called a leak. README.md gives this limit. Lifting
+  it would take following each descriptor from round to round.
 
 ## Rules that must always hold
-1. A pool that fills during warm-up and then holds steady is never called a leak.
+1. A pool that's full after warm-up is never called a leak, even as it moves, whatever else grows and
+   whichever folders are ignored.
 2. A slow real leak shows through noisy counts.
 3. There is no pass if the server died, the run was cut short, or there were too few rounds to judge,
    and the report says which.
@@ -62,6 +61,10 @@
 - A growing group is unclear, and not leaking, while the server's total gains less than half as much.
   It may be a full pool that's moving there from another folder or kind. That total leaves out ignored
   descriptors.
+- It's unclear too if it never rises when all the groups that ever fall are added to it, ignored or not.
+- A group is still shrinking if it falls in the last quarter of the judged rounds, and either never rises
+  there or is mostly below the floor of the first quarter. For this, ignored folders are merged among
+  themselves, as rows are.
 - A leak's rate is its pace where the last quarter of the judged rounds begins, however late it began
   or sped up before that. A change of pace within the last quarter isn't in the rate or the forecast.
 - A forecast uses the soft limit, and all the leaks in that process together. It's rounded to two

@@ -5,6 +5,7 @@ import ./forecast { Forecast }
 import ./groups { Group }
 import ./history { History, Holder, are_counts, holdings }
 import ./ignore { Ignored, no_folders }
+import ./moves { Place, Sources }
 import ./shares { Share }
 import ./trend { Trend }
 import ./wildcards
@@ -24,6 +25,7 @@ pub data Finding {
 pub fn find(history: History, warmup: Size, ignored: Ignored = no_folders) -> List<Finding> {
   spec merged = merged_groups(history, ignored)
   spec remaining = remaining_totals(history, merged)
+  spec feeding = Sources(history, warmup, places(history, ignored))
 
   // Each descriptor of each round is ignored, or belongs to exactly one finding, of its own kind.
   claim every round in 0..history.seen.size {
@@ -47,7 +49,7 @@ pub fn find(history: History, warmup: Size, ignored: Ignored = no_folders) -> Li
   }
 
   claim every finding in result {
-    finding.trend == trend_after(warmup, finding.counts, remaining, history.totals)
+    finding.trend == trend_after(warmup, finding.counts, remaining, feeding)
   }
 
   claim are_counts(remaining, history.seen, held => merged.has(held.group))
@@ -67,8 +69,9 @@ pub fn find(history: History, warmup: Size, ignored: Ignored = no_folders) -> Li
   }
 
   counted_in = merged_groups(history, ignored)
+  sources = Sources(history, warmup, places(history, ignored))
   by_group = history.counts_by(holding => counted_in.get(holding.group))
-  findings = judge_each(by_group, remaining_totals(history, counted_in), history.totals, warmup)
+  findings = judge_each(by_group, remaining_totals(history, counted_in), sources, warmup)
   prove every finding in findings {
     are_counts(finding.counts, history.seen, held => merged.get(held.group) == finding.group)
   }
@@ -186,17 +189,31 @@ fn merged_groups(history: History, ignored: Ignored) -> Map<Group, Group> {
 
   claim every group, _ in result { not ignored.covers(group) }
 
+  merge_where(history, group => not ignored.covers(group))
+}
+
+// The place of each group in the history. Ignored ones are merged apart from the rest.
+fn places(history: History, ignored: Ignored) -> Map<Group, Place> {
+  rows = merged_groups(history, ignored)
+  hidden = merge_where(history, group => ignored.covers(group))
+  Map.of_pairs(
+    rows.map((group, row) => (group, Place { group: row, is_ignored: false }))
+      + hidden.map((group, merged) => (group, Place { group: merged, is_ignored: true }))
+  )
+}
+
+fn merge_where(history: History, passes: fn(Group) -> Bool) -> Map<Group, Group> {
   known =
     history.baseline.flat_map(holder => holder.descriptors.map(open => copy open.group.folder))
-  var remaining = history.groups()
-  remaining.retain(group => not ignored.covers(group))
-  wildcards.merge(remaining, known)
+  var chosen = history.groups()
+  chosen.retain(group => passes(group))
+  wildcards.merge(chosen, known)
 }
 
 fn judge_each(
   by_group: Map<Group, List<Size>>,
   remaining: [Size],
-  whole: [Size],
+  sources: Sources,
   warmup: Size,
 ) -> List<Finding> {
   claim every group, _ in by_group {
@@ -206,13 +223,13 @@ fn judge_each(
   claim result.all_distinct(finding => finding.group)
   claim every finding in result { by_group.get(finding.group) == finding.counts }
   claim every finding in result {
-    finding.trend == trend_after(warmup, finding.counts, remaining, whole)
+    finding.trend == trend_after(warmup, finding.counts, remaining, sources)
   }
 
   by_group.map((group, counts) => Finding {
     group,
     counts,
-    trend: trend_after(warmup, counts, remaining, whole),
+    trend: trend_after(warmup, counts, remaining, sources),
   })
 }
 
@@ -262,13 +279,16 @@ fn leaks_in(findings: [Finding], counted_in: Map<Group, Group>) -> Map<Group, Gr
   leak_of
 }
 
-fn trend_after(warmup: Size, counts: [Size], remaining: [Size], whole: [Size]) -> Trend? {
+fn trend_after(warmup: Size, counts: [Size], remaining: [Size], sources: Sources) -> Trend? {
   claim (result is none) == (counts.size - 1 - warmup < 24)
 
-  // It's the trend of the rounds after warm-up: all of them, and no others.
+  // It's the trend of the rounds after warm-up: all of them, and no others. A leak is unclear if
+  // it may be a move.
   claim if result is some(found) {
-    found
-      == trend.judge_ignoring(counts[warmup + 1..], remaining[warmup + 1..], whole[warmup + 1..])
+    found == match trend.judge_among(counts[warmup + 1..], remaining[warmup + 1..]) {
+      :leaking if sources.may_feed(counts[warmup + 1..]) => Trend.unclear
+      other => other
+    }
   }
 
   // Whatever happened during warm-up, a count that holds steady afterward passes.
@@ -278,7 +298,9 @@ fn trend_after(warmup: Size, counts: [Size], remaining: [Size], whole: [Size]) -
   }
 
   if not can_judge(counts.size - 1, warmup) { return none }
-  trend.judge_ignoring(counts[warmup + 1..], remaining[warmup + 1..], whole[warmup + 1..])
+  judged = counts[warmup + 1..]
+  among_rows = trend.judge_among(judged, remaining[warmup + 1..])
+  if among_rows is :leaking and sources.may_feed(judged) { :unclear } else { among_rows }
 }
 
 pub fn can_judge(rounds: Int, warmup: Size) -> Bool { rounds >= warmup + trend.min_rounds }

@@ -123,13 +123,15 @@ test "an ignored cache that's filling doesn't make a leak of a pool that's movin
     == [("files in /old", some(:unclear)), ("files in /new", some(:unclear))]
 }
 
-test "an ignored cache that's emptying casts no doubt on a leak" {
-  closed = each(2, 4, 9)
-  history = history_of(100, round => {
-    [process(1, files("/cache", 900 - closed * round) + files("/d", 3 * round))]
+test "an ignored cache that's emptying puts off a leak that it may account for, until it's empty" {
+  (closed, rounds) = (each(1, 2, 4, 9), Size(each(100, 400)))
+  history = history_of(rounds, round => {
+    [process(1, files("/cache", closed * max(100 - round, 0)) + files("/d", 3 * round))]
   })
 
-  expect trends(find(history, 20, ignoring(["/cache"]))) == [("files in /d", some(:leaking))]
+  expected: Trend = if closed > 1 and rounds == 100 { :unclear } else { :leaking }
+  expect trends(find(history, rounds / 5, ignoring(["/cache"])))
+    == [("files in /d", some(expected))]
 }
 
 test "a full pool isn't a leak while it moves out of an ignored folder, beside a real leak" {
@@ -233,6 +235,22 @@ test "nor while a cache fills in one of its own folders" {
   })
 
   expect leaking_folders(find(history_of_counts(rounds), 20, ignored)).is_empty()
+}
+
+test "nor while it leaves one of many folders that would be merged with the one it reaches" {
+  idle = List.filled_by(each(6, 14), job => files("/jobs/{job + 10}", 1)).join([])
+  history = history_of(100, round => {
+    [
+      process(
+        1,
+        files("/jobs/0", min(round, 1) * (100 - round))
+          + files("/jobs/1", round)
+          + idle.filter(_ => round > 0),
+      ),
+    ]
+  })
+
+  expect leaking_folders(find(history, 20, ignoring(["/jobs/0"]))).is_empty()
 }
 
 test "noise in ignored folders doesn't put off a slow leak" {

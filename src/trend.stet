@@ -97,40 +97,6 @@ pub fn judge_among(counts: [Size], totals: [Size]) -> Trend {
   }
 }
 
-// Judges one group when some descriptors may be ignored. `remaining` is the server's total without
-// them, and `whole` is with them. They have no say, unless a full pool may be moving out of them.
-pub fn judge_ignoring(counts: [Size], remaining: [Size], whole: [Size]) -> Trend {
-  require counts.size >= min_rounds, remaining.size == counts.size, whole.size == counts.size
-  spec by_rest = judge_among(counts, remaining)
-
-  // They can only cast doubt on a leak, and only by losing just what it gains, or what all the
-  // remaining groups do.
-  claim if result != by_rest {
-    by_rest is :leaking
-      and result is :unclear
-      and (is_offset(counts, remaining, whole) or is_offset(remaining, remaining, whole))
-  }
-
-  // They always do then, and never unless they shrink.
-  claim if is_offset(counts, remaining, whole) or is_offset(remaining, remaining, whole) {
-    result is not :leaking
-  }
-
-  claim if others_never_fall(remaining, whole) { result == by_rest }
-
-  among_rest = judge_among(counts, remaining)
-  if among_rest is not :leaking { return among_rest }
-  with_ignored = List.filled_by(counts.size, i => Size(counts[i] + whole[i] - remaining[i]))
-  if is_level(with_ignored) or is_level(whole) { :unclear } else { :leaking }
-}
-
-// Whether the counts and the ignored descriptors add up to the same in every round.
-pub spec fn is_offset(counts: [Size], remaining: [Size], whole: [Size]) -> Bool {
-  counts.size == remaining.size == whole.size and every i in 0..counts.size {
-    counts[i] + whole[i] - remaining[i] == counts[0] + whole[0] - remaining[0]
-  }
-}
-
 // Whether the server's other groups, taken together, never have fewer than in an earlier round.
 pub spec fn others_never_fall(counts: [Size], totals: [Size]) -> Bool {
   totals.size == counts.size and every late in 0..counts.size {
