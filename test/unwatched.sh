@@ -16,7 +16,6 @@ sh -c "$client" || fail "the server was stopped"
 
 mkdir odd
 cd odd
-odd_listener="rm -f app.sock; exec python3 -S '$support/odd_listener.py'"
 datagram="python3 -S -c 'import socket as s; s.socket(s.AF_UNIX, s.SOCK_DGRAM).sendto(b\"go\", \"app.sock\")'"
 
 run 0 -s "$odd_listener renamed" -w "$client" --ready app.sock -n 30

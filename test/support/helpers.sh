@@ -2,6 +2,7 @@
 support=$(cd "$(dirname "$0")/support" && pwd)
 server="exec python3 -S '$support/server.py'"
 pipe_server="rm -f in.pipe; exec python3 -S '$support/pipe_server.py'"
+odd_listener="rm -f app.sock; exec python3 -S '$support/odd_listener.py'"
 client="python3 -S '$support/client.py'"
 step_server="rm -f app.sock; ulimit -n 1024; exec python3 -S '$support/step_server.py'"
 # A run has hundreds of steps, so they skip any slow wrapper that stands for python3.

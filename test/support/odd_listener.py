@@ -1,4 +1,4 @@
-"""A server that's reached at ./app.sock, and listens in an unusual way.
+"""A server that listens in an unusual way.
 
 Usage: odd_listener.py WAY
 """
@@ -31,6 +31,22 @@ def renamed():
     os.rename("run/tmp", "run/app.sock")
     os.symlink("run/app.sock", "app.sock")
     answer(listener, keep=False)
+
+
+def in_subfolder():
+    os.chdir("srv")
+    answer(listen("cache/app.sock"), keep=True)
+
+
+def moved_on():
+    os.chdir("srv")
+    listener = listen("cache/app.sock")
+    os.chdir("..")
+    answer(listener, keep=True)
+
+
+def bare_name():
+    answer(listen("app.sock"), keep=True)
 
 
 def datagrams():

@@ -39,6 +39,10 @@ def move_pool(round):
         os.rename(path, path.replace("spool", "old"))
 
 
+def bind(path):
+    socket.create_server(path, family=socket.AF_UNIX).detach()
+
+
 def delete_newest(prefix):
     os.unlink(held[prefix][-1][1])
 
