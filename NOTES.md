@@ -25,6 +25,7 @@
 13. An ignored descriptor is never reported as a leak, or as part of one.
 14. Without `--ignore`, nothing is ignored, and the option costs no time.
 15. There's no pass if `--ready` names a socket and nothing that's watched listens.
+16. `--ignore` hides only what's really in its folders.
 
 ## Other rules that a user would notice
 - Warm-up is the first fifth of the rounds, unless `--warmup` says otherwise. A pool that's still
@@ -80,8 +81,7 @@
   before the first round, are one group, such as `/tmp/*`, even if just one of them leaks. Folders that
   were in use by then are judged apart, so a leak that's spread over 256 of them may get no verdict.
   An ignored folder isn't one of the eight.
-- A Unix socket is grouped by the folder that it, or its listener, is bound in. A socket that isn't
-  in the kernel's tables for Unix, TCP or UDP is among the "other sockets".
+- A socket that isn't in the kernel's tables for Unix, TCP or UDP is among the "other sockets".
 - A file whose name really ends in " (deleted)" is taken for a deleted one.
 - A round that hasn't settled by `--settle-timeout` is counted as it stands, and the report says how
   many were. But a request that stays unread for that long, or descriptors that stay unreadable, end
@@ -110,9 +110,6 @@
   open count and the "Sooner" line, and "largest growth" can name them. They aren't in a forecast's pace.
 - Ignored descriptors have to settle too, and an ignored socket or named pipe still shows that the server
   is ready, alive or not reading.
-- For `--ignore`, a Unix socket that was bound by a relative path, as `cache/a.sock`, is taken to start
-  from the current folder, where the server starts. One that was bound by a bare name is in no folder,
-  so nothing covers it, even `--ignore /`.
 - The commands get no input. Their output is discarded, and their errors go to standard error.
 - Stopping is SIGTERM, and SIGKILL two seconds later. A second Ctrl-C kills everything at once, with
   no report.

@@ -27,6 +27,11 @@ fn start(line: Str, wait_for_leftovers: Duration) -> exec.Child {
   }
 }
 
+// A script of this program's own. Its arguments are never read as code.
+pub fn script(text: Str, arguments: [Text]) -> Command {
+  exec.any_program("/bin/sh", ["-c", text, "sh"] + arguments)
+}
+
 // Returns how the command ended, or none if it's still running when the wait is canceled.
 pub fn wait(child: exec.Child) -> Exit? {
   match exec.wait_for_end(child) {

@@ -21,7 +21,7 @@ pub table Kind | plural: Str {
   other        | "other descriptors"
 }
 
-// `folder` is empty for a descriptor that has no path.
+// `folder` is a real path, with no links or dots. It's empty for a descriptor that's in none.
 pub data Group { kind: Kind, folder: Text = "" }
 
 pub fn Group.name(self) -> Text {
@@ -39,8 +39,12 @@ pub data Link {
   is_write_only: Bool = false,
 }
 
-// `path` is what a Unix socket, or the listener that accepted it, is bound to. It may be empty.
-pub data Socket { kind: Kind, path: Text = "", role: Role = :other }
+// `path` is what a Unix socket, or the listener that accepted it, was bound by, and `folder` is the
+// real folder that it's in. Either may be empty.
+pub data Socket { kind: Kind, path: Text = "", folder: Text = "", role: Role = :other }
+
+// The name of an abstract socket begins with @, and isn't in a folder even if it has slashes.
+pub fn Socket.has_file(self) -> Bool { not @path.is_empty() and not @path.starts_with("@") }
 
 // A client can reach the server through an endpoint, which is a named pipe that it reads, or a
 // named Unix socket that's listening or takes datagrams. A future one has its file, but isn't
@@ -53,7 +57,7 @@ pub fn group_of(link: Link, sockets: Map<Int, Socket>) -> Group {
   if link.target.starts_with("pipe:") { return Group { kind: :pipe } }
   if socket_inode(link.target) is some(inode) {
     socket = sockets.get(inode) else return Group { kind: :other_socket }
-    return Group { kind: socket.kind, folder: folder_of(socket.path) }
+    return Group { kind: socket.kind, folder: socket.folder }
   }
 
   Group { kind: kind_of_object(link.target) }
@@ -70,6 +74,10 @@ pub fn Link.reads_named_pipe(self) -> Bool {
 
 pub fn socket_inode(target: Str) -> Int? {
   (try (try target.strip_prefix("socket:[")).strip_suffix("]")).to_int()
+}
+
+pub fn socket_inodes(held: [Link]) -> List<Int> {
+  held.filter_map(link => socket_inode(link.target))
 }
 
 fn group_of_path(link: Link) -> Group {
@@ -95,8 +103,7 @@ table kind_of_object(target: Str) -> Kind {
   else                     => :other
 }
 
-// The name of an abstract socket begins with @, and isn't in a folder even if it has slashes.
-fn folder_of(path: Str) -> Str {
+pub fn folder_of(path: Str) -> Str {
   (folder, name) = path.cut_last('/')
-  if name is none or path.starts_with("@") { "" } else if folder.is_empty() { "/" } else { folder }
+  if name is none { "" } else if folder.is_empty() { "/" } else { folder }
 }

@@ -1,5 +1,5 @@
 const sockets = Map.of_pairs([
-  (1, Socket { kind: :unix_socket, path: "/run/app/api.sock", role: :endpoint }),
+  (1, Socket { kind: :unix_socket, path: "app/api.sock", folder: "/run/app", role: :endpoint }),
   (2, Socket { kind: :unix_socket }),
   (3, Socket { kind: :unix_socket, path: "@/tmp/bus", role: :endpoint }),
   (4, Socket { kind: :unix_socket, path: "api.sock" }),

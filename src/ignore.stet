@@ -6,6 +6,8 @@ import ./history { History, holdings }
 // The names that lead to a folder from the root.
 pub type Folder { names: List<Text> }
 
+const root = Folder { names: [] }
+
 pub fn Folder.path(self) -> Text { "/" + @names.join("/") }
 
 // Where a path leads, if a relative one starts here. The root is its own parent.
@@ -23,13 +25,13 @@ fn Folder.resolve(self, path: Str) -> Folder {
 }
 
 // `folders` are in the order given, with any repeats.
-pub type Ignored { current: Folder, pub readonly folders: List<Folder> }
+pub type Ignored { pub readonly folders: List<Folder> }
 
-pub const no_folders = Ignored { current: Folder { names: [] }, folders: [] }
+pub const no_folders = Ignored { folders: [] }
 
 pub fn Ignored.new(paths: [Text], current_folder: Str) -> Ignored {
-  current = Folder { names: [] }.resolve(current_folder)
-  Ignored { current, folders: paths.map(path => current.resolve(path)) }
+  current = root.resolve(current_folder)
+  Ignored { folders: paths.map(path => current.resolve(path)) }
 }
 
 // The position of the first folder that the group is in, or below. The group mustn't be a merged
@@ -38,9 +40,7 @@ pub fn Ignored.first_to_cover(self, group: Group) -> Int? {
   claim if result is some(at) { 0 <= at < @folders.size }
 
   if @folders.is_empty() or group.folder.is_empty() { return none }
-
-  // A Unix socket's folder is spelled as the server bound it, and may be relative.
-  place = @current.resolve(group.folder)
+  place = root.resolve(group.folder)
   @folders.find_where(folder => place.names.starts_with(folder.names))
 }
 

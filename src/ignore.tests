@@ -43,11 +43,6 @@ test "the root covers all that has a folder, and nothing covers the rest" {
   expect not covers(each("/", "."), "", each(Kind.all))
 }
 
-test "a socket is covered however its folder was spelled" {
-  expect covers("cache", each("cache", "./cache/a", "/tmp//app/./cache"), :unix_socket)
-  expect not covers("cache", each(".", "cache2", "/tmp/app/cache/../d"), :unix_socket)
-}
-
 test "of several folders, the first covers a group, and not the nearest" {
   ignored = Ignored(["/c/a", "/c", "/c/a/b", "/c"], "/")
   (folder, first) = each(("/c/a/b", 0), ("/c/a", 0), ("/c/b", 1), ("/c", 1))

@@ -1,9 +1,10 @@
-// Reads the links in /proc/PID/fd, and the one to the current folder.
+// Reads the links in /proc/PID/fd, and the one to the current folder, and follows sockets' paths.
 //
 // Stet's file calls can list /proc/PID/fd, but don't open it, which they'd need to read a link
 // there. So GNU find reads them, for many processes in one run.
 import exec
 import system
+import ./commands
 import ./groups { FileType, Link }
 import ./history { Timestamp }
 
@@ -19,7 +20,7 @@ pub fn of_processes(pids: [Int]) -> Map<Int, List<Link>> {
     folders = some_pids.map(pid => "/proc/{pid}/fd")
     command: Command =
       "find {exec.any_argument(folders)} -mindepth 1 -maxdepth 1 -printf %p\\0%Y\\0%m\\0%l\\0"
-    add_listing(edit links, run_find(command))
+    add_listing(edit links, run_tool(command))
   }
 
   links
@@ -28,9 +29,38 @@ pub fn of_processes(pids: [Int]) -> Map<Int, List<Link>> {
 // The current folder, which find inherits. Like a descriptor's path, it has no symbolic link in it.
 // `io.real_path` would need the right to read everything there.
 pub fn current_folder() -> Text {
-  path = system.decode_file_name(run_find("find /proc/self/cwd -maxdepth 0 -printf %l"))
+  path = system.decode_file_name(run_tool("find /proc/self/cwd -maxdepth 0 -printf %l"))
   if not path.starts_with("/") { fail garbled() }
   path
+}
+
+// Where a path leads now: its real folder, which is empty if there's none, and whether it's a
+// socket.
+pub data Destination { folder: Text, is_socket: Bool }
+
+const following_script = """
+  for path; do
+    if [ -S "$path" ] && [ ! -L "$path" ]; then is_socket=y; else is_socket=n; fi
+    cd -P "$\{path%/*}/" 2>/dev/null || PWD=
+    printf '%s\\0%s\\0' $is_socket "$PWD"
+  done
+  """
+
+// The paths are absolute. find can't print a real path, so a shell follows them, many in one run.
+pub fn follow(paths: [Text]) -> Map<Text, Destination> {
+  var destinations = Map<Text, Destination>()
+  for some_paths in paths.chunks(paths_per_run) {
+    fields = fields_in(run_tool(commands.script(following_script, some_paths)))
+    if fields.size != 2 * some_paths.size { fail garbled() }
+    for at, path in some_paths {
+      destinations[path] = Destination {
+        folder: fields[2 * at + 1],
+        is_socket: fields[2 * at] == "y",
+      }
+    }
+  }
+
+  destinations
 }
 
 // For each named pipe that's open to read, returns when it was last written to, unless its times
@@ -50,7 +80,7 @@ pub fn pipe_write_times(open: Map<Int, List<Link>>) -> Map<Text, Timestamp> {
   for paths in pipe_at.keys().chunks(paths_per_run) {
     command: Command =
       "find -H {exec.any_argument(paths)} -maxdepth 0 -type p -printf %p,%T@,%A@\\n"
-    for line in run_find(command).utf8_lossy().lines() {
+    for line in run_tool(command).utf8_lossy().lines() {
       (pipe, modified, accessed) = parse_times(line, pipe_at) else fail garbled()
       if modified > accessed { times[pipe] = modified }
     }
@@ -69,9 +99,11 @@ fn parse_timestamp(text: Str) -> Timestamp? {
   (try seconds.to_int(), try fraction?.to_int())
 }
 
-fn garbled() -> Unreadable { Unreadable { reason: "find printed something unexpected" } }
+fn garbled() -> Unreadable {
+  Unreadable { reason: "find or sh printed something unexpected" }
+}
 
-fn run_find(command: Command) -> List<u8> {
+fn run_tool(command: Command) -> List<u8> {
   // Its errors are told apart by their words, so they mustn't be translated.
   options = exec.Start {
     settings: [exec.EnvVar { name: "LC_ALL", value: "C" }],
@@ -85,7 +117,7 @@ fn run_find(command: Command) -> List<u8> {
   }
 
   if run.status != :exited(if complaints.is_empty() { 0 } else { 1 }) {
-    fail Unreadable { reason: "find didn't finish" }
+    fail Unreadable { reason: "find or sh didn't finish" }
   }
 
   run.unchecked_output
@@ -97,13 +129,19 @@ fn is_about_something_gone(complaint: Str) -> Bool {
 }
 
 fn add_listing(edit links: Map<Int, List<Link>>, listing: [u8]) {
-  fields = listing.split(0).map(field => system.decode_file_name(field))
-  for entry in fields[..fields.size - 1].chunks(4) {
+  for entry in fields_in(listing).chunks(4) {
     (pid, link) = parse_entry(entry) else fail garbled()
 
     // There's no target if the descriptor was closed just after it was listed.
     if not link.target.is_empty() { links.get_or_insert(pid, []).push(link) }
   }
+}
+
+// Each field ends with a zero byte.
+fn fields_in(output: [u8]) -> List<Text> {
+  var fields = output.split(0).map(field => system.decode_file_name(field))
+  _ = fields.pop()
+  fields
 }
 
 fn parse_entry(fields: [Text]) -> (Int, Link)? {

@@ -85,3 +85,23 @@ test "the current folder is a full path" {
   lister_prints("", "find: '/proc/self/cwd': No such file or directory\n", code: 1)
   expect current_folder() fails Unreadable { .. }
 }
+
+fn shell_prints(output: Str, code: Int = 0) {
+  Exec.register("/bin/sh", Script { steps: [:stdout(output.replace("|", "\0"))], code })
+}
+
+test "each path that's followed has a destination" {
+  shell_prints("y|/real\n|n||")
+  expect follow(["/a/s", "/b/s"]).values() == [
+    Destination { folder: "/real\n", is_socket: true },
+    Destination { folder: "", is_socket: false },
+  ]
+}
+
+test "a shell that fails or leaves out a path is refused" {
+  (output, code) = each(("y|/a|", 0), ("y|/a|y|/b|", 2))
+  shell_prints(output, code)
+  expect follow(["/a/s", "/b/s"]) fails Unreadable { .. }
+}
+
+test "no shell is run for no paths" { expect follow([]).is_empty() and Exec.calls.is_empty() }

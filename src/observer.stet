@@ -6,6 +6,7 @@ import ./groups { Kind, Link, Socket }
 import ./history { Descriptor, Holder, IoCounts, PipeWrite }
 import ./links
 import ./proc_formats { Status }
+import ./socket_folders
 
 pub port Observer {
   // A process is seen after its parent. `:gone` means that `server_pid` isn't running, whatever its
@@ -117,20 +118,17 @@ fn live_thread(process: Status) -> Int {
 
 // Each network namespace has tables of its own, which are shown under any live thread in it.
 fn read_sockets(open: Map<Int, List<Link>>) -> Map<Int, Socket> {
-  inodes = open.values().flat_map(held => socket_inodes(held))
+  inodes = open.values().flat_map(held => groups.socket_inodes(held))
   var sockets = Map<Int, Socket>(), networks = Set<Int>()
   for thread, held in open {
-    if socket_inodes(held).all(inode => sockets.has(inode)) { continue }
+    if groups.socket_inodes(held).all(inode => sockets.has(inode)) { continue }
     network = io.stat("/proc/{thread}/net/unix")?.inode else continue
     if not networks.has(network) { add_tables(edit sockets, thread, inodes) }
     networks.add(network)
   }
 
+  socket_folders.fill_in(edit sockets, open)
   sockets
-}
-
-fn socket_inodes(held: [Link]) -> List<Int> {
-  held.filter_map(link => groups.socket_inode(link.target))
 }
 
 // The tables for IP are slow to read, so they're left alone once every socket is accounted for.

@@ -29,6 +29,7 @@ test "the server, its workers and its orphans are read, and nobody else" {
   add_process(15, parent: 12, state: "Z")
   add_process(16, parent: 10)
   Fs.files["/proc/12/net/unix"] = "0: 2 0 0 1 1 77 /run/app.sock\n".bytes
+  Exec.register("/bin/sh", Script { steps: [:stdout("y\0/run\0")] })
   set_links(
     "/proc/12/fd/3|s|700|socket:[77]|/proc/13/fd/3|s|700|socket:[78]|/proc/14/fd/0|f|700|/a/b|"
   )

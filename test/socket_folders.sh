@@ -4,6 +4,7 @@ set -e
 . "$(dirname "$0")/support/helpers.sh"
 
 mkdir -p srv/cache
+client="$python '$support/client.py'"
 in_srv="rm -f srv/cache/app.sock; $odd_listener"
 srv_client="cd srv/cache && $client"
 

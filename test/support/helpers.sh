@@ -6,7 +6,8 @@ odd_listener="rm -f app.sock; exec python3 -S '$support/odd_listener.py'"
 client="python3 -S '$support/client.py'"
 step_server="rm -f app.sock; ulimit -n 1024; exec python3 -S '$support/step_server.py'"
 # A run has hundreds of steps, so they skip any slow wrapper that stands for python3.
-ask="'$(python3 -S -c 'import sys; print(sys.executable)')' -S '$support/step_client.py'"
+python="'$(python3 -S -c 'import sys; print(sys.executable)')' -S"
+ask="$python '$support/step_client.py'"
 here=$(pwd -P)
 
 fail() {
