@@ -25,7 +25,7 @@ pub data Finding {
 pub fn find(history: History, warmup: Size, ignored: Ignored = no_folders) -> List<Finding> {
   spec merged = merged_groups(history, ignored)
   spec remaining = remaining_totals(history, merged)
-  spec feeding = Sources(history, warmup, places(history, ignored))
+  spec feeding = Sources(history, warmup, places(history, merged))
 
   // Each descriptor of each round is ignored, or belongs to exactly one finding, of its own kind.
   claim every round in 0..history.seen.size {
@@ -49,7 +49,7 @@ pub fn find(history: History, warmup: Size, ignored: Ignored = no_folders) -> Li
   }
 
   claim every finding in result {
-    finding.trend == trend_after(warmup, finding.counts, remaining, feeding)
+    finding.trend == trend_after(warmup, finding.group, finding.counts, remaining, feeding)
   }
 
   claim are_counts(remaining, history.seen, held => merged.has(held.group))
@@ -69,7 +69,7 @@ pub fn find(history: History, warmup: Size, ignored: Ignored = no_folders) -> Li
   }
 
   counted_in = merged_groups(history, ignored)
-  sources = Sources(history, warmup, places(history, ignored))
+  sources = Sources(history, warmup, places(history, counted_in))
   by_group = history.counts_by(holding => counted_in.get(holding.group))
   findings = judge_each(by_group, remaining_totals(history, counted_in), sources, warmup)
   prove every finding in findings {
@@ -105,6 +105,48 @@ pub proof fn full_pools_are_steady(history: History, warmup: Size, ignored: Igno
   }
 }
 
+// No row of a full pool is called a leak, however its descriptors move, whatever else grows, and
+// whichever folders are ignored.
+pub proof fn full_pool_is_no_leak(
+  history: History,
+  warmup: Size,
+  ignored: Ignored,
+  in_pool: fn(Place) -> Bool,
+) {
+  claim every finding in find(history, warmup, ignored) {
+    if in_pool(Place { group: finding.group })
+        and moves.is_full_pool(
+          in_pool,
+          history,
+          warmup,
+          places(history, merged_groups(history, ignored)),
+        ) {
+      finding.trend is not some(:leaking)
+    }
+  } by {
+    if merged_groups(history, ignored) returns merged {
+      if places(history, merged) returns place_of {
+        if Sources(history, warmup, place_of) returns sources {
+          prove are_counts(
+            finding.counts,
+            history.seen,
+            held => merged.get(held.group) == finding.group,
+          )
+          row_is_a_place(history, merged, place_of, finding.group, finding.counts)
+          moves.full_pool_is_fed(
+            sources,
+            history,
+            place_of,
+            in_pool,
+            Place { group: finding.group },
+            finding.counts,
+          )
+        }
+      }
+    }
+  }
+}
+
 // A server that has as many descriptors in all, in every round after warm-up, isn't said to leak,
 // however they move between kinds, folders and processes, and whichever folders are ignored.
 pub proof fn level_total_is_no_leak(history: History, warmup: Size, ignored: Ignored) {
@@ -113,6 +155,19 @@ pub proof fn level_total_is_no_leak(history: History, warmup: Size, ignored: Ign
   }
 
   claim every finding in find(history, warmup, ignored) { finding.trend is not some(:leaking) }
+
+  if merged_groups(history, ignored) returns merged {
+    if places(history, merged) returns place_of {
+      prove every round in 0..history.seen.size {
+        moves.count_in(holdings(history.seen[round]), place_of, _ => true)
+          == holdings(history.seen[round]).size
+      }
+
+      prove moves.is_full_pool(_ => true, history, warmup, place_of)
+    }
+  }
+
+  full_pool_is_no_leak(history, warmup, ignored, _ => true)
 }
 
 // Nor is one that has as many outside the ignored folders, however fast those fill.
@@ -132,16 +187,45 @@ pub proof fn ignored_growth_is_no_leak(history: History, warmup: Size, ignored: 
   }
 }
 
-// With no folder to ignore, a trend goes by the group's counts and the server's totals alone.
-pub proof fn plain_run_goes_by_totals(history: History, warmup: Size) {
-  claim every finding in find(history, warmup, no_folders) {
-    if finding.trend is some(found) {
-      found == trend.judge_among(finding.counts[warmup + 1..], history.totals[warmup + 1..])
-    }
-  }
-
-  prove if merged_groups(history, no_folders) returns merged {
+// With no folder to ignore, the total of all the groups is the server's.
+pub proof fn plain_run_goes_by_totals(history: History) {
+  claim if merged_groups(history, no_folders) returns merged {
     if remaining_totals(history, merged) returns remaining { remaining == history.totals }
+  }
+}
+
+// Unless another place falls, ignored or not, a trend goes by the group's counts and the total of
+// all the groups alone.
+pub proof fn only_a_fall_casts_doubt(history: History, warmup: Size, ignored: Ignored) {
+  spec merged = merged_groups(history, ignored)
+  claim every finding in find(history, warmup, ignored) {
+    if finding.trend is some(found)
+        and moves.no_other_falls(
+          Place { group: finding.group },
+          history,
+          warmup,
+          places(history, merged),
+        ) {
+      found == trend.judge_among(
+        finding.counts[warmup + 1..],
+        remaining_totals(history, merged)[warmup + 1..],
+      )
+    }
+  } by {
+    if merged_groups(history, ignored) returns counted_in {
+      if places(history, counted_in) returns place_of {
+        if Sources(history, warmup, place_of) returns sources {
+          row_is_a_place(history, counted_in, place_of, finding.group, finding.counts)
+          moves.only_a_fall_feeds(
+            sources,
+            history,
+            place_of,
+            Place { group: finding.group },
+            finding.counts,
+          )
+        }
+      }
+    }
   }
 }
 
@@ -193,13 +277,40 @@ fn merged_groups(history: History, ignored: Ignored) -> Map<Group, Group> {
 }
 
 // The place of each group in the history. Ignored ones are merged apart from the rest.
-fn places(history: History, ignored: Ignored) -> Map<Group, Place> {
-  rows = merged_groups(history, ignored)
-  hidden = merge_where(history, group => ignored.covers(group))
-  Map.of_pairs(
-    rows.map((group, row) => (group, Place { group: row, is_ignored: false }))
-      + hidden.map((group, merged) => (group, Place { group: merged, is_ignored: true }))
-  )
+fn places(history: History, counted_in: Map<Group, Group>) -> Map<Group, Place> {
+  claim are_places(result, history, counted_in)
+
+  ignored_in = merge_where(history, group => not counted_in.has(group))
+  seen = history.groups()
+  var place_of = Map<Group, Place>()
+  for group in seen {
+    invariant every done in seen { _rest.has(done) or place_of.has(done) }
+    invariant every done, place in place_of { is_place_of(place, counted_in.get(done)) }
+
+    place_of[group] = match counted_in.get(group) {
+      some(row) => Place { group: row }
+      none => Place { group: ignored_in[group], is_ignored: true }
+    }
+  }
+
+  place_of
+}
+
+// Whether every descriptor has a place, which is its row unless it's ignored.
+spec fn are_places(
+  place_of: Map<Group, Place>,
+  history: History,
+  counted_in: Map<Group, Group>,
+) -> Bool {
+  every round in 0..history.seen.size {
+    every held in holdings(history.seen[round]) {
+      place_of.get(held.group) is some(place) and is_place_of(place, counted_in.get(held.group))
+    }
+  }
+}
+
+spec fn is_place_of(place: Place, row: Group?) -> Bool {
+  if row is some(group) { place == Place { group } } else { place.is_ignored }
 }
 
 fn merge_where(history: History, passes: fn(Group) -> Bool) -> Map<Group, Group> {
@@ -223,13 +334,13 @@ fn judge_each(
   claim result.all_distinct(finding => finding.group)
   claim every finding in result { by_group.get(finding.group) == finding.counts }
   claim every finding in result {
-    finding.trend == trend_after(warmup, finding.counts, remaining, sources)
+    finding.trend == trend_after(warmup, finding.group, finding.counts, remaining, sources)
   }
 
   by_group.map((group, counts) => Finding {
     group,
     counts,
-    trend: trend_after(warmup, counts, remaining, sources),
+    trend: trend_after(warmup, group, counts, remaining, sources),
   })
 }
 
@@ -279,14 +390,20 @@ fn leaks_in(findings: [Finding], counted_in: Map<Group, Group>) -> Map<Group, Gr
   leak_of
 }
 
-fn trend_after(warmup: Size, counts: [Size], remaining: [Size], sources: Sources) -> Trend? {
+fn trend_after(
+  warmup: Size,
+  group: Group,
+  counts: [Size],
+  remaining: [Size],
+  sources: Sources,
+) -> Trend? {
   claim (result is none) == (counts.size - 1 - warmup < 24)
 
   // It's the trend of the rounds after warm-up: all of them, and no others. A leak is unclear if
   // it may be a move.
   claim if result is some(found) {
     found == match trend.judge_among(counts[warmup + 1..], remaining[warmup + 1..]) {
-      :leaking if sources.may_feed(counts[warmup + 1..]) => Trend.unclear
+      :leaking if sources.may_feed(Place { group }, counts) => Trend.unclear
       other => other
     }
   }
@@ -298,9 +415,12 @@ fn trend_after(warmup: Size, counts: [Size], remaining: [Size], sources: Sources
   }
 
   if not can_judge(counts.size - 1, warmup) { return none }
-  judged = counts[warmup + 1..]
-  among_rows = trend.judge_among(judged, remaining[warmup + 1..])
-  if among_rows is :leaking and sources.may_feed(judged) { :unclear } else { among_rows }
+  among_rows = trend.judge_among(counts[warmup + 1..], remaining[warmup + 1..])
+  if among_rows is :leaking and sources.may_feed(Place { group }, counts) {
+    :unclear
+  } else {
+    among_rows
+  }
 }
 
 pub fn can_judge(rounds: Int, warmup: Size) -> Bool { rounds >= warmup + trend.min_rounds }

@@ -5,23 +5,28 @@ fn series(rounds: Size, count_at: fn(Int) -> Int) -> List<Size> {
   List.filled_by(rounds, round => Size(count_at(round)))
 }
 
-// The sources of a server that has one other place.
-fn beside(other: [Size]) -> Sources {
-  Sources {
-    falling: other.map(count => if ever_falls(other) { count } else { 0 }),
-    shrinking: other.map(count => if is_shrinking(other) { count } else { 0 }),
-  }
+// Whether a server's one other place may feed a group. Both have a count for each judged round.
+fn may_feed(other: [Size], counts: [Size]) -> Bool {
+  with_baseline = List.filled(1, Size(0)) + other
+  [falling, shrinking] = [has_a_fall(other), is_shrinking(other)].map(is_source => {
+    Places { members: Set(), totals: with_baseline.map(count => if is_source { count } else { 0 }) }
+  }) else panic("there are two")
+
+  Sources { warmup: 0, falling, shrinking }.may_feed(
+    Place { group: Group { kind: :file } },
+    List.filled(1, Size(0)) + counts,
+  )
 }
 
 test "a place may feed a group if it loses more than half of what that gains" {
   lost = each(0..=20)
-  expect beside(series(80, round => 2000 - lost * round)).may_feed(series(80, round => 10 * round))
+  expect may_feed(series(80, round => 2000 - lost * round), series(80, round => 10 * round))
     == (lost > 5)
 }
 
 test "but not once it has run out" {
   empty_at = each(10, 40, 60, 70, 79)
-  expect beside(series(80, round => max(empty_at - round, 0))).may_feed(series(80, round => round))
+  expect may_feed(series(80, round => max(empty_at - round, 0)), series(80, round => round))
     == (empty_at > 60)
 }
 
@@ -34,7 +39,7 @@ test "noise in another place seldom puts off a leak of one in ten rounds, and ne
     extra = noise.draw(801, edit rng)
     doubts = [(20, 100), (40, 200), (80, 400), (160, 800)].map(((warmup, rounds)) => {
       other = series(rounds - warmup, round => extra[warmup + 1 + round])
-      beside(other).may_feed(series(rounds - warmup, round => (warmup + 1 + round) / 10))
+      may_feed(other, series(rounds - warmup, round => (warmup + 1 + round) / 10))
     })
 
     expect doubts.has(false)

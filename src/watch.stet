@@ -67,9 +67,20 @@ pub fn watch(plan: Plan, ready: Endpoint? = none) -> Run {
     listeners.one_remains(result.history.baseline, result.history.latest)
   }
 
+  // Nor once any one of them has that had no listener above it.
+  claim if result.stop is none {
+    listeners.topmost_remain(result.history.baseline, result.history.latest)
+  }
+
   // Nor once a process is short of descriptors, in any round or at any step.
   claim if result.stop is none { always_had_room(result.history) }
   claim if result.stop is none { every_step_had_room() }
+
+  // Once a socket is found at the `ready` path, no work is sent until a watched process has been
+  // seen listening on one.
+  claim before commands.start_workload(_) {
+    if last Endpoint.door returned :socket { has_seen_socket() }
+  }
 
   // No round of the warm-up that was asked for is judged.
   claim result.warmup >= plan.warmup
@@ -102,6 +113,18 @@ spec fn every_workload_succeeded() -> Bool {
     and every commands.wait(_) returned exit { exit is some(:code(0)) }
 }
 
+spec fn keeps_the_listeners(run: Run) -> Bool {
+  listeners.has_the_listeners(run.server.processes, run.history.baseline)
+    and listeners.one_remains(run.history.baseline, run.history.latest)
+    and listeners.topmost_remain(run.history.baseline, run.history.latest)
+}
+
+spec fn has_seen_socket() -> Bool {
+  any Observer.look(_) returned answer {
+    answer is :seen(holders) and any holder in holders { listeners.listens_on_socket(holder) }
+  }
+}
+
 spec fn always_had_room(history: History) -> Bool {
   every round in 1..history.seen.size { all_have_room(history.seen[round]) }
 }
@@ -119,10 +142,13 @@ spec fn all_have_room(holders: [Holder]) -> Bool {
 // Returns what it last found at the `ready` path, if there is one, and its last look.
 fn wait_until_ready(pid: Int, plan: Plan, ready: Endpoint?) -> (Door?, List<Holder>) {
   claim if Observer.look returned :gone { fails Stop.server_died(_) }
+  claim fails or not (last Endpoint.door returned :socket) or has_seen_socket()
 
   deadline = Clock.monotonic() + plan.start_timeout
   var holders = List<Holder>()
   while Clock.monotonic() < deadline {
+    invariant if holders.any(holder => holder.listens_on_socket()) { has_seen_socket() }
+
     // A socket's file appears before it listens, so the look has to come second.
     door = ready.map(named => named.door())
     holders = look(pid, plan)
@@ -175,9 +201,7 @@ fn run_rounds(edit run: Run, server: exec.Child, pid: Int, plan: Plan) {
   claim if succeeds { every_workload_succeeded() }
   claim if succeeds { always_had_room(run.history) }
   claim if succeeds { every_step_had_room() }
-  claim if succeeds {
-    listeners.one_remains(run.history.baseline, run.history.latest)
-  }
+  claim if succeeds { keeps_the_listeners(run) }
 
   baseline = read_when_settled(pid, plan, _ => false).holders
   has_named_steps = plan.steps.any(step => step.name is not none)
@@ -186,14 +210,24 @@ fn run_rounds(edit run: Run, server: exec.Child, pid: Int, plan: Plan) {
   // Those that were found ready stand if nothing listens now, as in the middle of a restart.
   if baseline.any(holder => holder.has(:endpoint)) { run.server = Server(baseline) }
 
-  for _ in 0..plan.rounds { run_round(edit run, server, pid, plan) }
+  for _ in 0..plan.rounds {
+    invariant keeps_the_listeners(run)
+
+    run_round(edit run, server, pid, plan)
+  }
 
   // Twice the warm-up leaves a slow pool behind, and twice the rounds bring out a slow leak.
   while run.history.rounds <= plan.max_rounds / 2 and run.is_undecided() {
+    invariant keeps_the_listeners(run)
+
     so_far = run.history.rounds
     Log.line("fdwatch: unclear after {so_far} rounds, so going on to {2 * so_far}")
     run.warmup *= 2
-    for _ in 0..so_far { run_round(edit run, server, pid, plan) }
+    for _ in 0..so_far {
+      invariant keeps_the_listeners(run)
+
+      run_round(edit run, server, pid, plan)
+    }
   }
 }
 
@@ -202,9 +236,7 @@ fn run_round(edit run: Run, server: exec.Child, pid: Int, plan: Plan) {
   claim if succeeds { run.mid_round is none }
   claim if Observer.look returned :gone { fails Stop.server_died(_) }
   claim run.warmup == old run.warmup
-  claim run.server.processes.has_all(old run.server.processes)
-  claim run.history.baseline == old run.history.baseline
-  claim if succeeds { not run.server.has_died(run.history.latest) }
+  claim if succeeds and keeps_the_listeners(old run) { keeps_the_listeners(run) }
 
   claim if succeeds { run.history.rounds == old run.history.rounds + 1 }
   claim if succeeds {
@@ -274,6 +306,11 @@ fn run_step(
 
   // A step isn't counted while its request seems unread.
   claim if succeeds { not requests.is_one_unread((old run).last_count(), result) }
+
+  // Nor once the server has died.
+  claim if succeeds {
+    every id in run.server.processes { listeners.is_in(result, id) }
+  }
 
   run.step = step.name
   run_workload(step.command, server, plan)

@@ -45,3 +45,15 @@ proof fn same_groups_same_count(
   prove groups_in(one, ignored).count(each => counted_in.get(each) == group)
     == groups_in(other, ignored).count(each => counted_in.get(each) == group)
 }
+
+proof fn row_is_a_place(
+  history: History,
+  counted_in: Map<Group, Group>,
+  place_of: Map<Group, Place>,
+  group: Group,
+  counts: [Size],
+) {
+  require are_places(place_of, history, counted_in)
+  require are_counts(counts, history.seen, held => counted_in.get(held.group) == group)
+  claim are_counts(counts, history.seen, held => place_of.get(held.group) == Place { group })
+}

@@ -1,0 +1,230 @@
+// The steps that prove the claims in moves.stet.
+part of moves
+
+// Whether the place never gains, when it's taken together with all those that fall.
+pub spec fn Sources.surely_feeds(self, place: Place, counts: [Size]) -> Bool {
+  every round in @warmup + 2..counts.size {
+    @falling.total_with(place, counts, round) <= @falling.total_with(place, counts, round - 1)
+  }
+}
+
+// Whether taking the place together with them leaves its counts as they are.
+pub spec fn Sources.add_nothing(self, place: Place, counts: [Size]) -> Bool {
+  every round in 0..counts.size {
+    @falling.total_with(place, counts, round) == counts[round]
+      and @shrinking.total_with(place, counts, round) == counts[round]
+  }
+}
+
+// A place that's part of a full pool is always taken to be fed.
+pub proof fn full_pool_is_fed(
+  sources: Sources,
+  history: History,
+  place_of: Map<Group, Place>,
+  in_pool: fn(Place) -> Bool,
+  place: Place,
+  counts: [Size],
+) {
+  require are_sources(sources, history, place_of), in_pool(place)
+  require are_counts(counts, history.seen, held => place_of.get(held.group) == place)
+  require is_full_pool(in_pool, history, sources.warmup, place_of)
+  claim sources.surely_feeds(place, counts)
+
+  totals_with_one_more(sources.falling, history, place_of, place, counts)
+  prove every round in sources.warmup + 2..counts.size {
+    sources.falling.total_with(place, counts, round)
+      <= sources.falling.total_with(place, counts, round - 1)
+  } by {
+    pool_never_gains(
+      history, sources.warmup, place_of, in_pool, place, sources.falling.members, round,
+    )
+  }
+}
+
+// A leak is never taken to be fed unless another place falls.
+pub proof fn only_a_fall_feeds(
+  sources: Sources,
+  history: History,
+  place_of: Map<Group, Place>,
+  place: Place,
+  counts: [Size],
+) {
+  require are_sources(sources, history, place_of)
+  require are_counts(counts, history.seen, held => place_of.get(held.group) == place)
+  require no_other_falls(place, history, sources.warmup, place_of)
+  claim sources.add_nothing(place, counts)
+
+  totals_with_one_more(sources.falling, history, place_of, place, counts)
+  totals_with_one_more(sources.shrinking, history, place_of, place, counts)
+}
+
+// Whether they're the ones of this history.
+pub spec fn are_sources(sources: Sources, history: History, place_of: Map<Group, Place>) -> Bool {
+  are_totals(sources.falling, history, place_of)
+    and are_totals(sources.shrinking, history, place_of)
+    and (every place: Place {
+      sources.falling.members.has(place) == ever_falls(place, history, sources.warmup, place_of)
+    })
+    and every place in sources.shrinking.members { sources.falling.members.has(place) }
+}
+
+spec fn are_totals(places: Places, history: History, place_of: Map<Group, Place>) -> Bool {
+  places.totals.size == history.seen.size and every round in 0..history.seen.size {
+    places.totals[round]
+      == count_in(holdings(history.seen[round]), place_of, place => places.members.has(place))
+  }
+}
+
+spec fn Places.total_with(self, place: Place, counts: [Size], round: Int) -> Int {
+  total: Int = @totals.get(round) else 0
+  if @members.has(place) { total } else { total + (counts.get(round) else 0) }
+}
+
+proof fn totals_with_one_more(
+  places: Places,
+  history: History,
+  place_of: Map<Group, Place>,
+  place: Place,
+  counts: [Size],
+) {
+  require are_totals(places, history, place_of)
+  require are_counts(counts, history.seen, held => place_of.get(held.group) == place)
+  claim every round in 0..counts.size {
+    places.total_with(place, counts, round) == count_in(
+      holdings(history.seen[round]),
+      place_of,
+      one => places.members.has(one) or one == place,
+    )
+  }
+}
+
+// The rest of the pool never falls, so this place and those that do can't gain.
+proof fn pool_never_gains(
+  history: History,
+  warmup: Size,
+  place_of: Map<Group, Place>,
+  in_pool: fn(Place) -> Bool,
+  place: Place,
+  falling: Set<Place>,
+  round: Int,
+) {
+  require warmup + 2 <= round < history.seen.size, in_pool(place)
+  require is_full_pool(in_pool, history, warmup, place_of)
+  require every one: Place {
+    falling.has(one) == ever_falls(one, history, warmup, place_of)
+  }
+
+  claim count_in(holdings(history.seen[round]), place_of, one => falling.has(one) or one == place)
+    <= count_in(
+      holdings(history.seen[round - 1]),
+      place_of,
+      one => falling.has(one) or one == place,
+    )
+
+  (earlier, later) = (holdings(history.seen[round - 1]), holdings(history.seen[round]))
+  sum_never_falls(
+    earlier,
+    later,
+    place_of,
+    one => in_pool(one) and not falling.has(one) and one != place,
+  )
+  prove count_in(earlier, place_of, in_pool)
+    == count_in(earlier, place_of, one => falling.has(one) or one == place)
+      + count_in(earlier, place_of, one => in_pool(one) and not falling.has(one) and one != place)
+  prove count_in(later, place_of, in_pool)
+    == count_in(later, place_of, one => falling.has(one) or one == place)
+      + count_in(later, place_of, one => in_pool(one) and not falling.has(one) and one != place)
+}
+
+proof fn sum_never_falls(
+  earlier: [Holding],
+  later: [Holding],
+  place_of: Map<Group, Place>,
+  passes: fn(Place) -> Bool,
+) {
+  require every place: Place {
+    if passes(place) {
+      count_at(earlier, place_of, place) <= count_at(later, place_of, place)
+    }
+  }
+
+  claim count_in(earlier, place_of, passes) <= count_in(later, place_of, passes)
+
+  among = place_of.values()
+  never_falls_among(earlier, later, place_of, passes, among)
+  prove every _, place in place_of { among.has(place) }
+  prove count_in(earlier, place_of, passes)
+    == count_in(earlier, place_of, one => passes(one) and among.has(one))
+  prove count_in(later, place_of, passes)
+    == count_in(later, place_of, one => passes(one) and among.has(one))
+}
+
+// Takes in one place at a time.
+proof fn never_falls_among(
+  earlier: [Holding],
+  later: [Holding],
+  place_of: Map<Group, Place>,
+  passes: fn(Place) -> Bool,
+  among: [Place],
+) {
+  require every place: Place {
+    if passes(place) {
+      count_at(earlier, place_of, place) <= count_at(later, place_of, place)
+    }
+  }
+
+  claim count_in(earlier, place_of, one => passes(one) and among.has(one))
+    <= count_in(later, place_of, one => passes(one) and among.has(one))
+  decreases among.size
+
+  if among.last() is some(last) {
+    rest = among[..among.size - 1]
+    never_falls_among(earlier, later, place_of, passes, rest)
+    prove every one: Place { among.has(one) == (rest.has(one) or one == last) }
+    if passes(last) and not rest.has(last) {
+      prove count_in(earlier, place_of, one => passes(one) and among.has(one))
+        == count_in(earlier, place_of, one => passes(one) and rest.has(one))
+          + count_at(earlier, place_of, last)
+      prove count_in(later, place_of, one => passes(one) and among.has(one))
+        == count_in(later, place_of, one => passes(one) and rest.has(one))
+          + count_at(later, place_of, last)
+    }
+  }
+}
+
+proof fn fall_in_counts(
+  history: History,
+  warmup: Size,
+  place_of: Map<Group, Place>,
+  place: Place,
+  counts: [Size],
+) {
+  require are_counts(counts, history.seen, held => place_of.get(held.group) == place)
+
+  spec judged = counts[min(warmup + 1, history.rounds + 1)..]
+  claim (any i in 1..judged.size { judged[i] < judged[i - 1] })
+    == ever_falls(place, history, warmup, place_of)
+
+  prove every round in 0..counts.size {
+    counts[round] == count_at(holdings(history.seen[round]), place_of, place)
+  }
+
+  prove every round in warmup + 2..counts.size {
+    counts[round] == judged[round - warmup - 1] and counts[round - 1] == judged[round - warmup - 2]
+  }
+
+  prove every i in 1..judged.size {
+    judged[i] == counts[warmup + 1 + i] and judged[i - 1] == counts[warmup + i]
+  }
+}
+
+proof fn leak_rises(counts: [Size]) {
+  require counts.size >= 24
+  claim if every i in 1..counts.size { counts[i] <= counts[i - 1] } {
+    trend.judge(counts) is not :leaking
+  }
+
+  prove if every i in 1..counts.size { counts[i] <= counts[i - 1] } {
+    every early in 0..counts.size { counts[counts.size - 1] <= counts[early] }
+  }
+}
