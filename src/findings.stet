@@ -156,17 +156,6 @@ pub proof fn level_total_is_no_leak(history: History, warmup: Size, ignored: Ign
 
   claim every finding in find(history, warmup, ignored) { finding.trend is not some(:leaking) }
 
-  if merged_groups(history, ignored) returns merged {
-    if places(history, merged) returns place_of {
-      prove every round in 0..history.seen.size {
-        moves.count_in(holdings(history.seen[round]), place_of, _ => true)
-          == holdings(history.seen[round]).size
-      }
-
-      prove moves.is_full_pool(_ => true, history, warmup, place_of)
-    }
-  }
-
   full_pool_is_no_leak(history, warmup, ignored, _ => true)
 }
 

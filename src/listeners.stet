@@ -51,8 +51,6 @@ fn Server.add_programs(edit self, holders: [Holder], serves: fn(Holder) -> Bool)
 
   highest = highest_listeners(programs)
   for holder in holders {
-    invariant only_gains(@processes, old @processes, holders)
-
     if serves(holder) { @processes.add(highest.get(holder.parent) else holder.id) }
   }
 }

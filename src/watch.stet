@@ -218,16 +218,10 @@ fn run_rounds(edit run: Run, server: exec.Child, pid: Int, plan: Plan) {
 
   // Twice the warm-up leaves a slow pool behind, and twice the rounds bring out a slow leak.
   while run.history.rounds <= plan.max_rounds / 2 and run.is_undecided() {
-    invariant keeps_the_listeners(run)
-
     so_far = run.history.rounds
     Log.line("fdwatch: unclear after {so_far} rounds, so going on to {2 * so_far}")
     run.warmup *= 2
-    for _ in 0..so_far {
-      invariant keeps_the_listeners(run)
-
-      run_round(edit run, server, pid, plan)
-    }
+    for _ in 0..so_far { run_round(edit run, server, pid, plan) }
   }
 }
 

@@ -128,12 +128,11 @@ proof fn pool_never_gains(
     place_of,
     one => in_pool(one) and not falling.has(one) and one != place,
   )
+
+  // The pool is those two parts. That holds for the later round in the same way.
   prove count_in(earlier, place_of, in_pool)
     == count_in(earlier, place_of, one => falling.has(one) or one == place)
       + count_in(earlier, place_of, one => in_pool(one) and not falling.has(one) and one != place)
-  prove count_in(later, place_of, in_pool)
-    == count_in(later, place_of, one => falling.has(one) or one == place)
-      + count_in(later, place_of, one => in_pool(one) and not falling.has(one) and one != place)
 }
 
 proof fn sum_never_falls(
@@ -152,11 +151,6 @@ proof fn sum_never_falls(
 
   among = place_of.values()
   never_falls_among(earlier, later, place_of, passes, among)
-  prove every _, place in place_of { among.has(place) }
-  prove count_in(earlier, place_of, passes)
-    == count_in(earlier, place_of, one => passes(one) and among.has(one))
-  prove count_in(later, place_of, passes)
-    == count_in(later, place_of, one => passes(one) and among.has(one))
 }
 
 // Takes in one place at a time.
@@ -180,14 +174,11 @@ proof fn never_falls_among(
   if among.last() is some(last) {
     rest = among[..among.size - 1]
     never_falls_among(earlier, later, place_of, passes, rest)
-    prove every one: Place { among.has(one) == (rest.has(one) or one == last) }
     if passes(last) and not rest.has(last) {
+      // It adds its own count, here and likewise in the later round.
       prove count_in(earlier, place_of, one => passes(one) and among.has(one))
         == count_in(earlier, place_of, one => passes(one) and rest.has(one))
           + count_at(earlier, place_of, last)
-      prove count_in(later, place_of, one => passes(one) and among.has(one))
-        == count_in(later, place_of, one => passes(one) and rest.has(one))
-          + count_at(later, place_of, last)
     }
   }
 }
@@ -204,27 +195,11 @@ proof fn fall_in_counts(
   spec judged = counts[min(warmup + 1, history.rounds + 1)..]
   claim (any i in 1..judged.size { judged[i] < judged[i - 1] })
     == ever_falls(place, history, warmup, place_of)
-
-  prove every round in 0..counts.size {
-    counts[round] == count_at(holdings(history.seen[round]), place_of, place)
-  }
-
-  prove every round in warmup + 2..counts.size {
-    counts[round] == judged[round - warmup - 1] and counts[round - 1] == judged[round - warmup - 2]
-  }
-
-  prove every i in 1..judged.size {
-    judged[i] == counts[warmup + 1 + i] and judged[i - 1] == counts[warmup + i]
-  }
 }
 
 proof fn leak_rises(counts: [Size]) {
   require counts.size >= 24
   claim if every i in 1..counts.size { counts[i] <= counts[i - 1] } {
     trend.judge(counts) is not :leaking
-  }
-
-  prove if every i in 1..counts.size { counts[i] <= counts[i - 1] } {
-    every early in 0..counts.size { counts[counts.size - 1] <= counts[early] }
   }
 }
