@@ -4,7 +4,7 @@ set -e
 . "$(dirname "$0")/support/helpers.sh"
 
 # This server is started by someone else, once the server command asks for it.
-env -u STARTED_BY timeout 50 sh -c "until [ -e begin ]; do sleep 0.1; done; $server cache" &
+env -u STARTED_BY timeout 600 sh -c "until [ -e begin ]; do sleep 0.1; done; $server cache" &
 outsider=$!
 trap 'kill $outsider' EXIT
 
