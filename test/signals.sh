@@ -48,3 +48,17 @@ for case in "130 INT INT" "137 KILL"; do
   interrupt $case
   within_20s all_are_gone
 done
+
+# SIGQUIT is handled too, and the rounds before it are reported.
+ulimit -c 0
+env --default-signal=QUIT "$PROGRAM" -s "$server stall_in_ten" -w "$client" >report 2>errors &
+program=$!
+within_20s test -e stalled
+kill -s QUIT $program
+code=0
+wait $program || code=$?
+[ "$code" = 131 ] || fail "exit code $code and not 131, after QUIT"
+nothing_is_left
+says "^Counted 9 rounds"
+says "^Stopped early: the run was interrupted\.$"
+says "^NO VERDICT"

@@ -62,5 +62,14 @@ def in_thread():
     ctypes.CDLL(None).pthread_exit(None)
 
 
+def as_admin():
+    """It listens on a socket of its own, makes ./admin.pid, and exits with 0 at SIGUSR1."""
+    signal.signal(signal.SIGUSR1, lambda *_: os._exit(0))
+    with listen("admin.sock"):
+        with open("admin.pid", "w") as file:
+            file.write(str(os.getpid()))
+        signal.pause()
+
+
 signal.alarm(600)  # It stops by itself, even if the program under test fails to stop it.
 globals()[sys.argv[1]]()

@@ -5,6 +5,7 @@ Usage: server.py HABIT...    It listens on ./app.sock, and runs each habit once 
 import os
 import random
 import resource
+import select
 import signal
 import socket
 import sys
@@ -123,6 +124,28 @@ def killed_after_ten(request):
 def retired_after_ten(request):
     if request == 10:
         after_answer.append(sys.exit)
+
+
+def deaf_after_thirty(request):
+    """Closes its listening socket for good, and goes on running."""
+    if request == 30:
+        after_answer.extend([listener.close, signal.pause])
+
+
+def stop_admin(request):
+    """Has the process in ./admin.pid exit during the 50th request."""
+    if request == 50:
+        with open("admin.pid") as file:
+            admin = os.pidfd_open(int(file.read()))
+        signal.pidfd_send_signal(admin, signal.SIGUSR1)
+        select.select([admin], [], [])
+        os.close(admin)
+
+
+def stall_in_ten(request):
+    if request == 10:
+        open("stalled", "w").close()
+        signal.pause()
 
 
 def serve(listener, habits):

@@ -10,6 +10,7 @@ import socket
 
 numbers = itertools.count()
 held = collections.defaultdict(list)
+pool = []
 
 
 def open_file(path):
@@ -30,13 +31,16 @@ def close_oldest(prefix, count=1):
         os.unlink(path)
 
 
-def move_pool(round):
-    """Opens 200 files in spool in round 1, and then renames one a round into old."""
+def move_pool(round, folder="spool"):
+    """Opens 200 files in round 1, and then renames one a round into old. A {} in the folder is the file's number."""
     if round == 1:
-        keep("spool/pool", 200)
-    elif held["spool/pool"]:
-        path = held["spool/pool"].pop(0)[1]
-        os.rename(path, path.replace("spool", "old"))
+        for number in range(200):
+            os.makedirs(folder.format(number), exist_ok=True)
+            pool.append(f"{folder.format(number)}/pool{number}")
+            open_file(pool[-1])
+    elif pool:
+        path = pool.pop(0)
+        os.rename(path, f"old/{os.path.basename(path)}")
 
 
 def bind(path):

@@ -1,0 +1,16 @@
+#!/bin/sh
+# A pool that's still moving at the last judgment gets no verdict, unless its folder is refilled.
+set -e
+. "$(dirname "$0")/support/helpers.sh"
+
+run 3 -s "$step_server" -w "$ask 'move_pool(round)'" --max-rounds 100
+says "^Counted 100 rounds"
+says "^Unclear: files in $here/old may"
+says "^Unclear: files in $here/spool may"
+if grep -q "^Leak" report; then fail "the pool was called a leak"; fi
+
+# This server holds more in every round.
+run 1 -s "$step_server" -w "$ask 'move_pool(round); round == 1 or keep(\"spool/new\")'"
+says "^Counted 100 rounds"
+leaks_are "files in $here/old grow by 1 a round."
+says "has 303 open, and will hit its limit of 1,024 in about 720 rounds"

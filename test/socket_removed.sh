@@ -1,0 +1,13 @@
+#!/bin/sh
+# A socket whose file is gone keeps its folder only if its path spells that out.
+set -e
+. "$(dirname "$0")/support/helpers.sh"
+
+mkdir run
+
+run 0 -s "$step_server" -w "$ask 'path = f\"$here/run/s{round}\"; bind(path); os.unlink(path)'" --ignore run
+ignored_are "100 descriptors in $here/run."
+
+run 1 -s "$step_server" -w "$ask 'path = f\"run/s{round}\"; bind(path); os.unlink(path)'" --ignore run
+leaks_are "Unix sockets grow by 1 a round."
+ignored_are "0 descriptors in $here/run."
