@@ -177,9 +177,11 @@ pub proof fn ignored_growth_is_no_leak(history: History, warmup: Size, ignored: 
 }
 
 // With no folder to ignore, the total of all the groups is the server's.
-pub proof fn plain_run_goes_by_totals(history: History) {
+pub proof fn plain_run_counts_everything(history: History) {
   claim if merged_groups(history, no_folders) returns merged {
-    if remaining_totals(history, merged) returns remaining { remaining == history.totals }
+    if remaining_totals(history, merged) returns remaining {
+      are_counts(remaining, history.seen, _ => true)
+    }
   }
 }
 

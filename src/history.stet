@@ -103,8 +103,6 @@ pub type History {
   pub readonly ledger: Ledger,
   // The first round in which each process was seen.
   pub readonly first_rounds: Map<ProcessId, Size>,
-  // How many descriptors were open in all, in each round.
-  pub readonly totals: List<Size>,
   changes: List<Change>,
   // Every round in full, for the claims.
   pub readonly seen: ProofOnly<List<List<Holder>>>,
@@ -112,8 +110,6 @@ pub type History {
   claim @seen.size == @rounds + 1 and @seen[@rounds] == @latest
   claim every holder in @latest { @first_rounds.has(holder.id) }
   claim every change in @changes { change.round <= @rounds }
-  claim @totals.size == @seen.size
-  claim every round in 0..@seen.size { @totals[round] == holdings(@seen[round]).size }
 
   // The changes add up to what each round had.
   claim every round in 0..@seen.size { adds_up(@changes, round, holdings(@seen[round])) }
@@ -126,7 +122,6 @@ pub fn History.new(baseline: [Holder], take ledger: Ledger = Ledger.new([])) -> 
     latest: baseline,
     ledger,
     first_rounds: Map.of(baseline, holder => (holder.id, Size(0))),
-    totals: [total_open(baseline)],
     changes: changes_between([], baseline, round: 0),
     seen: proof_only([baseline]),
   }
@@ -143,16 +138,9 @@ pub fn History.add_round(edit self, holders: [Holder], take ledger: Ledger = Led
     if not @first_rounds.has(holder.id) { @first_rounds[holder.id] = @rounds }
   }
 
-  @totals.push(total_open(holders))
   @latest = holders
   @ledger = ledger
   @seen = proof_only(@seen + [holders])
-}
-
-fn total_open(holders: [Holder]) -> Size {
-  claim result == holdings(holders).size
-
-  holders.sum(holder => holder.descriptors.size)
 }
 
 fn changes_between(earlier: [Holder], later: [Holder], round: Size) -> List<Change> {

@@ -46,6 +46,8 @@ fn set_commands(workload: Script = Script { steps: [:sleep(1s)] }, server_life: 
   Observer.dies_at = Clock.monotonic() + server_life
 }
 
+fn totals_in(run: Run) -> List<Size> { run.history.totals_where(_ => true) }
+
 test "the workload is run once for each round, and then the server is stopped" {
   set_commands()
   run = watch(plan)
@@ -100,7 +102,7 @@ test "a round is counted once its request has been read and handled, however lat
   set_pipe_looks(1, sent: 1, taken: 1, held: 0)
   set_pipe_looks(2, sent: 1, taken: 1, held: 1)
   run = watch(Plan { ..plan, rounds: 1 })
-  expect run.stop is none and run.unsettled_rounds == 0 and run.history.totals == [1, 2]
+  expect run.stop is none and run.unsettled_rounds == 0 and totals_in(run) == [1, 2]
 }
 
 test "a request that's still unread when time is up ends the run" {
@@ -115,7 +117,7 @@ test "a server that's always reading still settles" {
   set_commands()
   for count in 0..5 { set_pipe_looks(1, sent: count, taken: count, held: 0) }
   run = watch(Plan { ..plan, rounds: 1 })
-  expect run.stop is none and run.unsettled_rounds == 0 and run.history.totals == [1, 1]
+  expect run.stop is none and run.unsettled_rounds == 0 and totals_in(run) == [1, 1]
 }
 
 test "descriptors that stay unreadable end the run" {
@@ -443,7 +445,7 @@ test "a round runs every step in order, and has the last one's count" {
   stepped = set_steps(rounds: 2)
   set_step_counts([7, 8, 2, 9, 10, 3])
   run = watch(stepped)
-  expect run.stop is none and run.history.totals == [1, 2, 3]
+  expect run.stop is none and totals_in(run) == [1, 2, 3]
   expect steps_run() == step_names + step_names
 }
 
