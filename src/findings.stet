@@ -5,7 +5,7 @@ import ./forecast { Forecast }
 import ./groups { Group }
 import ./history { History, Holder, are_counts, holdings }
 import ./ignore { Ignored, no_folders }
-import ./moves { Place, Sources }
+import ./moves { Place, Surroundings }
 import ./shares { Share }
 import ./trend { Trend }
 import ./wildcards
@@ -24,8 +24,7 @@ pub data Finding {
 
 pub fn find(history: History, warmup: Size, ignored: Ignored = no_folders) -> List<Finding> {
   spec merged = merged_groups(history, ignored)
-  spec remaining = remaining_totals(history, merged)
-  spec feeding = Sources(history, warmup, places(history, merged))
+  spec surroundings = Surroundings(history, warmup, places(history, merged))
 
   // Each descriptor of each round is ignored, or belongs to exactly one finding, of its own kind.
   claim every round in 0..history.seen.size {
@@ -49,10 +48,10 @@ pub fn find(history: History, warmup: Size, ignored: Ignored = no_folders) -> Li
   }
 
   claim every finding in result {
-    finding.trend == trend_after(warmup, finding.group, finding.counts, remaining, feeding)
+    finding.trend == trend_of(finding.group, finding.counts, surroundings)
   }
 
-  claim are_counts(remaining, history.seen, held => merged.has(held.group))
+  claim are_counts(surroundings.table, history.seen, held => merged.has(held.group))
 
   // With steps, a finding's shares add up to its last count.
   claim if history.ledger.steps.size > 0 {
@@ -69,9 +68,9 @@ pub fn find(history: History, warmup: Size, ignored: Ignored = no_folders) -> Li
   }
 
   counted_in = merged_groups(history, ignored)
-  sources = Sources(history, warmup, places(history, counted_in))
+  around = Surroundings(history, warmup, places(history, counted_in))
   by_group = history.counts_by(holding => counted_in.get(holding.group))
-  findings = judge_each(by_group, remaining_totals(history, counted_in), sources, warmup)
+  findings = judge_each(by_group, around)
   prove every finding in findings {
     are_counts(finding.counts, history.seen, held => merged.get(held.group) == finding.group)
   }
@@ -126,7 +125,7 @@ pub proof fn full_pool_is_no_leak(
   } by {
     if merged_groups(history, ignored) returns merged {
       if places(history, merged) returns place_of {
-        if Sources(history, warmup, place_of) returns sources {
+        if Surroundings(history, warmup, place_of) returns around {
           prove are_counts(
             finding.counts,
             history.seen,
@@ -134,7 +133,7 @@ pub proof fn full_pool_is_no_leak(
           )
           row_is_a_place(history, merged, place_of, finding.group, finding.counts)
           moves.full_pool_is_fed(
-            sources,
+            around,
             history,
             place_of,
             in_pool,
@@ -177,16 +176,17 @@ pub proof fn ignored_growth_is_no_leak(history: History, warmup: Size, ignored: 
 }
 
 // With no folder to ignore, the total of all the groups is the server's.
-pub proof fn plain_run_counts_everything(history: History) {
+pub proof fn plain_run_counts_everything(history: History, warmup: Size) {
   claim if merged_groups(history, no_folders) returns merged {
-    if remaining_totals(history, merged) returns remaining {
-      are_counts(remaining, history.seen, _ => true)
+    if places(history, merged) returns place_of {
+      if Surroundings(history, warmup, place_of) returns around {
+        are_counts(around.table, history.seen, _ => true)
+      }
     }
   }
 }
 
-// Unless another place falls, ignored or not, a trend goes by the group's counts and the total of
-// all the groups alone.
+// Unless another place falls, ignored or not, a trend goes by the group's own counts alone.
 pub proof fn only_a_fall_casts_doubt(history: History, warmup: Size, ignored: Ignored) {
   spec merged = merged_groups(history, ignored)
   claim every finding in find(history, warmup, ignored) {
@@ -197,18 +197,15 @@ pub proof fn only_a_fall_casts_doubt(history: History, warmup: Size, ignored: Ig
           warmup,
           places(history, merged),
         ) {
-      found == trend.judge_among(
-        finding.counts[warmup + 1..],
-        remaining_totals(history, merged)[warmup + 1..],
-      )
+      found == trend.judge(finding.counts[warmup + 1..])
     }
   } by {
     if merged_groups(history, ignored) returns counted_in {
       if places(history, counted_in) returns place_of {
-        if Sources(history, warmup, place_of) returns sources {
+        if Surroundings(history, warmup, place_of) returns around {
           row_is_a_place(history, counted_in, place_of, finding.group, finding.counts)
           moves.only_a_fall_feeds(
-            sources,
+            around,
             history,
             place_of,
             Place { group: finding.group },
@@ -243,13 +240,6 @@ pub fn largest_growth(history: History, pid: Int) -> Growth? {
   })
 
   grown.min_by(growth => (growth.from - growth.to, growth.group.name()))
-}
-
-// How many descriptors were counted in some group, in each round.
-fn remaining_totals(history: History, counted_in: Map<Group, Group>) -> List<Size> {
-  claim are_counts(result, history.seen, held => counted_in.has(held.group))
-
-  history.totals_where(holding => counted_in.has(holding.group))
 }
 
 // The group that each one in the history is counted in. An ignored one is counted in none.
@@ -312,12 +302,7 @@ fn merge_where(history: History, passes: fn(Group) -> Bool) -> Map<Group, Group>
   wildcards.merge(chosen, known)
 }
 
-fn judge_each(
-  by_group: Map<Group, List<Size>>,
-  remaining: [Size],
-  sources: Sources,
-  warmup: Size,
-) -> List<Finding> {
+fn judge_each(by_group: Map<Group, List<Size>>, around: Surroundings) -> List<Finding> {
   claim every group, _ in by_group {
     any finding in result { finding.group == group }
   }
@@ -325,14 +310,10 @@ fn judge_each(
   claim result.all_distinct(finding => finding.group)
   claim every finding in result { by_group.get(finding.group) == finding.counts }
   claim every finding in result {
-    finding.trend == trend_after(warmup, finding.group, finding.counts, remaining, sources)
+    finding.trend == trend_of(finding.group, finding.counts, around)
   }
 
-  by_group.map((group, counts) => Finding {
-    group,
-    counts,
-    trend: trend_after(warmup, group, counts, remaining, sources),
-  })
+  by_group.map((group, counts) => Finding { group, counts, trend: trend_of(group, counts, around) })
 }
 
 fn with_details(
@@ -381,36 +362,21 @@ fn leaks_in(findings: [Finding], counted_in: Map<Group, Group>) -> Map<Group, Gr
   leak_of
 }
 
-fn trend_after(
-  warmup: Size,
-  group: Group,
-  counts: [Size],
-  remaining: [Size],
-  sources: Sources,
-) -> Trend? {
-  claim (result is none) == (counts.size - 1 - warmup < 24)
-
-  // It's the trend of the rounds after warm-up: all of them, and no others. A leak is unclear if
-  // it may be a move.
-  claim if result is some(found) {
-    found == match trend.judge_among(counts[warmup + 1..], remaining[warmup + 1..]) {
-      :leaking if sources.may_feed(Place { group }, counts) => Trend.unclear
-      other => other
-    }
-  }
+fn trend_of(group: Group, counts: [Size], around: Surroundings) -> Trend? {
+  claim (result is none) == (counts.size - 1 - around.warmup < 24)
+  claim if result is some(found) { found == around.judge(Place { group }, counts) }
 
   // Whatever happened during warm-up, a count that holds steady afterward passes.
-  claim if result is some(found)
-      and every round in warmup + 1..counts.size { counts[round] == counts[counts.size - 1] } {
+  claim if result is some(found) and every round in around.warmup + 1..counts.size {
+    counts[round] == counts[counts.size - 1]
+  } {
     found is :steady
   }
 
-  if not can_judge(counts.size - 1, warmup) { return none }
-  among_rows = trend.judge_among(counts[warmup + 1..], remaining[warmup + 1..])
-  if among_rows is :leaking and sources.may_feed(Place { group }, counts) {
-    :unclear
+  if can_judge(counts.size - 1, around.warmup) {
+    around.judge(Place { group }, counts)
   } else {
-    among_rows
+    none
   }
 }
 

@@ -1,25 +1,36 @@
-// Tells whether a growing group may just be where a full pool is moving to. Whatever such a pool
-// gains in one place it loses in others, so the group is judged together with those. More rounds
-// tell it from a leak, since what shrinks runs out and a leak doesn't.
+// Tells a leak from a full pool that's moving to another folder or kind, where it grows just as a
+// leak would. Whatever such a pool gains in one place it loses in others, so a growing row is
+// judged together with those. More rounds tell the two apart, since a pool runs out and a leak
+// doesn't.
 part proofs/moves
 
 import ./groups { Group }
 import ./history { History, Holding, are_counts, holdings }
-import ./trend
+import ./trend { Trend }
 
 // A row of the table, or ignored descriptors that would make one.
 pub data Place { group: Group, is_ignored: Bool = false }
 
-// What a pool may be moving out of after warm-up: the places that ever fall, and those of them that
-// are still shrinking at the end.
-pub type Sources { pub readonly warmup: Size, falling: Places, shrinking: Places }
+// What the whole server did, for a row to be judged against. `table` is the total of all the rows
+// in each round, which leaves out ignored descriptors. `falling` are the places that ever fall
+// after warm-up, and `shrinking` are those of them that are still doing so at the end.
+pub type Surroundings {
+  pub readonly warmup: Size,
+  pub readonly table: List<Size>,
+  falling: Places,
+  shrinking: Places,
+}
 
 // `totals` is indexed by round.
 type Places { members: Set<Place>, totals: List<Size> }
 
 // `place_of` has the place that each group is counted in.
-pub fn Sources.new(history: History, warmup: Size, place_of: Map<Group, Place>) -> Sources {
-  claim result.warmup == warmup and are_sources(result, history, place_of)
+pub fn Surroundings.new(
+  history: History,
+  warmup: Size,
+  place_of: Map<Group, Place>,
+) -> Surroundings {
+  claim result.warmup == warmup and are_surroundings(result, history, place_of)
 
   from = min(warmup + 1, history.rounds + 1)
   by_place = history.counts_by(holding => place_of.get(holding.group))
@@ -35,33 +46,69 @@ pub fn Sources.new(history: History, warmup: Size, place_of: Map<Group, Place>) 
     by_place.has(place) or not ever_falls(place, history, warmup, place_of)
   }
 
-  Sources {
+  Surroundings {
     warmup,
+    table: history.totals_where(held => {
+      place_of.get(held.group) is some(place) and not place.is_ignored
+    }),
     falling: Places(Set.of(falling), history, place_of),
     shrinking: Places(Set.of(shrinking), history, place_of),
   }
 }
 
-// Whether they may account for the growth of a place that had these counts, from the baseline on.
-pub fn Sources.may_feed(self, place: Place, counts: [Size]) -> Bool {
-  require counts.size > @warmup + trend.min_rounds
-  claim if @surely_feeds(place, counts) { result }
-  claim if @add_nothing(place, counts) and trend.judge(counts[@warmup + 1..]) is :leaking {
-    not result
+// The trend after warm-up of a row that had these counts, from the baseline on.
+pub fn Surroundings.judge(self, row: Place, counts: [Size]) -> Trend {
+  require counts.size > @warmup + trend.min_rounds, counts.size == @table.size
+  spec alone = trend.judge(counts[@warmup + 1..])
+
+  // The rest of the server can only cast doubt on a leak.
+  claim result == alone or (alone is :leaking and result is :unclear)
+
+  // It always does if the table's total stays level, or the row only gains what others lose.
+  claim if every round in @warmup + 1..counts.size { @table[round] == @table[@warmup + 1] } {
+    result is not :leaking
   }
 
-  // This is exact, however a pool is stirred, but any noise defeats it.
+  claim if @surely_feed(row, counts) { result is not :leaking }
+
+  // It never does unless something else falls.
+  claim if @add_nothing(row, counts) and others_never_fall(counts, @table, @warmup) {
+    result == alone
+  }
+
+  by_itself = trend.judge(counts[@warmup + 1..])
+  if by_itself is :leaking and @may_be_a_move(row, counts) { :unclear } else { by_itself }
+}
+
+// Any of three signs will do, and each sees a move that the other two miss.
+fn Surroundings.may_be_a_move(self, row: Place, counts: [Size]) -> Bool {
+  require counts.size > @warmup + trend.min_rounds, counts.size == @table.size
+
   from = @warmup + 1
-  with_falling = @falling.totals_with(place, counts)
-  prove if @add_nothing(place, counts) { with_falling[from..] == counts[from..] }
+
+  // The table as a whole gains much less than the row. This needn't know where the pool comes from,
+  // so it works when that's too noisy to be seen shrinking. A leak in another row defeats it.
+  if gains_under_half(@table[from..], of: counts[from..]) { return true }
+
+  // The row never gains more than is lost by all that ever falls. This is exact, however the pool
+  // is stirred and whatever else grows, but any noise defeats it.
+  with_falling = @falling.totals_with(row, counts)
+  prove if @add_nothing(row, counts) { with_falling[from..] == counts[from..] }
   proof leak_rises(with_falling[from..])
   if never_rises(with_falling[from..]) { return true }
 
-  // This sees through noise.
-  together = @shrinking.totals_with(place, counts)
-  prove if @add_nothing(place, counts) { together[from..] == counts[from..] }
-  trend.judge(together[from..]) is not :leaking
-    or trend.judge_among(counts[from..], together[from..]) is not :leaking
+  // With what's plainly still shrinking, the row is no leak, or a much slower one. This works when
+  // there's both noise and other growth.
+  with_shrinking = @shrinking.totals_with(row, counts)
+  prove if @add_nothing(row, counts) { with_shrinking[from..] == counts[from..] }
+  trend.judge(with_shrinking[from..]) is not :leaking
+    or gains_under_half(with_shrinking[from..], of: counts[from..])
+}
+
+fn gains_under_half(totals: [Size], of: [Size]) -> Bool {
+  require totals.size >= trend.min_rounds, of.size >= trend.min_rounds
+
+  2 * trend.overall_gain(totals) < trend.overall_gain(of)
 }
 
 fn Places.new(take members: Set<Place>, history: History, place_of: Map<Group, Place>) -> Places {
@@ -125,6 +172,13 @@ pub spec fn no_other_falls(
 ) -> Bool {
   every other: Place {
     other == place or not ever_falls(other, history, warmup, place_of)
+  }
+}
+
+// Whether the table's other rows, taken together, never have fewer than in an earlier judged round.
+pub spec fn others_never_fall(counts: [Size], table: [Size], warmup: Size) -> Bool {
+  table.size == counts.size and every late in warmup + 1..counts.size {
+    every early in warmup + 1..late { table[early] - counts[early] <= table[late] - counts[late] }
   }
 }
 

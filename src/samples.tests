@@ -53,6 +53,10 @@ pub fn history_of_steps(
   history
 }
 
+pub fn series(rounds: Size, count_at: fn(Int) -> Int) -> List<Size> {
+  List.filled_by(rounds, round => Size(count_at(round)))
+}
+
 // Descriptors that happen to be open when a round is counted. An elastic pool has 20 slots, each of
 // which stays as it is for ten rounds or so.
 pub type Noise = jitter | wide_jitter | bursts | elastic_pool

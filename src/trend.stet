@@ -76,34 +76,6 @@ pub fn judge(counts: [Size]) -> Trend {
   if may_be_growing(counts) { :unclear } else { :steady }
 }
 
-// Judges one group, given how many descriptors the whole server had in the same rounds. A full pool
-// that moves to another folder grows there just as a leak would, but leaves the total as it was.
-// More rounds tell the two apart, since what shrinks runs out and a leak doesn't.
-pub fn judge_among(counts: [Size], totals: [Size]) -> Trend {
-  require counts.size >= min_rounds, totals.size == counts.size
-
-  // The other groups can only cast doubt on a leak.
-  claim result == judge(counts) or (judge(counts) is :leaking and result is :unclear)
-
-  // They always do if the total stays level, and never unless they shrink.
-  claim if every i in 0..totals.size { totals[i] == totals[0] } { result is not :leaking }
-  claim if others_never_fall(counts, totals) { result == judge(counts) }
-
-  alone = judge(counts)
-  if alone is :leaking and 2 * overall_gain(totals) < overall_gain(counts) {
-    :unclear
-  } else {
-    alone
-  }
-}
-
-// Whether the server's other groups, taken together, never have fewer than in an earlier round.
-pub spec fn others_never_fall(counts: [Size], totals: [Size]) -> Bool {
-  totals.size == counts.size and every late in 0..counts.size {
-    every early in 0..late { totals[early] - counts[early] <= totals[late] - counts[late] }
-  }
-}
-
 // A count that grows by the same amount in every round is called a leak, in the fewest rounds.
 pub proof fn even_leak_shows(counts: [Size]) {
   require counts.size >= 24, grows_evenly(counts), counts[0] < counts[1]
@@ -248,7 +220,7 @@ fn slope(counts: [Size], from: Int, to: Int) -> Rate {
 fn Rate.is_above(self, other: Rate) -> Bool { @gain * other.rounds > other.gain * @rounds }
 
 // How far the floor rises, from the first quarter to the last.
-fn overall_gain(counts: [Size]) -> Int {
+pub fn overall_gain(counts: [Size]) -> Int {
   require counts.size >= min_rounds
 
   floor(counts[counts.size * 3 / 4..]) - floor(counts[..counts.size / 4])

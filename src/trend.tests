@@ -1,9 +1,5 @@
 import random
-import ./samples { Noise }
-
-fn series(rounds: Size, count_at: fn(Int) -> Int) -> List<Size> {
-  List.filled_by(rounds, round => Size(count_at(round)))
-}
+import ./samples { Noise, series }
 
 // Returns the trends of 200 runs, each with different noise on top of the same true counts.
 fn noisy_runs(rounds: Size, noise: Noise, count_at: fn(Int) -> Int) -> List<Trend> {

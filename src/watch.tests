@@ -4,10 +4,10 @@ import file_details
 import random
 import system { FakeDisk }
 import unix
+import ./courses { course_of, noisy_counts }
 import ./groups { Group, Kind, Role }
 import ./history { Descriptor }
 import ./samples { Noise, files, ignoring, open_in, pipe_reader, process }
-import ./trend
 import ./verdict { Verdict }
 
 const plan = Plan {
@@ -563,33 +563,6 @@ test "a worker that comes and goes within a round isn't in the history" {
   expect run.stop is none and run.history.first_rounds.keys().map(id => id.pid) == [1, 2]
 }
 
-// A run with the default options is judged up to four times, and noise gets a new chance each time.
-// This is a plain model of that course, for one group. It returns the verdict and the rounds.
-fn course_of(counts: [Size]) -> (Verdict, Int) { course_among(counts, totals: counts) }
-
-fn course_among(counts: [Size], totals: [Size]) -> (Verdict, Int) {
-  for (warmup, rounds) in [(20, 100), (40, 200), (80, 400), (160, 800)] {
-    match trend.judge_among(counts[warmup + 1..rounds + 1], totals[warmup + 1..rounds + 1]) {
-      :steady => return (:pass, rounds)
-      :leaking => return (:leak, rounds)
-      :unclear => {}
-    }
-  }
-
-  (:no_verdict, 800)
-}
-
-fn noisy_counts(noise: Noise, edit rng: random.Rng, count_at: fn(Int) -> Int) -> List<Size> {
-  extra = noise.draw(801, edit rng)
-  List.filled_by(801, round => Size(count_at(round) + extra[round]))
-}
-
-// Returns the verdicts of 1,000 runs, each with different noise on top of the same true counts.
-fn noisy_courses(noise: Noise, count_at: fn(Int) -> Int) -> List<Verdict> {
-  var rng = random.new(1)
-  List.filled_by(1000, _ => course_of(noisy_counts(noise, edit rng, round => count_at(round))).0)
-}
-
 test "a noisy run takes the course that the model does" {
   set_time_limit(120s)
   set_commands()
@@ -603,85 +576,8 @@ test "a noisy run takes the course that the model does" {
   expect run.warmup == rounds / 5 and run.stop is none
 }
 
-test "through a whole run, a noisy pool that filled in warm-up is never a leak, and mostly passes" {
-  (noise, passes) = each(
-    (Noise.jitter, 1000),
-    (Noise.bursts, 1000),
-    (Noise.elastic_pool, 980),
-    (Noise.wide_jitter, 880),
-  )
-  verdicts = noisy_courses(noise, round => 3 * min(round, 20))
-  expect not verdicts.has(:leak)
-  expect verdicts.count(found => found is :pass) >= passes
-}
-
-test "through a whole run, a pool that outlasts warm-up is no leak under jitter or bursts" {
-  full_at = each(30, 50, 80)
-  expect not noisy_courses(each(Noise.jitter, Noise.bursts), round => min(round, full_at))
-    .has(:leak)
-}
-
-test "through a whole run, a noisy leak of one in ten rounds never passes, and shows if it can" {
-  // Wide jitter adds more than twice what leaks in all the rounds.
-  (noise, leaks) = each(
-    (Noise.jitter, 1000),
-    (Noise.bursts, 1000),
-    (Noise.elastic_pool, 970),
-    (Noise.wide_jitter, 280),
-  )
-  verdicts = noisy_courses(noise, round => round / 10)
-  expect not verdicts.has(:pass)
-  expect verdicts.count(found => found is :leak) >= leaks
-}
-
-test "through a whole run, a noisy leak that begins in round 70 shows" {
-  verdicts = noisy_courses(each(Noise.all), round => max(round - 70, 0))
-  expect not verdicts.has(:pass)
-  expect verdicts.count(found => found is :leak) >= 995
-}
-
-test "through a whole run, noise in other groups doesn't hide a leak of one in ten rounds" {
-  noise = each(Noise.all)
-  var rng = random.new(1)
-  counts = List.filled_by(801, round => Size(round / 10))
-  for _ in 0..1000 {
-    totals = noisy_counts(noise, edit rng, round => counts[round])
-    expect course_among(counts, totals).0 == :leak
-  }
-}
-
-test "through a whole run, a pool that moves to another folder passes, under noise in other groups" {
-  noise = each(Noise.jitter, Noise.bursts, Noise.elastic_pool)
-  var rng = random.new(1)
-  moved = List.filled_by(801, round => Size((round - 20).clamp(0, 100)))
-  for _ in 0..1000 {
-    expect course_among(moved, totals: noisy_counts(noise, edit rng, _ => 100)).0 == :pass
-  }
-}
-
 test "a leak doesn't pass while a pool in its folder is closing idle files faster" {
   set_commands()
   set_counts(120, round => max(36 - round, 0) + round / 2)
   expect verdict.conclude(watch(plan)).verdict == :leak
-}
-
-test "through a whole run, a leak shows once a pool in its folder has shrunk, at any other pace" {
-  pool = each(0, 5, 30, 100, 200)
-  (leaked, closed) = (each(1..=10), each(0..=40))  // These are per ten rounds.
-  counts =
-    List.filled_by(801, round => Size(max(pool - closed * round / 10, 0) + leaked * round / 10))
-
-  // At the same pace, the count is that of a pool that holds steady.
-  if closed == leaked { return }
-  expect course_of(counts).0 != :pass
-
-  // It shows if the pool is empty by round 160, where the last warm-up ends.
-  if 16 * closed >= pool { expect course_of(counts).0 == :leak }
-}
-
-test "through a whole run, a pool that shrinks and then holds steady passes" {
-  pool = each(5, 30, 100, 200)
-  closed = each(5..=40)
-  expect course_of(List.filled_by(801, round => Size(max(pool - closed * round / 10, 0)))).0
-    == :pass
 }

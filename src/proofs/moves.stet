@@ -2,14 +2,15 @@
 part of moves
 
 // Whether the place never gains, when it's taken together with all those that fall.
-pub spec fn Sources.surely_feeds(self, place: Place, counts: [Size]) -> Bool {
+pub spec fn Surroundings.surely_feed(self, place: Place, counts: [Size]) -> Bool {
   every round in @warmup + 2..counts.size {
     @falling.total_with(place, counts, round) <= @falling.total_with(place, counts, round - 1)
   }
 }
 
-// Whether taking the place together with them leaves its counts as they are.
-pub spec fn Sources.add_nothing(self, place: Place, counts: [Size]) -> Bool {
+// Whether taking the place together with those that fall, or those that shrink, leaves its counts
+// as they are.
+pub spec fn Surroundings.add_nothing(self, place: Place, counts: [Size]) -> Bool {
   every round in 0..counts.size {
     @falling.total_with(place, counts, round) == counts[round]
       and @shrinking.total_with(place, counts, round) == counts[round]
@@ -18,54 +19,110 @@ pub spec fn Sources.add_nothing(self, place: Place, counts: [Size]) -> Bool {
 
 // A place that's part of a full pool is always taken to be fed.
 pub proof fn full_pool_is_fed(
-  sources: Sources,
+  around: Surroundings,
   history: History,
   place_of: Map<Group, Place>,
   in_pool: fn(Place) -> Bool,
   place: Place,
   counts: [Size],
 ) {
-  require are_sources(sources, history, place_of), in_pool(place)
+  require are_surroundings(around, history, place_of), in_pool(place)
   require are_counts(counts, history.seen, held => place_of.get(held.group) == place)
-  require is_full_pool(in_pool, history, sources.warmup, place_of)
-  claim sources.surely_feeds(place, counts)
+  require is_full_pool(in_pool, history, around.warmup, place_of)
+  claim around.surely_feed(place, counts)
 
-  totals_with_one_more(sources.falling, history, place_of, place, counts)
-  prove every round in sources.warmup + 2..counts.size {
-    sources.falling.total_with(place, counts, round)
-      <= sources.falling.total_with(place, counts, round - 1)
+  totals_with_one_more(around.falling, history, place_of, place, counts)
+  prove every round in around.warmup + 2..counts.size {
+    around.falling.total_with(place, counts, round)
+      <= around.falling.total_with(place, counts, round - 1)
   } by {
     pool_never_gains(
-      history, sources.warmup, place_of, in_pool, place, sources.falling.members, round,
+      history, around.warmup, place_of, in_pool, place, around.falling.members, round,
     )
   }
 }
 
 // A leak is never taken to be fed unless another place falls.
 pub proof fn only_a_fall_feeds(
-  sources: Sources,
+  around: Surroundings,
   history: History,
   place_of: Map<Group, Place>,
   place: Place,
   counts: [Size],
 ) {
-  require are_sources(sources, history, place_of)
+  require are_surroundings(around, history, place_of)
   require are_counts(counts, history.seen, held => place_of.get(held.group) == place)
-  require no_other_falls(place, history, sources.warmup, place_of)
-  claim sources.add_nothing(place, counts)
+  require no_other_falls(place, history, around.warmup, place_of), not place.is_ignored
+  claim around.add_nothing(place, counts)
+  claim others_never_fall(counts, around.table, around.warmup)
 
-  totals_with_one_more(sources.falling, history, place_of, place, counts)
-  totals_with_one_more(sources.shrinking, history, place_of, place, counts)
+  totals_with_one_more(around.falling, history, place_of, place, counts)
+  totals_with_one_more(around.shrinking, history, place_of, place, counts)
+
+  // The table is this row and the others.
+  prove every round in 0..counts.size {
+    around.table[round] - counts[round] == count_in(
+      holdings(history.seen[round]),
+      place_of,
+      one => not one.is_ignored and one != place,
+    )
+  }
+
+  prove every late in around.warmup + 1..counts.size {
+    every early in around.warmup + 1..late {
+      around.table[early] - counts[early] <= around.table[late] - counts[late]
+    }
+  } by {
+    other_rows_never_fall(history, around.warmup, place_of, place, early, late)
+  }
+}
+
+// Takes in one round at a time.
+proof fn other_rows_never_fall(
+  history: History,
+  warmup: Size,
+  place_of: Map<Group, Place>,
+  place: Place,
+  early: Int,
+  late: Int,
+) {
+  require warmup + 1 <= early <= late < history.seen.size
+  require no_other_falls(place, history, warmup, place_of)
+  claim count_in(
+    holdings(history.seen[early]),
+    place_of,
+    one => not one.is_ignored and one != place,
+  ) <= count_in(holdings(history.seen[late]), place_of, one => not one.is_ignored and one != place)
+  decreases late - early
+
+  if early < late {
+    other_rows_never_fall(history, warmup, place_of, place, early, late - 1)
+    sum_never_falls(
+      holdings(history.seen[late - 1]),
+      holdings(history.seen[late]),
+      place_of,
+      one => not one.is_ignored and one != place,
+    )
+  }
 }
 
 // Whether they're the ones of this history.
-pub spec fn are_sources(sources: Sources, history: History, place_of: Map<Group, Place>) -> Bool {
-  are_totals(sources.falling, history, place_of)
-    and are_totals(sources.shrinking, history, place_of)
+pub spec fn are_surroundings(
+  around: Surroundings,
+  history: History,
+  place_of: Map<Group, Place>,
+) -> Bool {
+  are_counts(
+    around.table,
+    history.seen,
+    held => place_of.get(held.group) is some(place) and not place.is_ignored,
+  )
+    and are_totals(around.falling, history, place_of)
+    and are_totals(around.shrinking, history, place_of)
     and (every place: Place {
-      sources.falling.members.has(place) == ever_falls(place, history, sources.warmup, place_of)
+      around.falling.members.has(place) == ever_falls(place, history, around.warmup, place_of)
     })
-    and every place in sources.shrinking.members { sources.falling.members.has(place) }
+    and every place in around.shrinking.members { around.falling.members.has(place) }
 }
 
 spec fn are_totals(places: Places, history: History, place_of: Map<Group, Place>) -> Bool {
