@@ -1,8 +1,8 @@
-// Turns a history into one finding for each group of descriptors that aren't ignored.
+// Turns a history into one finding for each row of the table.
 part proofs/findings
 
 import ./forecast { Forecast }
-import ./groups { Group }
+import ./groups { Group, Row }
 import ./history { History, Holder, are_counts, holdings }
 import ./ignore { Ignored, no_folders }
 import ./moves { Place, Surroundings }
@@ -11,10 +11,10 @@ import ./trend { Trend }
 import ./wildcards
 
 // `counts` is indexed by round, and begins with the baseline. `trend` is none if there are too few
-// rounds to judge. `example` is one of the group's descriptors that was open at the end.
+// rounds to judge. `example` is one of the row's descriptors that was open at the end.
 // Only a run with steps has `shares`, and only a leak has a `forecast`.
 pub data Finding {
-  group: Group,
+  row: Row,
   counts: List<Size>,
   trend: Trend?,
   example: Text? = none,
@@ -30,25 +30,25 @@ pub fn find(history: History, warmup: Size, ignored: Ignored = no_folders) -> Li
   claim every round in 0..history.seen.size {
     every held in holdings(history.seen[round]) {
       if not ignored.covers(held.group) {
-        merged.get(held.group) is some(group)
-          and group.kind == held.group.kind
-          and any finding in result { finding.group == group }
+        merged.get(held.group) is some(row)
+          and row.kind == held.group.kind
+          and any finding in result { finding.row == row }
       }
     }
   }
 
-  claim result.all_distinct(finding => finding.group)
+  claim result.all_distinct(finding => finding.row)
 
   // An ignored descriptor belongs to none.
   claim every group, _ in merged { not ignored.covers(group) }
 
   // A finding's counts are of the descriptors that belong to it, and its trend is of those counts.
   claim every finding in result {
-    are_counts(finding.counts, history.seen, held => merged.get(held.group) == finding.group)
+    are_counts(finding.counts, history.seen, held => merged.get(held.group) == finding.row)
   }
 
   claim every finding in result {
-    finding.trend == trend_of(finding.group, finding.counts, surroundings)
+    finding.trend == trend_of(finding.row, finding.counts, surroundings)
   }
 
   claim are_counts(surroundings.table, history.seen, held => merged.has(held.group))
@@ -63,21 +63,21 @@ pub fn find(history: History, warmup: Size, ignored: Ignored = no_folders) -> Li
   // A forecast is about a process that has some of that finding's descriptors open.
   claim every finding in result {
     if finding.forecast is some(found) {
-      forecast.is_about_a_holder(found, finding.group, history, merged)
+      forecast.is_about_a_holder(found, finding.row, history, merged)
     }
   }
 
-  counted_in = merged_groups(history, ignored)
-  around = Surroundings(history, warmup, places(history, counted_in))
-  by_group = history.counts_by(holding => counted_in.get(holding.group))
-  findings = judge_each(by_group, around)
+  row_of = merged_groups(history, ignored)
+  around = Surroundings(history, warmup, places(history, row_of))
+  by_row = history.counts_by(holding => row_of.get(holding.group))
+  findings = judge_each(by_row, around)
   prove every finding in findings {
-    are_counts(finding.counts, history.seen, held => merged.get(held.group) == finding.group)
+    are_counts(finding.counts, history.seen, held => merged.get(held.group) == finding.row)
   }
 
-  examples = examples_in(history.latest, counted_in)
-  forecasts = forecast.for_leaks(history, warmup, leaks_in(findings, counted_in))
-  with_details(findings, examples, shares.by_group(history, warmup, counted_in), forecasts)
+  examples = examples_in(history.latest, row_of)
+  forecasts = forecast.for_leaks(history, warmup, leaks_in(findings, row_of))
+  with_details(findings, examples, shares.by_row(history, warmup, row_of), forecasts)
 }
 
 // Whatever happened during warm-up, a server that then has as many descriptors of each kind and
@@ -98,7 +98,7 @@ pub proof fn full_pools_are_steady(history: History, warmup: Size, ignored: Igno
       warmup,
       ignored,
       merged_groups(history, ignored),
-      finding.group,
+      finding.row,
       finding.counts,
     )
   }
@@ -113,7 +113,7 @@ pub proof fn full_pool_is_no_leak(
   in_pool: fn(Place) -> Bool,
 ) {
   claim every finding in find(history, warmup, ignored) {
-    if in_pool(Place { group: finding.group })
+    if in_pool(Place { row: finding.row })
         and moves.is_full_pool(
           in_pool,
           history,
@@ -129,15 +129,15 @@ pub proof fn full_pool_is_no_leak(
           prove are_counts(
             finding.counts,
             history.seen,
-            held => merged.get(held.group) == finding.group,
+            held => merged.get(held.group) == finding.row,
           )
-          row_is_a_place(history, merged, place_of, finding.group, finding.counts)
+          row_is_a_place(history, merged, place_of, finding.row, finding.counts)
           moves.full_pool_is_fed(
             around,
             history,
             place_of,
             in_pool,
-            Place { group: finding.group },
+            Place { row: finding.row },
             finding.counts,
           )
         }
@@ -175,7 +175,7 @@ pub proof fn ignored_growth_is_no_leak(history: History, warmup: Size, ignored: 
   }
 }
 
-// With no folder to ignore, the total of all the groups is the server's.
+// With no folder to ignore, the table's total is the server's.
 pub proof fn plain_run_counts_everything(history: History, warmup: Size) {
   claim if merged_groups(history, no_folders) returns merged {
     if places(history, merged) returns place_of {
@@ -186,13 +186,13 @@ pub proof fn plain_run_counts_everything(history: History, warmup: Size) {
   }
 }
 
-// Unless another place falls, ignored or not, a trend goes by the group's own counts alone.
+// Unless another place falls, ignored or not, a trend goes by the row's own counts alone.
 pub proof fn only_a_fall_casts_doubt(history: History, warmup: Size, ignored: Ignored) {
   spec merged = merged_groups(history, ignored)
   claim every finding in find(history, warmup, ignored) {
     if finding.trend is some(found)
         and moves.no_other_falls(
-          Place { group: finding.group },
+          Place { row: finding.row },
           history,
           warmup,
           places(history, merged),
@@ -200,15 +200,15 @@ pub proof fn only_a_fall_casts_doubt(history: History, warmup: Size, ignored: Ig
       found == trend.judge(finding.counts[warmup + 1..])
     }
   } by {
-    if merged_groups(history, ignored) returns counted_in {
-      if places(history, counted_in) returns place_of {
+    if merged_groups(history, ignored) returns row_of {
+      if places(history, row_of) returns place_of {
         if Surroundings(history, warmup, place_of) returns around {
-          row_is_a_place(history, counted_in, place_of, finding.group, finding.counts)
+          row_is_a_place(history, row_of, place_of, finding.row, finding.counts)
           moves.only_a_fall_feeds(
             around,
             history,
             place_of,
-            Place { group: finding.group },
+            Place { row: finding.row },
             finding.counts,
           )
         }
@@ -222,32 +222,32 @@ pub spec fn groups_in(holders: [Holder], ignored: Ignored) -> [Group] {
   holdings(holders).map(held => held.group).filter(group => not ignored.covers(group))
 }
 
-// One process's count of a group, at the baseline and at the end.
-pub data Growth { group: Group, from: Size, to: Size } where from < to
+// One process's count in a row, at the baseline and at the end.
+pub data Growth { row: Row, from: Size, to: Size } where from < to
 
-// The group that gained most in this process, if any gained. Ties go to the first by name. Nothing
+// The row that gained most in this process, if any gained. Ties go to the first by name. Nothing
 // is ignored here, since every descriptor uses up the limit.
 pub fn largest_growth(history: History, pid: Int) -> Growth? {
   process = (try history.latest.first_where(holder => holder.id.pid == pid)).id
-  counted_in = merged_groups(history, no_folders)
-  by_group = history.counts_by(holding => {
-    if holding.process == process { counted_in.get(holding.group) } else { none }
+  row_of = merged_groups(history, no_folders)
+  by_row = history.counts_by(holding => {
+    if holding.process == process { row_of.get(holding.group) } else { none }
   })
 
-  grown = by_group.filter_map((group, counts) => {
+  grown = by_row.filter_map((row, counts) => {
     (from, to) = (counts[0], counts[history.rounds])
-    if from < to { some(Growth { group, from, to }) } else { none }
+    if from < to { some(Growth { row, from, to }) } else { none }
   })
 
-  grown.min_by(growth => (growth.from - growth.to, growth.group.name()))
+  grown.min_by(growth => (growth.from - growth.to, growth.row.name()))
 }
 
-// The group that each one in the history is counted in. An ignored one is counted in none.
-fn merged_groups(history: History, ignored: Ignored) -> Map<Group, Group> {
+// The row that each group in the history is counted in. An ignored one is counted in none.
+fn merged_groups(history: History, ignored: Ignored) -> Map<Group, Row> {
   claim every round in 0..history.seen.size {
     every held in holdings(history.seen[round]) {
       if not ignored.covers(held.group) {
-        result.get(held.group) is some(group) and group.kind == held.group.kind
+        result.get(held.group) is some(row) and row.kind == held.group.kind
       }
     }
   }
@@ -258,19 +258,19 @@ fn merged_groups(history: History, ignored: Ignored) -> Map<Group, Group> {
 }
 
 // The place of each group in the history. Ignored ones are merged apart from the rest.
-fn places(history: History, counted_in: Map<Group, Group>) -> Map<Group, Place> {
-  claim are_places(result, history, counted_in)
+fn places(history: History, row_of: Map<Group, Row>) -> Map<Group, Place> {
+  claim are_places(result, history, row_of)
 
-  ignored_in = merge_where(history, group => not counted_in.has(group))
+  ignored_in = merge_where(history, group => not row_of.has(group))
   seen = history.groups()
   var place_of = Map<Group, Place>()
   for group in seen {
     invariant every done in seen { _rest.has(done) or place_of.has(done) }
-    invariant every done, place in place_of { is_place_of(place, counted_in.get(done)) }
+    invariant every done, place in place_of { is_place_of(place, row_of.get(done)) }
 
-    place_of[group] = match counted_in.get(group) {
-      some(row) => Place { group: row }
-      none => Place { group: ignored_in[group], is_ignored: true }
+    place_of[group] = match row_of.get(group) {
+      some(row) => Place { row }
+      none => Place { row: ignored_in[group], is_ignored: true }
     }
   }
 
@@ -278,23 +278,19 @@ fn places(history: History, counted_in: Map<Group, Group>) -> Map<Group, Place> 
 }
 
 // Whether every descriptor has a place, which is its row unless it's ignored.
-spec fn are_places(
-  place_of: Map<Group, Place>,
-  history: History,
-  counted_in: Map<Group, Group>,
-) -> Bool {
+spec fn are_places(place_of: Map<Group, Place>, history: History, row_of: Map<Group, Row>) -> Bool {
   every round in 0..history.seen.size {
     every held in holdings(history.seen[round]) {
-      place_of.get(held.group) is some(place) and is_place_of(place, counted_in.get(held.group))
+      place_of.get(held.group) is some(place) and is_place_of(place, row_of.get(held.group))
     }
   }
 }
 
-spec fn is_place_of(place: Place, row: Group?) -> Bool {
-  if row is some(group) { place == Place { group } } else { place.is_ignored }
+spec fn is_place_of(place: Place, row: Row?) -> Bool {
+  if row is some(counted) { place == Place { row: counted } } else { place.is_ignored }
 }
 
-fn merge_where(history: History, passes: fn(Group) -> Bool) -> Map<Group, Group> {
+fn merge_where(history: History, passes: fn(Group) -> Bool) -> Map<Group, Row> {
   known =
     history.baseline.flat_map(holder => holder.descriptors.map(open => copy open.group.folder))
   var chosen = history.groups()
@@ -302,49 +298,49 @@ fn merge_where(history: History, passes: fn(Group) -> Bool) -> Map<Group, Group>
   wildcards.merge(chosen, known)
 }
 
-fn judge_each(by_group: Map<Group, List<Size>>, around: Surroundings) -> List<Finding> {
-  claim every group, _ in by_group {
-    any finding in result { finding.group == group }
+fn judge_each(by_row: Map<Row, List<Size>>, around: Surroundings) -> List<Finding> {
+  claim every row, _ in by_row {
+    any finding in result { finding.row == row }
   }
 
-  claim result.all_distinct(finding => finding.group)
-  claim every finding in result { by_group.get(finding.group) == finding.counts }
+  claim result.all_distinct(finding => finding.row)
+  claim every finding in result { by_row.get(finding.row) == finding.counts }
   claim every finding in result {
-    finding.trend == trend_of(finding.group, finding.counts, around)
+    finding.trend == trend_of(finding.row, finding.counts, around)
   }
 
-  by_group.map((group, counts) => Finding { group, counts, trend: trend_of(group, counts, around) })
+  by_row.map((row, counts) => Finding { row, counts, trend: trend_of(row, counts, around) })
 }
 
 fn with_details(
   findings: [Finding],
-  examples: Map<Group, Text>,
-  shared_out: Map<Group, List<Share>>,
-  forecasts: Map<Group, Forecast>,
+  examples: Map<Row, Text>,
+  shared_out: Map<Row, List<Share>>,
+  forecasts: Map<Row, Forecast>,
 ) -> List<Finding> {
   claim result.size == findings.size
   claim every i, finding in findings {
-    result[i].group == finding.group
+    result[i].row == finding.row
       and result[i].counts == finding.counts
       and result[i].trend == finding.trend
-      and result[i].shares == (shared_out.get(finding.group) else [])
-      and result[i].forecast == forecasts.get(finding.group)
+      and result[i].shares == (shared_out.get(finding.row) else [])
+      and result[i].forecast == forecasts.get(finding.row)
   }
 
   findings.map(finding => Finding {
     ..finding,
-    example: examples.get(finding.group),
-    shares: shared_out.get(finding.group) else [],
-    forecast: forecasts.get(finding.group),
+    example: examples.get(finding.row),
+    shares: shared_out.get(finding.row) else [],
+    forecast: forecasts.get(finding.row),
   })
 }
 
-// The highest number is likely the newest, so the last example of each group is kept.
-fn examples_in(holders: [Holder], counted_in: Map<Group, Group>) -> Map<Group, Text> {
-  var examples = Map<Group, Text>()
+// The highest number is likely the newest, so the last example of each row is kept.
+fn examples_in(holders: [Holder], row_of: Map<Group, Row>) -> Map<Row, Text> {
+  var examples = Map<Row, Text>()
   for holder in holders {
     for open in holder.descriptors {
-      if counted_in.get(open.group) is some(group) { examples[group] = open.target }
+      if row_of.get(open.group) is some(row) { examples[row] = open.target }
     }
   }
 
@@ -352,19 +348,18 @@ fn examples_in(holders: [Holder], counted_in: Map<Group, Group>) -> Map<Group, T
 }
 
 // The leak that each group is part of, for those that are part of one.
-fn leaks_in(findings: [Finding], counted_in: Map<Group, Group>) -> Map<Group, Group> {
-  claim every group, leak in result { counted_in.get(group) == leak }
+fn leaks_in(findings: [Finding], row_of: Map<Group, Row>) -> Map<Group, Row> {
+  claim every group, leak in result { row_of.get(group) == leak }
 
-  leaks =
-    Set.of(findings.filter(finding => finding.trend is some(:leaking)).map(leak => leak.group))
-  var leak_of = copy counted_in
-  leak_of.retain((_, merged) => leaks.has(merged))
+  leaks = Set.of(findings.filter(finding => finding.trend is some(:leaking)).map(leak => leak.row))
+  var leak_of = copy row_of
+  leak_of.retain((_, row) => leaks.has(row))
   leak_of
 }
 
-fn trend_of(group: Group, counts: [Size], around: Surroundings) -> Trend? {
+fn trend_of(row: Row, counts: [Size], around: Surroundings) -> Trend? {
   claim (result is none) == (counts.size - 1 - around.warmup < 24)
-  claim if result is some(found) { found == around.judge(Place { group }, counts) }
+  claim if result is some(found) { found == around.judge(Place { row }, counts) }
 
   // Whatever happened during warm-up, a count that holds steady afterward passes.
   claim if result is some(found) and every round in around.warmup + 1..counts.size {
@@ -373,11 +368,7 @@ fn trend_of(group: Group, counts: [Size], around: Surroundings) -> Trend? {
     found is :steady
   }
 
-  if can_judge(counts.size - 1, around.warmup) {
-    around.judge(Place { group }, counts)
-  } else {
-    none
-  }
+  if can_judge(counts.size - 1, around.warmup) { around.judge(Place { row }, counts) } else { none }
 }
 
 pub fn can_judge(rounds: Int, warmup: Size) -> Bool { rounds >= warmup + trend.min_rounds }

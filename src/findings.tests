@@ -3,7 +3,7 @@ import ./history { Descriptor }
 import ./samples { Noise, files, history_of, history_of_steps, ignoring, process }
 
 fn trends(found: [Finding]) -> List<(Text, Trend?)> {
-  found.map(finding => (finding.group.name(), finding.trend))
+  found.map(finding => (finding.row.name(), finding.trend))
 }
 
 test "a leak in the workers is found beside a pool that filled during warm-up" {
@@ -78,7 +78,7 @@ test "a finding has the counts of the folders that it's named for" (open: [u16; 
     }
   }
 
-  expect Map.of(find(history, warmup: 0), finding => (finding.group.folder, finding.counts))
+  expect Map.of(find(history, warmup: 0), finding => (finding.row.folder, finding.counts))
     == expected
 }
 
@@ -170,7 +170,7 @@ fn ignoring_some(mask: u8) -> Ignored {
 }
 
 fn leaking_folders(found: [Finding]) -> List<Text> {
-  found.filter(finding => finding.trend is some(:leaking)).map(leak => copy leak.group.folder)
+  found.filter(finding => finding.trend is some(:leaking)).map(leak => copy leak.row.folder)
 }
 
 type Few = Int where 0 <= it <= 3
@@ -202,7 +202,7 @@ test "a full pool is no leak however it moves, whatever else grows and whatever 
   found = find(history_of_counts(rounds), 6, ignoring_some(ignored))
   expect leaking_folders(found).all(folder => folder is "/4" | "/5")
   if growth > 0 {
-    expect found.all(finding => finding.group.folder != "/4" or finding.trend is not some(:steady))
+    expect found.all(finding => finding.row.folder != "/4" or finding.trend is not some(:steady))
   }
 }
 

@@ -1,7 +1,7 @@
 // Works out when a leak will use up a process's descriptors. The limit is on each process, so a
 // leak that's spread over four workers lasts four times as long.
-import ./groups { Group }
-import ./history { History, Holder, Holding }
+import ./groups { Group, Row }
+import ./history { History, Holder }
 import ./ledger { Peak }
 import ./trend { Rate }
 
@@ -9,16 +9,12 @@ import ./trend { Rate }
 pub data Forecast { name: Text, pid: Int, open: Size, step: Text?, limit: Size, rounds_left: Size }
 
 // A process in which a leak may be growing. `is_sure` says that it's a leak there by itself.
-type Suspect { leak: Group, is_sure: Bool, forecast: Forecast }
+type Suspect { leak: Row, is_sure: Bool, forecast: Forecast }
 
 // Returns a forecast for each leak, about the first to run out among the processes in which it's
 // growing. A leak that only grows as processes pile up has none. `leak_of` gives the leak that a
 // group is part of.
-pub fn for_leaks(
-  history: History,
-  warmup: Size,
-  leak_of: Map<Group, Group>,
-) -> Map<Group, Forecast> {
+pub fn for_leaks(history: History, warmup: Size, leak_of: Map<Group, Row>) -> Map<Row, Forecast> {
   claim every leak, forecast in result { is_about_a_holder(forecast, leak, history, leak_of) }
 
   first_to_run_out(suspects(history, warmup, leak_of))
@@ -27,9 +23,9 @@ pub fn for_leaks(
 // Whether it names a process that has some of this leak open, and gives that process's own numbers.
 pub spec fn is_about_a_holder(
   forecast: Forecast,
-  leak: Group,
+  leak: Row,
   history: History,
-  leak_of: Map<Group, Group>,
+  leak_of: Map<Group, Row>,
 ) -> Bool {
   any holder in history.latest {
     describes(forecast, holder, history.ledger.peak_of(holder))
@@ -45,7 +41,7 @@ pub spec fn describes(forecast: Forecast, holder: Holder, peak: Peak) -> Bool {
     and forecast.step == peak.step
 }
 
-fn suspects(history: History, warmup: Size, leak_of: Map<Group, Group>) -> List<Suspect> {
+fn suspects(history: History, warmup: Size, leak_of: Map<Group, Row>) -> List<Suspect> {
   claim every suspect in result {
     is_about_a_holder(suspect.forecast, suspect.leak, history, leak_of)
   }
@@ -53,7 +49,7 @@ fn suspects(history: History, warmup: Size, leak_of: Map<Group, Group>) -> List<
   running = Set.of(history.latest.map(holder => holder.id))
   leaks = history.counts_by(holding => {
     if not running.has(holding.process) { return none }
-    some(Holding { process: holding.process, group: try leak_of.get(holding.group) })
+    some((holding.process, copy try leak_of.get(holding.group)))
   })
 
   // All of a process's leaks use up the same limit.
@@ -73,7 +69,7 @@ fn suspects(history: History, warmup: Size, leak_of: Map<Group, Group>) -> List<
     pace = trend.rate(all_leaks[holder.id][from..])
     forecast = forecast_for(holder, history.ledger.peak_of(holder), pace) else continue
     for leak in held {
-      counts = leaks[Holding { process: holder.id, group: leak }][from..]
+      counts = leaks[(holder.id, leak)][from..]
       if trend.judge(counts) is not :steady {
         found.push(Suspect { leak, is_sure: is_leaking_by_now(counts), forecast })
       }
@@ -83,12 +79,12 @@ fn suspects(history: History, warmup: Size, leak_of: Map<Group, Group>) -> List<
   found
 }
 
-fn leaks_held(holder: Holder, leak_of: Map<Group, Group>) -> Set<Group> {
+fn leaks_held(holder: Holder, leak_of: Map<Group, Row>) -> Set<Row> {
   claim every leak in result {
     any open in holder.descriptors { leak_of.get(open.group) == leak }
   }
 
-  var held = Set<Group>()
+  var held = Set<Row>()
   for open in holder.descriptors {
     if leak_of.get(open.group) is some(leak) { held.add(leak) }
   }
@@ -106,7 +102,7 @@ fn is_leaking_by_now(counts: [Size]) -> Bool {
 }
 
 // A doubtful suspect may only be noisy, so it's named just if the leak has no sure one.
-fn first_to_run_out(found: [Suspect]) -> Map<Group, Forecast> {
+fn first_to_run_out(found: [Suspect]) -> Map<Row, Forecast> {
   claim every leak, forecast in result {
     any suspect in found { suspect.leak == leak and suspect.forecast == forecast }
   }
@@ -117,7 +113,7 @@ fn first_to_run_out(found: [Suspect]) -> Map<Group, Forecast> {
       and (not suspect.is_sure or forecast.rounds_left <= suspect.forecast.rounds_left)
   }
 
-  var first = Map<Group, Suspect>()
+  var first = Map<Row, Suspect>()
   for at, suspect in found {
     invariant every leak, chosen in first { chosen.leak == leak and found.has(chosen) }
     invariant every done in found[..at] {
@@ -128,7 +124,7 @@ fn first_to_run_out(found: [Suspect]) -> Map<Group, Forecast> {
     first[suspect.leak] = suspect
   }
 
-  var forecasts = Map<Group, Forecast>()
+  var forecasts = Map<Row, Forecast>()
   for leak, suspect in first {
     invariant every other, chosen in first {
       _rest.has(other) or forecasts.get(other) == chosen.forecast

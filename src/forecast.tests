@@ -97,7 +97,7 @@ test "a parent with a leak of its own isn't blamed for one that only grows as wo
   })
 
   leaks = findings.find(history, warmup: 20).filter(finding => finding.trend is some(:leaking))
-  by_folder = Map.of(leaks, leak => (leak.group.folder, leak.forecast))
+  by_folder = Map.of(leaks, leak => (leak.row.folder, leak.forecast))
   open = 4 + kept + 100 * pace
   expect by_folder["/a"] is none
   expect by_folder["/b"] is some(forecast)

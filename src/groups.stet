@@ -24,7 +24,11 @@ pub table Kind | plural: Str {
 // `folder` is a real path, with no links or dots. It's empty for a descriptor that's in none.
 pub data Group { kind: Kind, folder: Text = "" }
 
-pub fn Group.name(self) -> Text {
+// A row of the report's table, in which one or more groups are counted. Its `folder` may stand for
+// many, as /tmp/* does, so it's only a name and not a path.
+pub data Row { kind: Kind, folder: Text = "" }
+
+pub fn Row.name(self) -> Text {
   if @folder.is_empty() { @kind.plural } else { "{@kind.plural} in {@folder}" }
 }
 

@@ -7,7 +7,8 @@ const sockets = Map.of_pairs([
 ])
 
 fn name_of(target: Str, file_type: FileType = :other) -> Text {
-  group_of(Link { number: 3, target, file_type }, sockets).name()
+  Group { kind, folder } = group_of(Link { number: 3, target, file_type }, sockets)
+  Row { kind, folder }.name()
 }
 
 test "a path is grouped by what it leads to, and by its folder" {

@@ -34,8 +34,7 @@ pub fn Ignored.new(paths: [Text], current_folder: Str) -> Ignored {
   Ignored { folders: paths.map(path => current.resolve(path)) }
 }
 
-// The position of the first folder that the group is in, or below. The group mustn't be a merged
-// one.
+// The position of the first folder that the group is in, or below.
 pub fn Ignored.first_to_cover(self, group: Group) -> Int? {
   claim if result is some(at) { 0 <= at < @folders.size }
 

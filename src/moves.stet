@@ -4,12 +4,12 @@
 // doesn't.
 part proofs/moves
 
-import ./groups { Group }
+import ./groups { Group, Row }
 import ./history { History, Holding, are_counts, holdings }
 import ./trend { Trend }
 
 // A row of the table, or ignored descriptors that would make one.
-pub data Place { group: Group, is_ignored: Bool = false }
+pub data Place { row: Row, is_ignored: Bool = false }
 
 // What the whole server did, for a row to be judged against. `table` is the total of all the rows
 // in each round, which leaves out ignored descriptors. `falling` are the places that ever fall
@@ -57,7 +57,7 @@ pub fn Surroundings.new(
 }
 
 // The trend after warm-up of a row that had these counts, from the baseline on.
-pub fn Surroundings.judge(self, row: Place, counts: [Size]) -> Trend {
+pub fn Surroundings.judge(self, place: Place, counts: [Size]) -> Trend {
   require counts.size > @warmup + trend.min_rounds, counts.size == @table.size
   spec alone = trend.judge(counts[@warmup + 1..])
 
@@ -69,19 +69,19 @@ pub fn Surroundings.judge(self, row: Place, counts: [Size]) -> Trend {
     result is not :leaking
   }
 
-  claim if @surely_feed(row, counts) { result is not :leaking }
+  claim if @surely_feed(place, counts) { result is not :leaking }
 
   // It never does unless something else falls.
-  claim if @add_nothing(row, counts) and others_never_fall(counts, @table, @warmup) {
+  claim if @add_nothing(place, counts) and others_never_fall(counts, @table, @warmup) {
     result == alone
   }
 
   by_itself = trend.judge(counts[@warmup + 1..])
-  if by_itself is :leaking and @may_be_a_move(row, counts) { :unclear } else { by_itself }
+  if by_itself is :leaking and @may_be_a_move(place, counts) { :unclear } else { by_itself }
 }
 
 // Any of three signs will do, and each sees a move that the other two miss.
-fn Surroundings.may_be_a_move(self, row: Place, counts: [Size]) -> Bool {
+fn Surroundings.may_be_a_move(self, place: Place, counts: [Size]) -> Bool {
   require counts.size > @warmup + trend.min_rounds, counts.size == @table.size
 
   from = @warmup + 1
@@ -92,15 +92,15 @@ fn Surroundings.may_be_a_move(self, row: Place, counts: [Size]) -> Bool {
 
   // The row never gains more than is lost by all that ever falls. This is exact, however the pool
   // is stirred and whatever else grows, but any noise defeats it.
-  with_falling = @falling.totals_with(row, counts)
-  prove if @add_nothing(row, counts) { with_falling[from..] == counts[from..] }
+  with_falling = @falling.totals_with(place, counts)
+  prove if @add_nothing(place, counts) { with_falling[from..] == counts[from..] }
   proof leak_rises(with_falling[from..])
   if never_rises(with_falling[from..]) { return true }
 
   // With what's plainly still shrinking, the row is no leak, or a much slower one. This works when
   // there's both noise and other growth.
-  with_shrinking = @shrinking.totals_with(row, counts)
-  prove if @add_nothing(row, counts) { with_shrinking[from..] == counts[from..] }
+  with_shrinking = @shrinking.totals_with(place, counts)
+  prove if @add_nothing(place, counts) { with_shrinking[from..] == counts[from..] }
   trend.judge(with_shrinking[from..]) is not :leaking
     or gains_under_half(with_shrinking[from..], of: counts[from..])
 }

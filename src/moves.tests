@@ -15,7 +15,7 @@ fn trend_beside(others: [List<Size>], counts: [Size], warmup: Size = 0) -> Trend
     shrinking: together(shrinking, counts.size),
   }
 
-  around.judge(Place { group: Group { kind: :file } }, counts)
+  around.judge(Place { row: Row { kind: :file } }, counts)
 }
 
 fn together(others: [List<Size>], rounds: Size) -> Places {
@@ -47,7 +47,7 @@ test "a row has the same trend beside other counts as it has in a history" {
     ]
   })
 
-  expect findings.find(history, 20).first_where(finding => finding.group.folder == "/row")?.trend
+  expect findings.find(history, 20).first_where(finding => finding.row.folder == "/row")?.trend
     == trend_beside(others, counts, 20)
 }
 

@@ -1,6 +1,7 @@
 import exec { FakeExec, FakeStreams, Script, Scripts }
 import system { FakeDisk }
 import tasks
+import ./groups { Group }
 
 with Exec, Scripts = FakeExec.new(),
   Net = FakeStreams.new(),
@@ -36,8 +37,11 @@ test "the server, its workers and its orphans are read, and nobody else" {
 
   :seen(holders) = Observer.look(12) else panic("the server is running")
   expect folders_listed() == ["/proc/12/fd", "/proc/14/fd", "/proc/13/fd"]
-  expect holders.map(holder => (Int(holder.limit), holder.descriptors[0].group.name()))
-    == [(1200, "Unix sockets in /run"), (1400, "files in /a"), (1300, "other sockets")]
+  expect holders.map(holder => (Int(holder.limit), holder.descriptors[0].group)) == [
+    (1200, Group { kind: :unix_socket, folder: "/run" }),
+    (1400, Group { kind: :file, folder: "/a" }),
+    (1300, Group { kind: :other_socket }),
+  ]
   expect holders.map(holder => holder.descriptors[0].number) == [3, 0, 3]
 }
 

@@ -1,4 +1,4 @@
-// Words an outcome for a person: a table of every group, what's wrong, and last the verdict.
+// Words an outcome for a person: a table of every row, what's wrong, and last the verdict.
 import printf
 import unicode
 import unix
@@ -13,7 +13,7 @@ const bars: List<Text> = ["▁", "▂", "▃", "▄", "▅", "▆", "▇", "█"
 
 pub fn render(outcome: Outcome) -> Text {
   run = outcome.run
-  found = outcome.findings.sorted_by(finding => (rank(finding.trend), finding.group.name()))
+  found = outcome.findings.sorted_by(finding => (rank(finding.trend), finding.row.name()))
   var paragraphs = List<Text>()
   if not found.is_empty() { paragraphs.push(table_of(found, run.warmup)) }
   leaks = found.filter(finding => finding.trend is some(:leaking))
@@ -40,19 +40,19 @@ table last_line(verdict: Verdict) -> Str {
 }
 
 fn table_of(found: [Finding], warmup: Size) -> Text {
-  var rows: List<List<Text>> = [["Trend", "Start", "Warm", "End", "Over time", "Descriptors"]]
-  for Finding { group, counts, trend, .. } in found {
-    rows.push([
+  var cells: List<List<Text>> = [["Trend", "Start", "Warm", "End", "Over time", "Descriptors"]]
+  for Finding { row, counts, trend, .. } in found {
+    cells.push([
       trend?.name else "unjudged",
       counts[0].with_commas(),
       counts.get(warmup).map(count => count.with_commas()) else "-",
       counts[counts.size - 1].with_commas(),
       chart(counts),
-      group.name(),
+      row.name(),
     ])
   }
 
-  unicode.format_table(rows, [:left, :right, :right, :right])
+  unicode.format_table(cells, [:left, :right, :right, :right])
 }
 
 // Each bar is the lowest count in its share of the rounds.
@@ -76,7 +76,7 @@ fn describe_leaks(leaks: [Finding], run: Run) -> Text {
 fn describe_leak(leak: Finding, warmup: Size) -> List<Text> {
   pace = describe_rate(trend.rate(leak.counts[warmup + 1..]))
   var texts: List<Text> = [
-    "Leak: {leak.group.name()} grow by {pace}.",
+    "Leak: {leak.row.name()} grow by {pace}.",
     "  {describe_forecast(leak.forecast)}",
   ]
   if leak.shares.is_empty() and leak.example is some(example) {
@@ -162,7 +162,7 @@ fn describe_run(run: Run) -> List<Text> {
 
   if run.stop is some(:out_of_descriptors(pid, _, _)) and run.largest_growth(pid) is some(growth) {
     texts.push(
-      "Its largest growth is {growth.group.name()}, from {growth.from.with_commas()} to {growth.to.with_commas()}."
+      "Its largest growth is {growth.row.name()}, from {growth.from.with_commas()} to {growth.to.with_commas()}."
     )
   }
 
@@ -177,7 +177,7 @@ fn describe_run(run: Run) -> List<Text> {
 
 fn describe_doubts(found: [Finding]) -> List<Text> {
   found.filter(finding => finding.trend is some(:unclear)).map(finding => {
-    "Unclear: {finding.group.name()} may still be growing, or change too much to tell. Try more rounds, or a longer warm-up."
+    "Unclear: {finding.row.name()} may still be growing, or change too much to tell. Try more rounds, or a longer warm-up."
   })
 }
 

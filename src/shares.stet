@@ -1,5 +1,5 @@
-// Shares out each group's descriptors among the steps that left them open.
-import ./groups { Group }
+// Shares out each row's descriptors among the steps that left them open.
+import ./groups { Group, Row }
 import ./history { Descriptor, History, Holder, holdings, holdings_of }
 import ./ledger { Ledger, Slot }
 
@@ -9,33 +9,29 @@ pub data Share { step: Text?, count: Size, example: Text }
 // One descriptor. `step` is a position in the round, or none as in a Share.
 data Leftover { group: Group, target: Text, step: Size? }
 
-// Goes by the end of the latest round. With a plain workload, no group has shares.
-pub fn by_group(
-  history: History,
-  warmup: Size,
-  counted_in: Map<Group, Group>,
-) -> Map<Group, List<Share>> {
-  // No descriptor is left out of its group's shares, or is in two of them.
+// Goes by the end of the latest round. With a plain workload, no row has shares.
+pub fn by_row(history: History, warmup: Size, row_of: Map<Group, Row>) -> Map<Row, List<Share>> {
+  // No descriptor is left out of its row's shares, or is in two of them.
   claim if history.ledger.steps.size > 0 {
-    every group: Group {
-      (result.get(group) else []).sum(share => share.count)
-        == holdings(history.latest).count(held => counted_in.get(held.group) == group)
+    every row: Row {
+      (result.get(row) else []).sum(share => share.count)
+        == holdings(history.latest).count(held => row_of.get(held.group) == row)
     }
   }
 
   // No share is empty, and none names a descriptor that was closed by the end of the round.
-  claim every group, shares in result {
+  claim every row, shares in result {
     every share in shares {
       share.count > 0 and any holder in history.latest {
         any open in holder.descriptors {
-          open.target == share.example and counted_in.get(open.group) == group
+          open.target == share.example and row_of.get(open.group) == row
         }
       }
     }
   }
 
   if history.ledger.steps.is_empty() { return Map() }
-  share_out_each(leftovers_of(history.latest, history.ledger, warmup), history.ledger, counted_in)
+  share_out_each(leftovers_of(history.latest, history.ledger, warmup), history.ledger, row_of)
 }
 
 fn leftovers_of(holders: [Holder], ledger: Ledger, warmup: Size) -> List<Leftover> {
@@ -65,42 +61,42 @@ fn leftover_of(holder: Holder, open: Descriptor, ledger: Ledger, warmup: Size) -
 fn share_out_each(
   leftovers: [Leftover],
   ledger: Ledger,
-  counted_in: Map<Group, Group>,
-) -> Map<Group, List<Share>> {
-  claim every group: Group {
-    (result.get(group) else []).sum(share => share.count)
-      == leftovers.count(left => counted_in.get(left.group) == group)
+  row_of: Map<Group, Row>,
+) -> Map<Row, List<Share>> {
+  claim every row: Row {
+    (result.get(row) else []).sum(share => share.count)
+      == leftovers.count(left => row_of.get(left.group) == row)
   }
 
-  claim every group, shares in result {
+  claim every row, shares in result {
     every share in shares {
       share.count > 0 and any left in leftovers {
-        left.target == share.example and counted_in.get(left.group) == group
+        left.target == share.example and row_of.get(left.group) == row
       }
     }
   }
 
-  in_groups = leftovers.group_by(left => counted_in.get(left.group))
-  var shares = Map<Group, List<Share>>()
-  for key, in_group in in_groups {
-    invariant every group: Group {
-      shares.has(group) == (in_groups.has(some(group)) and not _rest.has(some(group)))
+  in_rows = leftovers.group_by(left => row_of.get(left.group))
+  var shares = Map<Row, List<Share>>()
+  for key, in_row in in_rows {
+    invariant every row: Row {
+      shares.has(row) == (in_rows.has(some(row)) and not _rest.has(some(row)))
     }
 
-    invariant every group, done in shares {
-      done.sum(share => share.count) == leftovers.count(left => counted_in.get(left.group) == group)
+    invariant every row, done in shares {
+      done.sum(share => share.count) == leftovers.count(left => row_of.get(left.group) == row)
     }
 
-    invariant every group, done in shares {
+    invariant every row, done in shares {
       every share in done {
         share.count > 0 and any left in leftovers {
-          left.target == share.example and counted_in.get(left.group) == group
+          left.target == share.example and row_of.get(left.group) == row
         }
       }
     }
 
-    // Ignored descriptors are counted in no group.
-    if key is some(counted) { shares[counted] = share_out(in_group, ledger) }
+    // Ignored descriptors are counted in no row.
+    if key is some(row) { shares[row] = share_out(in_row, ledger) }
   }
 
   shares

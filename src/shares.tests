@@ -14,6 +14,8 @@ fn Use.group(self) -> Group {
   Group { kind: if self is :a_gone { :deleted_file } else { :file }, folder: @folder }
 }
 
+fn Use.row(self) -> Row { Row { kind: @group().kind, folder: @folder } }
+
 // Two processes have four numbers each.
 type Place = Int where 0 <= it < 8
 type Warmup = Int where 0 <= it <= 3
@@ -56,7 +58,7 @@ test "the shares are those of a plain model" (changes: [[(Place, Use); 2]; 10], 
   })
 
   for finding in findings.find(history, warmup) {
-    places = List.filled_by(8, place => place).filter(place => now[place].group() == finding.group)
+    places = List.filled_by(8, place => place).filter(place => now[place].row() == finding.row)
     by_line = places.group_by(place => line_of(place, counts, warmup))
     var expected = List<(Text?, Int)>()
     for size in reverse 1..=8 {

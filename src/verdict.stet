@@ -36,7 +36,7 @@ pub fn Run.last_count(self) -> [Holder] {
   if @mid_round is some(holders) { holders } else { @history.latest }
 }
 
-// The group that had gained most in this process by the last count, even in an unfinished round.
+// The row that had gained most in this process by the last count, even in an unfinished round.
 pub fn Run.largest_growth(self, pid: Int) -> Growth? {
   var counted = copy @history
   if @mid_round is some(holders) { counted.add_round(holders) }
@@ -62,7 +62,7 @@ pub fn conclude(take run: Run) -> Outcome {
     old run.stop is none and old run.history.rounds - old run.warmup >= 24
   }
 
-  // Nor does one with any group in doubt.
+  // Nor does one with any row in doubt.
   claim if passes {
     every finding in result.findings { finding.trend is some(:steady) }
   }
@@ -92,7 +92,7 @@ pub fn conclude(take run: Run) -> Outcome {
   Outcome { run, findings: found, verdict }
 }
 
-// Whether only unclear groups stand between this run and a verdict.
+// Whether only unclear rows stand between this run and a verdict.
 pub fn Run.is_undecided(self) -> Bool {
   spec found = findings.find(@history, @warmup, @ignored)
   claim result

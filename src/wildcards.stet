@@ -1,6 +1,6 @@
 // Merges folders that come in swarms, such as /tmp/job-1, /tmp/job-2 and so on, into /tmp/*. A leak
-// into a new folder each round would otherwise look like many groups that each hold steady at one.
-import ./groups { Group, Kind }
+// into a new folder each round would otherwise look like many rows that each hold steady at one.
+import ./groups { Group, Kind, Row }
 
 // How many new subfolders of one folder make a swarm.
 const swarm_size = 8
@@ -8,13 +8,11 @@ const swarm_size = 8
 // A group's folder, split into names. The first `known_depth` of them lead to a known folder.
 type Route { group: Group, names: List<Text>, known_depth: Size }
 
-// Returns the group that each of `seen` is counted in. The `known` folders, which the server used
+// Returns the row that each of `seen` is counted in. The `known` folders, which the server used
 // before any work, keep their names, and so do those above them.
-pub fn merge(seen: Set<Group>, known: [Text]) -> Map<Group, Group> {
+pub fn merge(seen: Set<Group>, known: [Text]) -> Map<Group, Row> {
   // Every group is counted somewhere, as its own kind.
-  claim every group in seen {
-    result.get(group) is some(merged) and merged.kind == group.kind
-  }
+  claim every group in seen { result.get(group) is some(row) and row.kind == group.kind }
 
   claim every group, _ in result { seen.has(group) }
 
@@ -24,7 +22,7 @@ pub fn merge(seen: Set<Group>, known: [Text]) -> Map<Group, Group> {
 
   Map.of(
     routes,
-    route => (route.group, Group { kind: route.group.kind, folder: route.names.join("/") }),
+    route => (route.group, Row { kind: route.group.kind, folder: route.names.join("/") }),
   )
 }
 

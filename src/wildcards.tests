@@ -1,7 +1,7 @@
 // Returns the distinct folders that files in these folders are counted in.
 fn merged(folders: [Text], known: [Text] = []) -> List<Text> {
   seen = Set.of(folders.map(folder => Group { kind: :file, folder }))
-  Set.of(merge(seen, known).values().map(group => copy group.folder)).keys()
+  Set.of(merge(seen, known).values().map(row => copy row.folder)).keys()
 }
 
 fn jobs(count: Size) -> List<Text> { List.filled_by(count, i => "/tmp/job-{i}") }
@@ -24,10 +24,10 @@ test "the parent, and folders that were in use at the start, stay out of a swarm
 test "a swarm of one kind leaves other kinds alone" {
   pipes = Group { kind: :named_pipe, folder: "/tmp/job-0" }
   seen = Set.of(jobs(8).map(folder => Group { kind: :file, folder }) + [pipes])
-  expect merge(seen, [])[pipes] == pipes
+  expect merge(seen, [])[pipes] == Row { kind: :named_pipe, folder: "/tmp/job-0" }
 }
 
 test "every group is counted somewhere, as its own kind" (seen: Set<Group>, known: List<Text>) {
-  counted_in = merge(seen, known)
-  for group in seen { expect counted_in[group].kind == group.kind }
+  row_of = merge(seen, known)
+  for group in seen { expect row_of[group].kind == group.kind }
 }

@@ -5,12 +5,12 @@ proof fn counts_stay_level(
   history: History,
   warmup: Size,
   ignored: Ignored,
-  counted_in: Map<Group, Group>,
-  group: Group,
+  row_of: Map<Group, Row>,
+  row: Row,
   counts: [Size],
 ) {
-  require every counted, _ in counted_in { not ignored.covers(counted) }
-  require are_counts(counts, history.seen, held => counted_in.get(held.group) == group)
+  require every counted, _ in row_of { not ignored.covers(counted) }
+  require are_counts(counts, history.seen, held => row_of.get(held.group) == row)
   require every round in warmup + 1..history.seen.size {
     is_permutation(
       groups_in(history.seen[round], ignored),
@@ -20,13 +20,7 @@ proof fn counts_stay_level(
 
   claim counts.size == history.rounds + 1
   claim every round in warmup + 1..counts.size { counts[round] == counts[counts.size - 1] } by {
-    same_groups_same_count(
-      history.seen[round],
-      history.seen[history.rounds],
-      ignored,
-      counted_in,
-      group,
-    )
+    same_groups_same_count(history.seen[round], history.seen[history.rounds], ignored, row_of, row)
   }
 }
 
@@ -34,26 +28,26 @@ proof fn same_groups_same_count(
   one: [Holder],
   other: [Holder],
   ignored: Ignored,
-  counted_in: Map<Group, Group>,
-  group: Group,
+  row_of: Map<Group, Row>,
+  row: Row,
 ) {
-  require every counted, _ in counted_in { not ignored.covers(counted) }
+  require every counted, _ in row_of { not ignored.covers(counted) }
   require is_permutation(groups_in(one, ignored), groups_in(other, ignored))
-  claim holdings(one).count(held => counted_in.get(held.group) == group)
-    == holdings(other).count(held => counted_in.get(held.group) == group)
+  claim holdings(one).count(held => row_of.get(held.group) == row)
+    == holdings(other).count(held => row_of.get(held.group) == row)
 
-  prove groups_in(one, ignored).count(each => counted_in.get(each) == group)
-    == groups_in(other, ignored).count(each => counted_in.get(each) == group)
+  prove groups_in(one, ignored).count(each => row_of.get(each) == row)
+    == groups_in(other, ignored).count(each => row_of.get(each) == row)
 }
 
 proof fn row_is_a_place(
   history: History,
-  counted_in: Map<Group, Group>,
+  row_of: Map<Group, Row>,
   place_of: Map<Group, Place>,
-  group: Group,
+  row: Row,
   counts: [Size],
 ) {
-  require are_places(place_of, history, counted_in)
-  require are_counts(counts, history.seen, held => counted_in.get(held.group) == group)
-  claim are_counts(counts, history.seen, held => place_of.get(held.group) == Place { group })
+  require are_places(place_of, history, row_of)
+  require are_counts(counts, history.seen, held => row_of.get(held.group) == row)
+  claim are_counts(counts, history.seen, held => place_of.get(held.group) == Place { row })
 }
