@@ -1,14 +1,12 @@
-// Turns a history into one finding for each row of the table.
-part proofs/findings
-
+// Turns a history into one finding for each row of the table. theorems.stet says what follows.
 import ./forecast { Forecast }
 import ./groups { Group, Row }
 import ./history { History, Holder, are_counts, holdings }
 import ./ignore { Ignored, no_folders }
-import ./moves { Place, Surroundings }
+import ./moves { Surroundings }
+import ./rows
 import ./shares { Share }
 import ./trend { Trend }
-import ./wildcards
 
 // `counts` is indexed by round, and begins with the baseline. `trend` is none if there are too few
 // rounds to judge. `example` is one of the row's descriptors that was open at the end.
@@ -23,14 +21,14 @@ pub data Finding {
 }
 
 pub fn find(history: History, warmup: Size, ignored: Ignored = no_folders) -> List<Finding> {
-  spec merged = merged_groups(history, ignored)
-  spec surroundings = Surroundings(history, warmup, places(history, merged))
+  spec row_of = rows.assign(history, ignored)
+  spec around = Surroundings(history, warmup, rows.places(history, row_of))
 
   // Each descriptor of each round is ignored, or belongs to exactly one finding, of its own kind.
   claim every round in 0..history.seen.size {
     every held in holdings(history.seen[round]) {
       if not ignored.covers(held.group) {
-        merged.get(held.group) is some(row)
+        row_of.get(held.group) is some(row)
           and row.kind == held.group.kind
           and any finding in result { finding.row == row }
       }
@@ -40,18 +38,18 @@ pub fn find(history: History, warmup: Size, ignored: Ignored = no_folders) -> Li
   claim result.all_distinct(finding => finding.row)
 
   // An ignored descriptor belongs to none.
-  claim every group, _ in merged { not ignored.covers(group) }
+  claim every group, _ in row_of { not ignored.covers(group) }
 
   // A finding's counts are of the descriptors that belong to it, and its trend is of those counts.
   claim every finding in result {
-    are_counts(finding.counts, history.seen, held => merged.get(held.group) == finding.row)
+    are_counts(finding.counts, history.seen, held => row_of.get(held.group) == finding.row)
   }
 
   claim every finding in result {
-    finding.trend == trend_of(finding.row, finding.counts, surroundings)
+    finding.trend == trend_of(finding.row, finding.counts, around)
   }
 
-  claim are_counts(surroundings.table, history.seen, held => merged.has(held.group))
+  claim are_counts(around.table, history.seen, held => row_of.has(held.group))
 
   // With steps, a finding's shares add up to its last count.
   claim if history.ledger.steps.size > 0 {
@@ -63,239 +61,24 @@ pub fn find(history: History, warmup: Size, ignored: Ignored = no_folders) -> Li
   // A forecast is about a process that has some of that finding's descriptors open.
   claim every finding in result {
     if finding.forecast is some(found) {
-      forecast.is_about_a_holder(found, finding.row, history, merged)
+      forecast.is_about_a_holder(found, finding.row, history, row_of)
     }
   }
 
-  row_of = merged_groups(history, ignored)
-  around = Surroundings(history, warmup, places(history, row_of))
+  find_in_rows(history, warmup, rows.assign(history, ignored))
+}
+
+fn find_in_rows(history: History, warmup: Size, row_of: Map<Group, Row>) -> List<Finding> {
+  around = Surroundings(history, warmup, rows.places(history, row_of))
   by_row = history.counts_by(holding => row_of.get(holding.group))
   findings = judge_each(by_row, around)
   prove every finding in findings {
-    are_counts(finding.counts, history.seen, held => merged.get(held.group) == finding.row)
+    are_counts(finding.counts, history.seen, held => row_of.get(held.group) == finding.row)
   }
 
   examples = examples_in(history.latest, row_of)
   forecasts = forecast.for_leaks(history, warmup, leaks_in(findings, row_of))
   with_details(findings, examples, shares.by_row(history, warmup, row_of), forecasts)
-}
-
-// Whatever happened during warm-up, a server that then has as many descriptors of each kind and
-// folder in every round is found steady, even if they move between its processes. What it has in
-// ignored folders may do anything.
-pub proof fn full_pools_are_steady(history: History, warmup: Size, ignored: Ignored) {
-  require history.rounds >= warmup + 24
-  require every round in warmup + 1..history.seen.size {
-    is_permutation(
-      groups_in(history.seen[round], ignored),
-      groups_in(history.seen[history.rounds], ignored),
-    )
-  }
-
-  claim every finding in find(history, warmup, ignored) { finding.trend is some(:steady) } by {
-    counts_stay_level(
-      history,
-      warmup,
-      ignored,
-      merged_groups(history, ignored),
-      finding.row,
-      finding.counts,
-    )
-  }
-}
-
-// No row of a full pool is called a leak, however its descriptors move, whatever else grows, and
-// whichever folders are ignored.
-pub proof fn full_pool_is_no_leak(
-  history: History,
-  warmup: Size,
-  ignored: Ignored,
-  in_pool: fn(Place) -> Bool,
-) {
-  claim every finding in find(history, warmup, ignored) {
-    if in_pool(Place { row: finding.row })
-        and moves.is_full_pool(
-          in_pool,
-          history,
-          warmup,
-          places(history, merged_groups(history, ignored)),
-        ) {
-      finding.trend is not some(:leaking)
-    }
-  } by {
-    if merged_groups(history, ignored) returns merged {
-      if places(history, merged) returns place_of {
-        if Surroundings(history, warmup, place_of) returns around {
-          prove are_counts(
-            finding.counts,
-            history.seen,
-            held => merged.get(held.group) == finding.row,
-          )
-          row_is_a_place(history, merged, place_of, finding.row, finding.counts)
-          moves.full_pool_is_fed(
-            around,
-            history,
-            place_of,
-            in_pool,
-            Place { row: finding.row },
-            finding.counts,
-          )
-        }
-      }
-    }
-  }
-}
-
-// A server that has as many descriptors in all, in every round after warm-up, isn't said to leak,
-// however they move between kinds, folders and processes, and whichever folders are ignored.
-pub proof fn level_total_is_no_leak(history: History, warmup: Size, ignored: Ignored) {
-  require every round in warmup + 1..history.seen.size {
-    holdings(history.seen[round]).size == holdings(history.latest).size
-  }
-
-  claim every finding in find(history, warmup, ignored) { finding.trend is not some(:leaking) }
-
-  full_pool_is_no_leak(history, warmup, ignored, _ => true)
-}
-
-// Nor is one that has as many outside the ignored folders, however fast those fill.
-pub proof fn ignored_growth_is_no_leak(history: History, warmup: Size, ignored: Ignored) {
-  require every round in warmup + 1..history.seen.size {
-    holdings(history.seen[round]).count(held => not ignored.covers(held.group))
-      == holdings(history.latest).count(held => not ignored.covers(held.group))
-  }
-
-  claim every finding in find(history, warmup, ignored) { finding.trend is not some(:leaking) } by {
-    prove if merged_groups(history, ignored) returns merged {
-      every round in 0..history.seen.size {
-        holdings(history.seen[round]).count(held => merged.has(held.group))
-          == holdings(history.seen[round]).count(held => not ignored.covers(held.group))
-      }
-    }
-  }
-}
-
-// With no folder to ignore, the table's total is the server's.
-pub proof fn plain_run_counts_everything(history: History, warmup: Size) {
-  claim if merged_groups(history, no_folders) returns merged {
-    if places(history, merged) returns place_of {
-      if Surroundings(history, warmup, place_of) returns around {
-        are_counts(around.table, history.seen, _ => true)
-      }
-    }
-  }
-}
-
-// Unless another place falls, ignored or not, a trend goes by the row's own counts alone.
-pub proof fn only_a_fall_casts_doubt(history: History, warmup: Size, ignored: Ignored) {
-  spec merged = merged_groups(history, ignored)
-  claim every finding in find(history, warmup, ignored) {
-    if finding.trend is some(found)
-        and moves.no_other_falls(
-          Place { row: finding.row },
-          history,
-          warmup,
-          places(history, merged),
-        ) {
-      found == trend.judge(finding.counts[warmup + 1..])
-    }
-  } by {
-    if merged_groups(history, ignored) returns row_of {
-      if places(history, row_of) returns place_of {
-        if Surroundings(history, warmup, place_of) returns around {
-          row_is_a_place(history, row_of, place_of, finding.row, finding.counts)
-          moves.only_a_fall_feeds(
-            around,
-            history,
-            place_of,
-            Place { row: finding.row },
-            finding.counts,
-          )
-        }
-      }
-    }
-  }
-}
-
-// The group of each descriptor that isn't ignored.
-pub spec fn groups_in(holders: [Holder], ignored: Ignored) -> [Group] {
-  holdings(holders).map(held => held.group).filter(group => not ignored.covers(group))
-}
-
-// One process's count in a row, at the baseline and at the end.
-pub data Growth { row: Row, from: Size, to: Size } where from < to
-
-// The row that gained most in this process, if any gained. Ties go to the first by name. Nothing
-// is ignored here, since every descriptor uses up the limit.
-pub fn largest_growth(history: History, pid: Int) -> Growth? {
-  process = (try history.latest.first_where(holder => holder.id.pid == pid)).id
-  row_of = merged_groups(history, no_folders)
-  by_row = history.counts_by(holding => {
-    if holding.process == process { row_of.get(holding.group) } else { none }
-  })
-
-  grown = by_row.filter_map((row, counts) => {
-    (from, to) = (counts[0], counts[history.rounds])
-    if from < to { some(Growth { row, from, to }) } else { none }
-  })
-
-  grown.min_by(growth => (growth.from - growth.to, growth.row.name()))
-}
-
-// The row that each group in the history is counted in. An ignored one is counted in none.
-fn merged_groups(history: History, ignored: Ignored) -> Map<Group, Row> {
-  claim every round in 0..history.seen.size {
-    every held in holdings(history.seen[round]) {
-      if not ignored.covers(held.group) {
-        result.get(held.group) is some(row) and row.kind == held.group.kind
-      }
-    }
-  }
-
-  claim every group, _ in result { not ignored.covers(group) }
-
-  merge_where(history, group => not ignored.covers(group))
-}
-
-// The place of each group in the history. Ignored ones are merged apart from the rest.
-fn places(history: History, row_of: Map<Group, Row>) -> Map<Group, Place> {
-  claim are_places(result, history, row_of)
-
-  ignored_in = merge_where(history, group => not row_of.has(group))
-  seen = history.groups()
-  var place_of = Map<Group, Place>()
-  for group in seen {
-    invariant every done in seen { _rest.has(done) or place_of.has(done) }
-    invariant every done, place in place_of { is_place_of(place, row_of.get(done)) }
-
-    place_of[group] = match row_of.get(group) {
-      some(row) => Place { row }
-      none => Place { row: ignored_in[group], is_ignored: true }
-    }
-  }
-
-  place_of
-}
-
-// Whether every descriptor has a place, which is its row unless it's ignored.
-spec fn are_places(place_of: Map<Group, Place>, history: History, row_of: Map<Group, Row>) -> Bool {
-  every round in 0..history.seen.size {
-    every held in holdings(history.seen[round]) {
-      place_of.get(held.group) is some(place) and is_place_of(place, row_of.get(held.group))
-    }
-  }
-}
-
-spec fn is_place_of(place: Place, row: Row?) -> Bool {
-  if row is some(counted) { place == Place { row: counted } } else { place.is_ignored }
-}
-
-fn merge_where(history: History, passes: fn(Group) -> Bool) -> Map<Group, Row> {
-  known =
-    history.baseline.flat_map(holder => holder.descriptors.map(open => copy open.group.folder))
-  var chosen = history.groups()
-  chosen.retain(group => passes(group))
-  wildcards.merge(chosen, known)
 }
 
 fn judge_each(by_row: Map<Row, List<Size>>, around: Surroundings) -> List<Finding> {
@@ -359,7 +142,7 @@ fn leaks_in(findings: [Finding], row_of: Map<Group, Row>) -> Map<Group, Row> {
 
 fn trend_of(row: Row, counts: [Size], around: Surroundings) -> Trend? {
   claim (result is none) == (counts.size - 1 - around.warmup < 24)
-  claim if result is some(found) { found == around.judge(Place { row }, counts) }
+  claim if result is some(found) { found == around.judge(row, counts) }
 
   // Whatever happened during warm-up, a count that holds steady afterward passes.
   claim if result is some(found) and every round in around.warmup + 1..counts.size {
@@ -368,7 +151,7 @@ fn trend_of(row: Row, counts: [Size], around: Surroundings) -> Trend? {
     found is :steady
   }
 
-  if can_judge(counts.size - 1, around.warmup) { around.judge(Place { row }, counts) } else { none }
+  if can_judge(counts.size - 1, around.warmup) { around.judge(row, counts) } else { none }
 }
 
 pub fn can_judge(rounds: Int, warmup: Size) -> Bool { rounds >= warmup + trend.min_rounds }

@@ -6,10 +6,8 @@ part proofs/moves
 
 import ./groups { Group, Row }
 import ./history { History, Holding, are_counts, holdings }
+import ./rows { Place }
 import ./trend { Trend }
-
-// A row of the table, or ignored descriptors that would make one.
-pub data Place { row: Row, is_ignored: Bool = false }
 
 // What the whole server did, for a row to be judged against. `table` is the total of all the rows
 // in each round, which leaves out ignored descriptors. `falling` are the places that ever fall
@@ -57,7 +55,7 @@ pub fn Surroundings.new(
 }
 
 // The trend after warm-up of a row that had these counts, from the baseline on.
-pub fn Surroundings.judge(self, place: Place, counts: [Size]) -> Trend {
+pub fn Surroundings.judge(self, row: Row, counts: [Size]) -> Trend {
   require counts.size > @warmup + trend.min_rounds, counts.size == @table.size
   spec alone = trend.judge(counts[@warmup + 1..])
 
@@ -69,22 +67,22 @@ pub fn Surroundings.judge(self, place: Place, counts: [Size]) -> Trend {
     result is not :leaking
   }
 
-  claim if @surely_feed(place, counts) { result is not :leaking }
+  claim if @surely_feed(Place { row }, counts) { result is not :leaking }
 
   // It never does unless something else falls.
-  claim if @add_nothing(place, counts) and others_never_fall(counts, @table, @warmup) {
+  claim if @add_nothing(Place { row }, counts) and others_never_fall(counts, @table, @warmup) {
     result == alone
   }
 
   by_itself = trend.judge(counts[@warmup + 1..])
-  if by_itself is :leaking and @may_be_a_move(place, counts) { :unclear } else { by_itself }
+  if by_itself is :leaking and @may_be_a_move(row, counts) { :unclear } else { by_itself }
 }
 
 // Any of three signs will do, and each sees a move that the other two miss.
-fn Surroundings.may_be_a_move(self, place: Place, counts: [Size]) -> Bool {
+fn Surroundings.may_be_a_move(self, row: Row, counts: [Size]) -> Bool {
   require counts.size > @warmup + trend.min_rounds, counts.size == @table.size
 
-  from = @warmup + 1
+  (place, from) = (Place { row }, @warmup + 1)
 
   // The table as a whole gains much less than the row. This needn't know where the pool comes from,
   // so it works when that's too noisy to be seen shrinking. A leak in another row defeats it.

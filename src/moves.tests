@@ -15,7 +15,7 @@ fn trend_beside(others: [List<Size>], counts: [Size], warmup: Size = 0) -> Trend
     shrinking: together(shrinking, counts.size),
   }
 
-  around.judge(Place { row: Row { kind: :file } }, counts)
+  around.judge(Row { kind: :file }, counts)
 }
 
 fn together(others: [List<Size>], rounds: Size) -> Places {

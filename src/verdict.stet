@@ -1,5 +1,6 @@
 // How a run went, and whether that's a pass.
-import ./findings { Finding, Growth }
+import ./findings { Finding }
+import ./growth { Growth }
 import ./history { History, Holder }
 import ./ignore { Ignored }
 import ./listeners { Server }
@@ -40,7 +41,7 @@ pub fn Run.last_count(self) -> [Holder] {
 pub fn Run.largest_growth(self, pid: Int) -> Growth? {
   var counted = copy @history
   if @mid_round is some(holders) { counted.add_round(holders) }
-  findings.largest_growth(counted, pid)
+  growth.largest(counted, pid)
 }
 
 pub table Verdict | exit_code: u8 {

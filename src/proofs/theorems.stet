@@ -1,5 +1,5 @@
-// The steps that prove the claims in findings.stet.
-part of findings
+// The steps that prove the claims in theorems.stet.
+part of theorems
 
 proof fn counts_stay_level(
   history: History,
