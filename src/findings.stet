@@ -49,8 +49,6 @@ pub fn find(history: History, warmup: Size, ignored: Ignored = no_folders) -> Li
     finding.trend == trend_of(finding.row, finding.counts, around)
   }
 
-  claim are_counts(around.table, history.seen, held => row_of.has(held.group))
-
   // With steps, a finding's shares add up to its last count.
   claim if history.ledger.steps.size > 0 {
     every finding in result {

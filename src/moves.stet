@@ -63,10 +63,7 @@ pub fn Surroundings.judge(self, row: Row, counts: [Size]) -> Trend {
   claim result == alone or (alone is :leaking and result is :unclear)
 
   // It always does if the table's total stays level, or the row only gains what others lose.
-  claim if every round in @warmup + 1..counts.size { @table[round] == @table[@warmup + 1] } {
-    result is not :leaking
-  }
-
+  claim if is_level(@table, @warmup) { result is not :leaking }
   claim if @surely_feed(Place { row }, counts) { result is not :leaking }
 
   // It never does unless something else falls.
@@ -81,6 +78,14 @@ pub fn Surroundings.judge(self, row: Row, counts: [Size]) -> Trend {
 // Any of three signs will do, and each sees a move that the other two miss.
 fn Surroundings.may_be_a_move(self, row: Row, counts: [Size]) -> Bool {
   require counts.size > @warmup + trend.min_rounds, counts.size == @table.size
+  spec is_leak = trend.judge(counts[@warmup + 1..]) is :leaking
+  claim if is_leak and is_level(@table, @warmup) { result }
+  claim if @surely_feed(Place { row }, counts) { result }
+  claim if is_leak
+      and @add_nothing(Place { row }, counts)
+      and others_never_fall(counts, @table, @warmup) {
+    not result
+  }
 
   (place, from) = (Place { row }, @warmup + 1)
 
@@ -104,7 +109,14 @@ fn Surroundings.may_be_a_move(self, row: Row, counts: [Size]) -> Bool {
 }
 
 fn gains_under_half(totals: [Size], of: [Size]) -> Bool {
-  require totals.size >= trend.min_rounds, of.size >= trend.min_rounds
+  require totals.size >= trend.min_rounds, of.size == totals.size
+  spec is_leak = trend.judge(of) is :leaking
+  claim if is_leak and every i in 0..totals.size { totals[i] == totals[0] } { result }
+  claim if is_leak and every late in 0..of.size {
+    every early in 0..late { totals[early] - of[early] <= totals[late] - of[late] }
+  } {
+    not result
+  }
 
   2 * trend.overall_gain(totals) < trend.overall_gain(of)
 }
@@ -171,6 +183,10 @@ pub spec fn no_other_falls(
   every other: Place {
     other == place or not ever_falls(other, history, warmup, place_of)
   }
+}
+
+pub spec fn is_level(table: [Size], warmup: Size) -> Bool {
+  every round in warmup + 1..table.size { table[round] == table[warmup + 1] }
 }
 
 // Whether the table's other rows, taken together, never have fewer than in an earlier judged round.

@@ -94,22 +94,28 @@ pub proof fn ignored_growth_is_no_leak(history: History, warmup: Size, ignored: 
       == holdings(history.latest).count(held => not ignored.covers(held.group))
   }
 
-  claim every finding in find(history, warmup, ignored) { finding.trend is not some(:leaking) } by {
-    prove if rows.assign(history, ignored) returns row_of {
-      every round in 0..history.seen.size {
-        holdings(history.seen[round]).count(held => row_of.has(held.group))
-          == holdings(history.seen[round]).count(held => not ignored.covers(held.group))
+  claim every finding in find(history, warmup, ignored) { finding.trend is not some(:leaking) }
+
+  table_has_all_but_the_ignored(history, warmup, ignored)
+}
+
+// The total that rows are judged against is of every descriptor that isn't ignored. So with no
+// folder to ignore, it's the server's.
+pub proof fn table_has_all_but_the_ignored(history: History, warmup: Size, ignored: Ignored) {
+  claim if rows.assign(history, ignored) returns row_of {
+    if rows.places(history, row_of) returns place_of {
+      if Surroundings(history, warmup, place_of) returns around {
+        are_counts(around.table, history.seen, held => row_of.has(held.group))
+          and are_counts(around.table, history.seen, held => not ignored.covers(held.group))
+          and if ignored == no_folders { are_counts(around.table, history.seen, _ => true) }
       }
     }
   }
-}
 
-// With no folder to ignore, the table's total is the server's.
-pub proof fn plain_run_counts_everything(history: History, warmup: Size) {
-  claim if rows.assign(history, no_folders) returns row_of {
+  if rows.assign(history, ignored) returns row_of {
     if rows.places(history, row_of) returns place_of {
       if Surroundings(history, warmup, place_of) returns around {
-        are_counts(around.table, history.seen, _ => true)
+        table_is_the_rows(history, ignored, row_of, place_of, around.table)
       }
     }
   }

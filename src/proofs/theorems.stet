@@ -51,3 +51,26 @@ proof fn row_is_a_place(
   require are_counts(counts, history.seen, held => row_of.get(held.group) == row)
   claim are_counts(counts, history.seen, held => place_of.get(held.group) == Place { row })
 }
+
+proof fn table_is_the_rows(
+  history: History,
+  ignored: Ignored,
+  row_of: Map<Group, Row>,
+  place_of: Map<Group, Place>,
+  table: [Size],
+) {
+  require are_places(place_of, history, row_of)
+  require every round in 0..history.seen.size {
+    every held in holdings(history.seen[round]) {
+      row_of.has(held.group) == not ignored.covers(held.group)
+    }
+  }
+
+  require are_counts(
+    table,
+    history.seen,
+    held => place_of.get(held.group) is some(place) and not place.is_ignored,
+  )
+  claim are_counts(table, history.seen, held => row_of.has(held.group))
+  claim are_counts(table, history.seen, held => not ignored.covers(held.group))
+}
