@@ -96,3 +96,55 @@ test "a wrapper above the shell doesn't make a worker of the server" {
   expect after_reading([("timeout", 0, :pipe), ("sh", 1, :pipe), ("app", 2, :pipe)], [5, 6, 7])
     == [1, 3]
 }
+
+type Position = Int where 0 <= it <= 5
+
+// A process whose `parent` isn't before it has been detached.
+data Member { parent: Position, is_shell: Bool, door: Door }
+
+// The positions above this one, nearest first.
+fn above(tree: [Member], at: Int) -> List<Int> {
+  parent = Int(tree[at].parent)
+  if parent < at { List.filled(1, parent) + above(tree, parent) } else { [] }
+}
+
+// The program that a process works for, in a plain model that walks up the tree.
+fn program_of(tree: [Member], at: Int) -> Int {
+  var program = at
+  for higher in above(tree, at) {
+    if tree[higher].is_shell and tree[higher].door is :pipe | :other_pipe { break }
+    if tree[higher].door is not :nothing { program = higher }
+  }
+
+  program
+}
+
+test "the server is what a plain model of the whole rule finds" (tree: [Member; 6], reads: Bool) {
+  all = List.filled_by(6, at => at)
+  topmost = all.filter(at => {
+    tree[at].door is not :nothing and above(tree, at).all(higher => tree[higher].door is :nothing)
+  })
+
+  helpers = topmost.filter(at => {
+    at != topmost[0]
+      and above(tree, at).is_empty()
+      and tree[at].door is not :socket
+      and tree[at].door == tree[topmost[0]].door
+  })
+
+  // Only the last process may read.
+  serving = all.filter(at => {
+    tree[at].door is :socket or (at == 5 and reads and tree[at].door is not :nothing)
+  })
+
+  expected = topmost.filter(at => not helpers.has(at)) + serving.map(at => program_of(tree, at))
+  var listed = List<(Str, Int, Door)>()
+  for at, Member { parent, is_shell, door } in tree {
+    listed.push(
+      (if is_shell { "sh" } else { "app" }, if parent < at { parent + 1 } else { 0 }, door)
+    )
+  }
+
+  expect after_reading(listed, if reads { [5, 6, 7] } else { [5, 5, 5] })
+    == Set.of(expected.map(at => at + 1)).keys().sorted()
+}

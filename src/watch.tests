@@ -218,6 +218,21 @@ test "a server that was ready, and is being restarted at the baseline, has died"
   expect watch(plan).stop == Stop.server_died(none)
 }
 
+test "a server that was ready, and is replaced while the baseline can't be read, has died" {
+  set_commands()
+  Observer.look.answer_next(supervising([2]))
+  for _ in 0..21 { Observer.look.answer_next(:unreadable("denied")) }
+  Observer.look.answer_next(supervising([3]))
+  expect watch(plan).stop == Stop.server_died(none)
+}
+
+test "a listener that's replaced before the baseline hasn't died" {
+  set_commands()
+  Observer.look.answer_next(supervising([2]))
+  for _ in 0..4 { Observer.look.answer_next(supervising([3])) }
+  expect watch(Plan { ..plan, rounds: 1 }).stop is none
+}
+
 test "a workload that fails while the server is being restarted isn't blamed" {
   set_commands(Script { code: 1 })
   for _ in 0..3 { Observer.look.answer_next(supervising([2])) }
