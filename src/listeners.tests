@@ -19,9 +19,15 @@ fn tree_of(tree: [(Str, Int, Door)]) -> List<Holder> {
   })
 }
 
+fn server_in(holders: [Holder]) -> Server {
+  var server = Server()
+  server.add_early_look(holders)
+  server
+}
+
 fn Server.pids(self) -> List<Int> { @processes.map(id => id.pid).sorted() }
 
-fn listeners_in(tree: [(Str, Int, Door)]) -> List<Int> { Server(tree_of(tree)).pids() }
+fn listeners_in(tree: [(Str, Int, Door)]) -> List<Int> { server_in(tree_of(tree)).pids() }
 
 test "the server is found below anything, and its workers and its logger aren't it" {
   (door, wrapper) = (each(Door.socket, Door.pipe), each("sh", "timeout"))
@@ -72,7 +78,7 @@ fn after_reading(tree: [(Str, Int, Door)], totals: [Int]) -> List<Int> {
     holders
   })
 
-  var server = Server(counts[0])
+  var server = server_in(counts[0])
   for round in 1..counts.size { server.add_round(counts[round - 1], counts[round]) }
   server.pids()
 }

@@ -26,7 +26,7 @@ pub data Run {
   history: History,
   warmup: Size,
   ignored: Ignored = ignore.no_folders,
-  server: Server = Server.new([]),
+  server: Server = Server.new(),
   unsettled_rounds: Size = 0,
   step: Text? = none,
   mid_round: List<Holder>? = none,

@@ -6,7 +6,7 @@ import ./endpoint { Door, Endpoint }
 import ./history { History, Holder }
 import ./ignore { Ignored }
 import ./ledger { Ledger }
-import ./listeners { Server }
+import ./listeners
 import ./observer { Observer }
 import ./requests
 import ./verdict { Run, Stop }
@@ -93,7 +93,7 @@ pub fn watch(plan: Plan, ready: Endpoint? = none) -> Run {
   pid = Exec.pid(server)
   {
     (door, holders) = wait_until_ready(pid, plan, ready)
-    run.server = Server(holders)
+    run.server.add_early_look(holders)
     run_rounds(edit run, server, pid, plan)
 
     // What listened at first may have left the work to a server that isn't watched.
@@ -206,9 +206,7 @@ fn run_rounds(edit run: Run, server: exec.Child, pid: Int, plan: Plan) {
   baseline = read_when_settled(pid, plan, _ => false).holders
   has_named_steps = plan.steps.any(step => step.name is not none)
   run.history = History.new(baseline, Ledger.new(if has_named_steps { baseline } else { [] }))
-
-  // Those that were found ready stand if nothing listens now, as in the middle of a restart.
-  if baseline.any(holder => holder.has(:endpoint)) { run.server = Server(baseline) }
+  run.server.add_early_look(baseline)
 
   for _ in 0..plan.rounds {
     invariant keeps_the_listeners(run)
