@@ -6,8 +6,15 @@ import ./verdict { Exit, Stop }
 // How long processes get to clean up, between SIGTERM and SIGKILL.
 pub const grace = 2s
 
-// When the server exits, its workers are stopped.
-pub fn start_server(line: Str) -> exec.Child { start(line, wait_for_leftovers: 0s) }
+// The shell that runs the server command. Its pid is kept, since a child that's gone has none.
+pub type Shell { pub readonly child: exec.Child, pub readonly pid: Int }
+
+// When the shell exits, all that it started is stopped.
+pub fn start_server(line: Str) -> Shell {
+  child = start(line, wait_for_leftovers: 0s)
+  pid = Exec.pid(child)
+  Shell { child, pid }
+}
 
 // A workload isn't over until the clients that it left in the background have exited too.
 pub fn start_workload(line: Str) -> exec.Child { start(line, wait_for_leftovers: forever) }

@@ -8,9 +8,10 @@ import ./endpoint { Endpoint }
 import ./ignore { Ignored }
 import ./links
 import ./observer { Observer, ProcFolder }
+import ./plans { Plan, Step }
 import ./report
 import ./verdict
-import ./watch { Plan, Step }
+import ./watch
 
 // Runs a workload against a server again and again, and reports which kinds of open descriptors
 // keep growing.
@@ -80,7 +81,7 @@ fn Options.plan(self) -> Plan {
   }
 
   Plan {
-    server: @server,
+    server_command: @server,
     steps,
     ignored: @ignored(),
     start_timeout: @start_timeout,

@@ -1,49 +1,26 @@
 // Runs the rounds: starts the server, repeats the steps, and counts after each one settles.
 import exec
 import tasks
-import ./commands
+import ./commands { Shell }
+import ./deaths
 import ./endpoint { Door, Endpoint }
 import ./history { History, Holder }
-import ./ignore { Ignored }
 import ./ledger { Ledger }
 import ./listeners
 import ./observer { Observer }
+import ./plans { Plan, Step }
 import ./requests
+import ./settling { look, pause, read_when_settled }
 import ./verdict { Run, Stop }
 
-// One command of a round. A plain workload is a round's only step, and has no name.
-pub data Step { name: Text?, command: Text }
-
-pub type Steps = List<Step> where it.size > 0
-
-// A step has settled when two looks that are `settle` apart find the same descriptors, and
-// neither finds its request unread.
-pub data Plan {
-  server: Text,
-  steps: Steps,
-  ignored: Ignored = ignore.no_folders,
-  start_timeout: Duration,
-  rounds: Size,
-  max_rounds: Int,
-  warmup: Size,
-  settle: Duration,
-  settle_timeout: Duration,
-  workload_timeout: Duration,
-}
-
-// A client can notice that the server is dying a moment before /proc shows it.
-const time_to_die = 200ms
-
 const poll_interval = 50ms
-
-type Reading { holders: List<Holder>, is_settled: Bool }
 
 // What the steps so far will add to the run, if their round is finished.
 type Round { ledger: Ledger, is_settled: Bool = true }
 
 // `ready` is the socket or named pipe to wait for before the first round, if the user named one.
 pub fn watch(plan: Plan, ready: Endpoint? = none) -> Run {
-  claim after commands.start_server(_) returned started { commands.stop(started) called }
+  claim after commands.start_server(_) returned started { commands.stop(started.child) called }
 
   // A run has a record of an early stop unless it had all its rounds, and any more that doubt asks
   // for.
@@ -89,22 +66,21 @@ pub fn watch(plan: Plan, ready: Endpoint? = none) -> Run {
   claim result.ignored == plan.ignored
 
   var run = Run { history: History.new([]), warmup: plan.warmup, ignored: plan.ignored }
-  server = commands.start_server(plan.server) catch stop { return Run { ..run, stop } }
-  pid = Exec.pid(server)
+  shell = commands.start_server(plan.server_command) catch stop { return Run { ..run, stop } }
   {
-    (door, holders) = wait_until_ready(pid, plan, ready)
+    (door, holders) = wait_until_ready(shell, plan, ready)
     run.server.add_early_look(holders)
-    run_rounds(edit run, server, pid, plan)
+    run_rounds(edit run, shell, plan)
 
     // What listened at first may have left the work to a server that isn't watched.
     if door is some(:socket) and not is_listening(door, run.history.latest) {
-      _ = wait_until_ready(pid, plan, ready)
+      _ = wait_until_ready(shell, plan, ready)
     }
   } catch stop {
-    run.stop = root_cause(stop, server, pid, run)
+    run.stop = deaths.root_cause(stop, shell, run.server)
   }
 
-  commands.stop(server)
+  commands.stop(shell.child)
   run
 }
 
@@ -130,7 +106,7 @@ spec fn always_had_room(history: History) -> Bool {
 }
 
 spec fn every_step_had_room() -> Bool {
-  every run_step(_, _, _, _, _, _) returned holders { all_have_room(holders) }
+  every run_step(_, _, _, _, _) returned holders { all_have_room(holders) }
 }
 
 spec fn all_have_room(holders: [Holder]) -> Bool {
@@ -140,7 +116,7 @@ spec fn all_have_room(holders: [Holder]) -> Bool {
 }
 
 // Returns what it last found at the `ready` path, if there is one, and its last look.
-fn wait_until_ready(pid: Int, plan: Plan, ready: Endpoint?) -> (Door?, List<Holder>) {
+fn wait_until_ready(shell: Shell, plan: Plan, ready: Endpoint?) -> (Door?, List<Holder>) {
   claim if Observer.look returned :gone { fails Stop.server_died(_) }
   claim fails or not (last Endpoint.door returned :socket) or has_seen_socket()
 
@@ -151,7 +127,7 @@ fn wait_until_ready(pid: Int, plan: Plan, ready: Endpoint?) -> (Door?, List<Hold
 
     // A socket's file appears before it listens, so the look has to come second.
     door = ready.map(named => named.door())
-    holders = look(pid, plan)
+    holders = look(shell, plan)
     if is_listening(door, holders) and not holders.any(holder => holder.has(:future_endpoint)) {
       return (door, holders)
     }
@@ -185,7 +161,7 @@ fn is_listening(door: Door?, holders: [Holder]) -> Bool {
   }
 }
 
-fn run_rounds(edit run: Run, server: exec.Child, pid: Int, plan: Plan) {
+fn run_rounds(edit run: Run, shell: Shell, plan: Plan) {
   proved require run.mid_round is none
   claim if Observer.look returned :gone { fails Stop.server_died(_) }
   claim run.warmup >= old run.warmup
@@ -203,7 +179,7 @@ fn run_rounds(edit run: Run, server: exec.Child, pid: Int, plan: Plan) {
   claim if succeeds { every_step_had_room() }
   claim if succeeds { keeps_the_listeners(run) }
 
-  baseline = read_when_settled(pid, plan, _ => false).holders
+  baseline = read_when_settled(shell, plan, _ => false).holders
   has_named_steps = plan.steps.any(step => step.name is not none)
   run.history = History.new(baseline, Ledger.new(if has_named_steps { baseline } else { [] }))
   run.server.add_early_look(baseline)
@@ -211,7 +187,7 @@ fn run_rounds(edit run: Run, server: exec.Child, pid: Int, plan: Plan) {
   for _ in 0..plan.rounds {
     invariant keeps_the_listeners(run)
 
-    run_round(edit run, server, pid, plan)
+    run_round(edit run, shell, plan)
   }
 
   // Twice the warm-up leaves a slow pool behind, and twice the rounds bring out a slow leak.
@@ -219,11 +195,11 @@ fn run_rounds(edit run: Run, server: exec.Child, pid: Int, plan: Plan) {
     so_far = run.history.rounds
     Log.line("fdwatch: unclear after {so_far} rounds, so going on to {2 * so_far}")
     run.warmup *= 2
-    for _ in 0..so_far { run_round(edit run, server, pid, plan) }
+    for _ in 0..so_far { run_round(edit run, shell, plan) }
   }
 }
 
-fn run_round(edit run: Run, server: exec.Child, pid: Int, plan: Plan) {
+fn run_round(edit run: Run, shell: Shell, plan: Plan) {
   proved require run.mid_round is none
   claim if succeeds { run.mid_round is none }
   claim if Observer.look returned :gone { fails Stop.server_died(_) }
@@ -255,7 +231,7 @@ fn run_round(edit run: Run, server: exec.Child, pid: Int, plan: Plan) {
   }
 
   // Each step's request is judged from the count just before it.
-  claim before run_step(so_far, _, _, _, _, _) {
+  claim before run_step(so_far, _, _, _, _) {
     if run_step called {
       last run_step returned holders and so_far.last_count() == holders
     } else {
@@ -266,12 +242,12 @@ fn run_round(edit run: Run, server: exec.Child, pid: Int, plan: Plan) {
   var round = Round { ledger: run.history.ledger.for_next_round() }
   last = plan.steps.size - 1
   for step in plan.steps[..last] {
-    holders = run_step(edit run, edit round, step, server, pid, plan)
+    holders = run_step(edit run, edit round, step, shell, plan)
     run.mid_round = holders
     check_room(holders)
   }
 
-  holders = run_step(edit run, edit round, plan.steps[last], server, pid, plan)
+  holders = run_step(edit run, edit round, plan.steps[last], shell, plan)
   run.server.add_round(run.history.latest, holders)
   run.history.add_round(holders, round.ledger)
   run.mid_round = none
@@ -284,8 +260,7 @@ fn run_step(
   edit run: Run,
   edit round: Round,
   step: Step,
-  server: exec.Child,
-  pid: Int,
+  shell: Shell,
   plan: Plan,
 ) -> List<Holder> {
   claim if Observer.look returned :gone { fails Stop.server_died(_) }
@@ -305,8 +280,8 @@ fn run_step(
   }
 
   run.step = step.name
-  run_workload(step.command, server, plan)
-  reading = read_when_settled(pid, plan, now => requests.is_one_unread(run.last_count(), now))
+  run_workload(step.command, shell, plan)
+  reading = read_when_settled(shell, plan, now => requests.is_one_unread(run.last_count(), now))
   if run.server.has_died(reading.holders) { fail Stop.server_died(none) }
 
   if not reading.is_settled { round.is_settled = false }
@@ -321,7 +296,7 @@ fn check_room(holders: [Holder]) {
   }
 }
 
-fn run_workload(command: Str, server: exec.Child, plan: Plan) {
+fn run_workload(command: Str, shell: Shell, plan: Plan) {
   claim after commands.start_workload(_) returned started { commands.stop(started) called }
 
   workload = commands.start_workload(command)
@@ -330,7 +305,7 @@ fn run_workload(command: Str, server: exec.Child, plan: Plan) {
   exit = tasks.limit_waits(plan.workload_timeout, () => {
     tasks.cancel_when(
       () => commands.wait(workload),
-      () => { _ = Exec.wait_without_reaping(server) },
+      () => { _ = Exec.wait_without_reaping(shell.child) },
     )
   })
 
@@ -339,63 +314,5 @@ fn run_workload(command: Str, server: exec.Child, plan: Plan) {
     some(:code(0)) => {}
     some(failure) => fail Stop.workload_failed(failure)
     none => fail Stop.workload_hung(plan.workload_timeout)
-  }
-}
-
-// If the descriptors are still changing when time is up, the last look is used.
-fn read_when_settled(pid: Int, plan: Plan, has_unread_request: fn([Holder]) -> Bool) -> Reading {
-  claim if Observer.look returned :gone { fails Stop.server_died(_) }
-
-  deadline = Clock.monotonic() + plan.settle_timeout
-  var previous = look(pid, plan)
-  loop {
-    pause(plan.settle)
-    holders = look(pid, plan)
-    is_late = Clock.monotonic() >= deadline
-    if has_unread_request(holders) {
-      if is_late { fail Stop.not_reading }
-    } else {
-      is_settled = hold_the_same(holders, previous) and not has_unread_request(previous)
-      if is_settled or is_late { return Reading { holders, is_settled } }
-    }
-
-    previous = holders
-  }
-}
-
-fn hold_the_same(one: [Holder], other: [Holder]) -> Bool {
-  one.size == other.size and every i in 0..one.size { one[i].holds_same_as(other[i]) }
-}
-
-// Tries again for as long as a step may take to settle, since a failure may be a passing one.
-fn look(pid: Int, plan: Plan) -> List<Holder> {
-  claim if Observer.look returned :gone { fails Stop.server_died(_) }
-
-  deadline = Clock.monotonic() + plan.settle_timeout
-  loop {
-    reason = match Observer.look(pid) {
-      :seen(holders) => return holders
-      :gone => fail Stop.server_died(none)
-      :unreadable(why) => why
-      :timed_out | :canceled | :malformed | :cut_short(_) => "/proc didn't answer in time"
-    }
-
-    if Clock.monotonic() >= deadline { fail Stop.unreadable(reason) }
-    pause(plan.settle)
-  }
-}
-
-fn pause(time: Duration) {
-  if tasks.sleep(time) is not :woke { fail Stop.interrupted }
-}
-
-// An interruption or the server's death makes other things fail, and is the one to report.
-fn root_cause(stop: Stop, server: exec.Child, pid: Int, run: Run) -> Stop {
-  if tasks.sleep(time_to_die) is not :woke { return :interrupted }
-  match Observer.look(pid) {
-    // Its exit status comes once its workers have been stopped.
-    :gone => :server_died(tasks.limit_waits(2 * commands.grace, () => commands.wait(server)))
-    :seen(holders) if run.server.has_died(holders) => :server_died(none)
-    else => stop
   }
 }

@@ -11,7 +11,7 @@ import ./samples { Noise, files, ignoring, open_in, pipe_reader, process }
 import ./verdict { Verdict }
 
 const plan = Plan {
-  server: "serve",
+  server_command: "serve",
   steps: [Step { name: none, command: "work" }],
   start_timeout: 10s,
   rounds: 30,
