@@ -3,17 +3,16 @@ import exec
 import tasks
 import ./commands { Shell }
 import ./deaths
-import ./endpoint { Door, Endpoint }
+import ./endpoint { Endpoint, door_at }
 import ./history { History, Holder }
 import ./ledger { Ledger }
 import ./listeners
 import ./observer { Observer }
 import ./plans { Plan, Step }
+import ./readiness
 import ./requests
-import ./settling { look, pause, read_when_settled }
+import ./settling { read_when_settled }
 import ./verdict { Run, Stop }
-
-const poll_interval = 50ms
 
 // What the steps so far will add to the run, if their round is finished.
 type Round { ledger: Ledger, is_settled: Bool = true }
@@ -56,7 +55,7 @@ pub fn watch(plan: Plan, ready: Endpoint? = none) -> Run {
   // Once a socket is found at the `ready` path, no work is sent until a watched process has been
   // seen listening on one.
   claim before commands.start_workload(_) {
-    if last Endpoint.door returned :socket { has_seen_socket() }
+    if last door_at returned :socket { readiness.has_seen_socket() }
   }
 
   // No round of the warm-up that was asked for is judged.
@@ -68,14 +67,10 @@ pub fn watch(plan: Plan, ready: Endpoint? = none) -> Run {
   var run = Run { history: History.new([]), warmup: plan.warmup, ignored: plan.ignored }
   shell = commands.start_server(plan.server_command) catch stop { return Run { ..run, stop } }
   {
-    (door, holders) = wait_until_ready(shell, plan, ready)
-    run.server.add_early_look(holders)
+    start = readiness.wait_for_start(shell, plan, ready)
+    take_baseline(edit run, start.holders, shell, plan)
     run_rounds(edit run, shell, plan)
-
-    // What listened at first may have left the work to a server that isn't watched.
-    if door is some(:socket) and not is_listening(door, run.history.latest) {
-      _ = wait_until_ready(shell, plan, ready)
-    }
+    readiness.check_at_end(start.door, run.history.latest, shell, plan, ready)
   } catch stop {
     run.stop = deaths.root_cause(stop, shell, run.server)
   }
@@ -95,12 +90,6 @@ spec fn keeps_the_listeners(run: Run) -> Bool {
     and listeners.topmost_remain(run.history.baseline, run.history.latest)
 }
 
-spec fn has_seen_socket() -> Bool {
-  any Observer.look(_) returned answer {
-    answer is :seen(holders) and any holder in holders { listeners.listens_on_socket(holder) }
-  }
-}
-
 spec fn always_had_room(history: History) -> Bool {
   every round in 1..history.seen.size { all_have_room(history.seen[round]) }
 }
@@ -115,54 +104,22 @@ spec fn all_have_room(holders: [Holder]) -> Bool {
   }
 }
 
-// Returns what it last found at the `ready` path, if there is one, and its last look.
-fn wait_until_ready(shell: Shell, plan: Plan, ready: Endpoint?) -> (Door?, List<Holder>) {
+// Counts before any work, and finds which processes are the server.
+fn take_baseline(edit run: Run, when_ready: [Holder], shell: Shell, plan: Plan) {
   claim if Observer.look returned :gone { fails Stop.server_died(_) }
-  claim fails or not (last Endpoint.door returned :socket) or has_seen_socket()
+  claim if succeeds { run.history.rounds == 0 and keeps_the_listeners(run) }
 
-  deadline = Clock.monotonic() + plan.start_timeout
-  var holders = List<Holder>()
-  while Clock.monotonic() < deadline {
-    invariant if holders.any(holder => holder.listens_on_socket()) { has_seen_socket() }
+  // The earlier look goes in first, so that a death is still noticed if the count fails.
+  run.server.add_early_look(when_ready)
+  baseline = read_when_settled(shell, plan, _ => false).holders
+  run.server.add_early_look(baseline)
 
-    // A socket's file appears before it listens, so the look has to come second.
-    door = ready.map(named => named.door())
-    holders = look(shell, plan)
-    if is_listening(door, holders) and not holders.any(holder => holder.has(:future_endpoint)) {
-      return (door, holders)
-    }
-
-    pause(poll_interval)
-  }
-
-  door = ready.map(named => named.door())
-  if ready is some(named) and door is some(:missing) {
-    fail Stop.never_ready(
-      "no new socket or named pipe at {named.path.display()} after {plan.start_timeout}"
-    )
-  }
-
-  if door is some(:socket) and not is_listening(door, holders) {
-    fail Stop.never_ready("nothing that the server command started is listening")
-  }
-
-  // A server that's waiting to open its named pipe has no descriptor for it yet.
-  Log.line("fdwatch: the server doesn't seem to be listening yet. Going on anyway (see --ready)")
-  (door, holders)
-}
-
-// Any socket will do for the one that the user named, which may have been renamed or be a link.
-fn is_listening(door: Door?, holders: [Holder]) -> Bool {
-  match door {
-    some(:socket) => holders.any(holder => holder.listens_on_socket())
-    some(:pipe) => true
-    some(:missing) => false
-    none => holders.any(holder => holder.has(:endpoint))
-  }
+  has_named_steps = plan.steps.any(step => step.name is not none)
+  run.history = History.new(baseline, Ledger.new(if has_named_steps { baseline } else { [] }))
 }
 
 fn run_rounds(edit run: Run, shell: Shell, plan: Plan) {
-  proved require run.mid_round is none
+  proved require run.mid_round is none, run.history.rounds == 0, keeps_the_listeners(run)
   claim if Observer.look returned :gone { fails Stop.server_died(_) }
   claim run.warmup >= old run.warmup
   claim if succeeds { run.history.rounds >= plan.rounds }
@@ -178,11 +135,6 @@ fn run_rounds(edit run: Run, shell: Shell, plan: Plan) {
   claim if succeeds { always_had_room(run.history) }
   claim if succeeds { every_step_had_room() }
   claim if succeeds { keeps_the_listeners(run) }
-
-  baseline = read_when_settled(shell, plan, _ => false).holders
-  has_named_steps = plan.steps.any(step => step.name is not none)
-  run.history = History.new(baseline, Ledger.new(if has_named_steps { baseline } else { [] }))
-  run.server.add_early_look(baseline)
 
   for _ in 0..plan.rounds {
     invariant keeps_the_listeners(run)
