@@ -1,7 +1,8 @@
 // Turns a history into one finding for each row of the table. theorems.stet says what follows.
 import ./forecast { Forecast }
 import ./groups { Group, Row }
-import ./history { History, Holder, are_counts, holdings }
+import ./history { History, are_counts, holdings }
+import ./holders { Holder }
 import ./ignore { Ignored, no_folders }
 import ./moves { Surroundings }
 import ./rows

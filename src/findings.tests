@@ -1,5 +1,5 @@
 import random
-import ./history { Descriptor }
+import ./holders { Descriptor }
 import ./samples { Noise, files, history_of, history_of_steps, ignoring, process }
 
 fn trends(found: [Finding]) -> List<(Text, Trend?)> {

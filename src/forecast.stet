@@ -1,7 +1,8 @@
 // Works out when a leak will use up a process's descriptors. The limit is on each process, so a
 // leak that's spread over four workers lasts four times as long.
 import ./groups { Group, Row }
-import ./history { History, Holder }
+import ./history { History }
+import ./holders { Holder }
 import ./ledger { Peak }
 import ./trend { Rate }
 

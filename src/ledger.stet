@@ -1,6 +1,6 @@
 // What the counts after each step show, and the rounds' counts don't: the step at which each
 // descriptor appeared, and each process's busiest step.
-import ./history { Holder, ProcessId }
+import ./holders { Holder, ProcessId }
 
 // `steps` are those of this round that have been counted, and `entries` has each descriptor of the
 // latest count. With a plain workload, both are empty.

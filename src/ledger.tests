@@ -1,5 +1,5 @@
 import ./groups { Group }
-import ./history { Descriptor }
+import ./holders { Descriptor }
 import ./samples { process }
 
 fn holding(target: Str, number: Size = 5, pid: Int = 1, start_time: Int = 1) -> List<Holder> {

@@ -6,7 +6,7 @@ import exec
 import system
 import ./commands
 import ./groups { FileType, Link }
-import ./history { Timestamp }
+import ./holders { Timestamp }
 
 pub data Unreadable { reason: Text }
 

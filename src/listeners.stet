@@ -10,7 +10,7 @@
 //
 // The first may lead to a shell that just holds a named pipe, as in `server <>in`, and miss the
 // program below it. The other two are surer, so they look no higher than such a shell's child.
-import ./history { Holder, ProcessId }
+import ./holders { Holder, ProcessId }
 
 // `processes` are those that are known to be the server, which has died once any of them has ended.
 // `readers` had a named pipe and read something in the latest round.

@@ -1,5 +1,5 @@
 import ./groups { Group }
-import ./history { Descriptor, IoCounts }
+import ./holders { Descriptor, IoCounts }
 import ./samples { process }
 
 // What a process listens on.

@@ -3,7 +3,7 @@ import io
 import system
 import unix
 import ./groups { Kind, Link, Socket }
-import ./history { Descriptor, Holder, IoCounts, PipeWrite }
+import ./holders { Descriptor, Holder, IoCounts, PipeWrite }
 import ./links
 import ./proc_formats { Status }
 import ./socket_folders

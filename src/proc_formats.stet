@@ -1,6 +1,6 @@
 // Parses the text files of /proc, which proc(5) describes.
 import ./groups { Kind, Role, Socket }
-import ./history { IoCounts, ProcessId }
+import ./holders { IoCounts, ProcessId }
 
 // `is_zombie` is about the main thread, which can exit while other threads carry on.
 pub data Status { id: ProcessId, name: Text, parent: Int, is_zombie: Bool, threads: Int }

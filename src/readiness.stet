@@ -1,7 +1,7 @@
 // Waits until clients can reach the server, and makes sure that it's the watched one they reach.
 import ./commands { Shell }
 import ./endpoint { Door, Endpoint, door_at }
-import ./history { Holder }
+import ./holders { Holder }
 import ./listeners
 import ./observer { Observer }
 import ./plans { Plan }

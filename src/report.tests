@@ -1,5 +1,6 @@
 import ./groups { Group }
-import ./history { History, Holder }
+import ./history { History }
+import ./holders { Holder }
 import ./samples { files, history_of, history_of_steps, ignoring, open_in, process }
 
 fn report_of(history: History, stop: Stop? = none) -> Text {

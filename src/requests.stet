@@ -2,7 +2,7 @@
 //
 // Unread bytes can only be seen by opening the pipe. That would let in a client that's waiting for
 // the server, and could lose its request, so this goes by a sign of reading instead.
-import ./history { Holder, IoCounts }
+import ./holders { Holder, IoCounts }
 
 // Whether a pipe has been written to since `earlier`, and none of its readers has read since then.
 pub fn is_one_unread(earlier: [Holder], now: [Holder]) -> Bool {

@@ -1,7 +1,8 @@
 // Made-up servers, for the tests of several modules.
 import random
 import ./groups { Group }
-import ./history { Descriptor, History, Holder, IoCounts, PipeWrite, ProcessId }
+import ./history { History }
+import ./holders { Descriptor, Holder, IoCounts, PipeWrite, ProcessId }
 import ./ignore { Ignored }
 import ./ledger { Ledger }
 

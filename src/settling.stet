@@ -1,7 +1,7 @@
 // Looks at the server's descriptors until they hold still.
 import tasks
 import ./commands { Shell }
-import ./history { Holder }
+import ./holders { Holder }
 import ./observer { Observer }
 import ./plans { Plan }
 import ./verdict { Stop }

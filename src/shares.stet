@@ -1,6 +1,7 @@
 // Shares out each row's descriptors among the steps that left them open.
 import ./groups { Group, Row }
-import ./history { Descriptor, History, Holder, holdings, holdings_of }
+import ./history { History, holdings, holdings_of }
+import ./holders { Descriptor, Holder }
 import ./ledger { Ledger, Slot }
 
 // `step` is none for those that have been open since warm-up or before.

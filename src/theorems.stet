@@ -3,7 +3,8 @@ part proofs/theorems
 
 import ./findings { find }
 import ./groups { Group, Row }
-import ./history { History, Holder, are_counts, holdings }
+import ./history { History, are_counts, holdings }
+import ./holders { Holder }
 import ./ignore { Ignored, no_folders }
 import ./moves { Surroundings }
 import ./rows { Place, are_places }

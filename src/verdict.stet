@@ -1,7 +1,8 @@
 // How a run went, and whether that's a pass.
 import ./findings { Finding }
 import ./growth { Growth }
-import ./history { History, Holder }
+import ./history { History }
+import ./holders { Holder }
 import ./ignore { Ignored }
 import ./listeners { Server }
 

@@ -4,7 +4,8 @@ import tasks
 import ./commands { Shell }
 import ./deaths
 import ./endpoint { Endpoint, door_at }
-import ./history { History, Holder }
+import ./history { History }
+import ./holders { Holder }
 import ./ledger { Ledger }
 import ./listeners
 import ./observer { Observer }

@@ -6,7 +6,7 @@ import system { FakeDisk }
 import unix
 import ./courses { course_of, noisy_counts }
 import ./groups { Group, Kind, Role }
-import ./history { Descriptor }
+import ./holders { Descriptor }
 import ./samples { Noise, files, ignoring, open_in, pipe_reader, process }
 import ./verdict { Verdict }
 
