@@ -5,4 +5,4 @@ limits src/main.stet
   may read /proc, $--ready
   may run /bin/sh -c *, find *
   only src/commands may use exec.any_program
-  only src/links may use exec.any_argument
+  only src/links, src/pipe_times may use exec.any_argument

@@ -4,9 +4,9 @@ import cli
 import io
 import sockets
 import ./commands
+import ./current_folder
 import ./endpoint { Endpoint }
 import ./ignore { Ignored }
-import ./links
 import ./observer { Observer, ProcFolder }
 import ./plans { Plan, Step }
 import ./report
@@ -71,7 +71,7 @@ fn has_distinct_names(steps: [Step]) -> Bool {
 }
 
 fn Options.ignored(self) -> Ignored {
-  if @ignore.is_empty() { ignore.no_folders } else { Ignored(@ignore, links.current_folder()) }
+  if @ignore.is_empty() { ignore.no_folders } else { Ignored(@ignore, current_folder.path()) }
 }
 
 fn Options.plan(self) -> Plan {

@@ -5,8 +5,10 @@ import unix
 import ./groups { Kind, Link, Socket }
 import ./holders { Descriptor, Holder, IoCounts, PipeWrite }
 import ./links
+import ./pipe_times
 import ./proc_formats { Status }
 import ./socket_folders
+import ./tools
 
 pub port Observer {
   // A process is seen after its parent. `:gone` means that `server_pid` isn't running, whatever its
@@ -20,7 +22,7 @@ pub ProcFolder is Observer {
   fn look(self, server_pid: Int) -> Observer.look {
     holders = read_holders(server_pid) catch e {
       return match e {
-        links.Unreadable(failure) => :unreadable(failure.reason)
+        tools.Unreadable(failure) => :unreadable(failure.reason)
         io.Error(failure) => :unreadable("{failure.unquoted()}")
       }
     }
@@ -42,7 +44,7 @@ fn read_holders(server_pid: Int) -> List<Holder>? {
 
   // In the other order, a look could see a read and miss its write, which would later seem unread.
   io_counts = thread_ids.map(id => io_counts_of(id))
-  write_times = links.pipe_write_times(open)
+  write_times = pipe_times.unread_writes(open)
   var holders = List<Holder>()
   for index, process in family {
     limit = file_limit(thread_ids[index]) else continue

@@ -1,6 +1,7 @@
 import exec { FakeExec, FakeStreams, Script, Scripts }
 import system { FakeDisk }
 import tasks
+import ./fake_tools { find_prints, shell_prints }
 import ./groups { Group }
 
 with Exec, Scripts = FakeExec.new(),
@@ -14,11 +15,6 @@ fn add_process(pid: Int, parent: Int, state: Str = "S", threads: Int = 1, start_
   Fs.files["/proc/{pid}/limits"] = "Max open files {pid}00 9999 files".bytes
 }
 
-// In `listing`, a bar stands for a zero byte.
-fn set_links(listing: Str) {
-  Exec.register("find", Script { steps: [:stdout(listing.replace("|", "\0"))] })
-}
-
 fn folders_listed() -> List<Text> { Exec.calls[0].filter(word => word.starts_with("/proc/")) }
 
 test "the server, its workers and its orphans are read, and nobody else" {
@@ -30,8 +26,8 @@ test "the server, its workers and its orphans are read, and nobody else" {
   add_process(15, parent: 12, state: "Z")
   add_process(16, parent: 10)
   Fs.files["/proc/12/net/unix"] = "0: 2 0 0 1 1 77 /run/app.sock\n".bytes
-  Exec.register("/bin/sh", Script { steps: [:stdout("y\0/run\0")] })
-  set_links(
+  shell_prints("y|/run|")
+  find_prints(
     "/proc/12/fd/3|s|700|socket:[77]|/proc/13/fd/3|s|700|socket:[78]|/proc/14/fd/0|f|700|/a/b|"
   )
 
@@ -55,7 +51,7 @@ test "a server whose main thread has exited is read through another thread" {
   add_process(12, parent: 11, state: "Z", threads: 2)
   for thread in [12, 19] { Fs.files["/proc/12/task/{thread}/stat"] = [] }
   Fs.files["/proc/19/limits"] = Fs.files["/proc/12/limits"]
-  set_links("/proc/19/fd/0|f|700|/a/b|")
+  find_prints("/proc/19/fd/0|f|700|/a/b|")
   expect Observer.look(12) is :seen([holder])
     and holder.id.pid == 12
     and holder.descriptors.size == 1
@@ -66,7 +62,7 @@ test "a server whose main thread has exited keeps its sockets" {
   for thread in [12, 19] { Fs.files["/proc/12/task/{thread}/stat"] = [] }
   Fs.files["/proc/19/limits"] = Fs.files["/proc/12/limits"]
   Fs.files["/proc/19/net/unix"] = "0: 2 0 00010000 0001 01 77 @app\n".bytes
-  set_links("/proc/19/fd/3|s|700|socket:[77]|")
+  find_prints("/proc/19/fd/3|s|700|socket:[77]|")
   expect Observer.look(12) is :seen([holder]) and holder.has(:endpoint)
 }
 
@@ -86,7 +82,7 @@ test "a socket has its kind in any process, even if only that process's own tabl
     ("udp", "0: 0 0 0 0 0 0 0 0 77", Kind.udp_socket),
   )
   Fs.files["/proc/{thread}/net/{table}"] = line.bytes
-  set_links("/proc/12/fd/0|s|700|socket:[5]|/proc/{thread}/fd/3|s|700|socket:[77]|")
+  find_prints("/proc/12/fd/0|s|700|socket:[5]|/proc/{thread}/fd/3|s|700|socket:[77]|")
   expect Observer.look(12) is :seen(holders)
     and holders.flat_map(holder => holder.descriptors.map(open => open.group.kind))
       == [:other_socket, kind]
@@ -94,7 +90,7 @@ test "a socket has its kind in any process, even if only that process's own tabl
 
 test "a file that can't be read isn't taken for a process that's gone" {
   add_process(12, parent: 11)
-  set_links("")
+  find_prints("")
   Fs.denied = ["/proc/12/limits"]
   expect Observer.look(12) is :unreadable(_)
 }

@@ -1,7 +1,8 @@
 // Finds the real folder that each Unix socket is bound in. The kernel only keeps the path that it
 // was bound by, which may be relative or go through links, so that path is followed again.
+import ./commands
 import ./groups { Link, Socket }
-import ./links { Destination }
+import ./tools
 
 // A path that a socket was bound by, and a thread that it's taken to start from.
 data Binding { thread: Int, path: Text }
@@ -9,8 +10,7 @@ data Binding { thread: Int, path: Text }
 // `open` has each thread's descriptors, with parents first.
 pub fn fill_in(edit sockets: Map<Int, Socket>, open: Map<Int, List<Link>>) {
   by_inode = bindings(sockets, open)
-  destinations =
-    links.follow(Set.of(by_inode.values().map(binding => binding.path_in_proc())).keys())
+  destinations = follow(Set.of(by_inode.values().map(binding => binding.path_in_proc())).keys())
   for inode, binding in by_inode {
     sockets[inode].folder = real_folder(binding.path, destinations[binding.path_in_proc()])
   }
@@ -45,4 +45,33 @@ fn real_folder(path: Str, destination: Destination) -> Text {
 fn Binding.path_in_proc(self) -> Text {
   start = if @path.starts_with("/") { "root" } else { "cwd/" }
   "/proc/{@thread}/{start}{@path}"
+}
+
+// Where a path leads now: its real folder, which is empty if there's none, and whether it's a
+// socket.
+data Destination { folder: Text, is_socket: Bool }
+
+const following_script = """
+  for path; do
+    if [ -S "$path" ] && [ ! -L "$path" ]; then is_socket=y; else is_socket=n; fi
+    cd -P "$\{path%/*}/" 2>/dev/null || PWD=
+    printf '%s\\0%s\\0' $is_socket "$PWD"
+  done
+  """
+
+// The paths are absolute. find can't print a real path, so a shell follows them, many in one run.
+fn follow(paths: [Text]) -> Map<Text, Destination> {
+  var destinations = Map<Text, Destination>()
+  for some_paths in paths.chunks(tools.paths_per_run) {
+    fields = tools.fields_in(tools.run(commands.script(following_script, some_paths)))
+    if fields.size != 2 * some_paths.size { fail tools.garbled() }
+    for at, path in some_paths {
+      destinations[path] = Destination {
+        folder: fields[2 * at + 1],
+        is_socket: fields[2 * at] == "y",
+      }
+    }
+  }
+
+  destinations
 }

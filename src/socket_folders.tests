@@ -1,4 +1,9 @@
+import exec { FakeExec, FakeStreams, Scripts }
+import ./fake_tools { shell_prints }
 import ./groups { Role }
+import ./tools { Unreadable }
+
+with Exec, Scripts = FakeExec.new(), Net = FakeStreams.new()
 
 test "a socket has a folder if it's still there, or if its path spells that out" {
   (path, folder, is_plain) = each(
@@ -45,3 +50,19 @@ test "workers that bind the same path each keep their own" {
 test "abstract and unnamed sockets have no path to follow" {
   expect starts([("@/tmp/bus", :endpoint), ("", :other)], [[0, 1, 2]]).all(start => start is none)
 }
+
+test "each path that's followed has a destination" {
+  shell_prints("y|/real\n|n||")
+  expect follow(["/a/s", "/b/s"]).values() == [
+    Destination { folder: "/real\n", is_socket: true },
+    Destination { folder: "", is_socket: false },
+  ]
+}
+
+test "a shell that fails or leaves out a path is refused" {
+  (output, code) = each(("y|/a|", 0), ("y|/a|y|/b|", 2))
+  shell_prints(output, code)
+  expect follow(["/a/s", "/b/s"]) fails Unreadable { .. }
+}
+
+test "no shell is run for no paths" { expect follow([]).is_empty() and Exec.calls.is_empty() }
