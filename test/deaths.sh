@@ -11,14 +11,14 @@ chmod +x start
 
 for line in 'SERVER' 'exec SERVER' 'SERVER | tee log' '(SERVER; true) | cat' 'SERVER; sleep 600' \
   'SERVER & sleep 600' 'while :; do SERVER; done' './start SERVER'; do
-  before="${line%SERVER*}${server#exec}"
+  before="${line%SERVER*}$child_server"
   after=${line#*SERVER}
-  for death in orphan early_crash; do
+  for death in orphan=5 crash=5; do
     run 3 -s "$before $death $after" -w "$client" -n 6
     says "the server died"
   done
 
-  run 3 -s "$before supervised early_crash $after" -w "$patient_client" -n 6
+  run 3 -s "$before supervised crash=5 $after" -w "$patient_client" -n 6
   says "^Counted 6 rounds"
   says "^1 process of the server's ended"
 done

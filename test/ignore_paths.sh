@@ -3,14 +3,14 @@
 set -e
 . "$(dirname "$0")/support/helpers.sh"
 
-browse="$ask 'keep(\"cache/entry\")'"
+browse="$client 'keep(\"cache/entry\")'"
 
-run 0 -s "$step_server" -w "$browse" --ignore cache
-ignored_are "100 descriptors in $here/cache."
-if grep -q "files in $here/cache" report; then fail "the cache has a row"; fi
+run 0 -s "$scripted_server" -w "$browse" --ignore cache
+ignored_after 100 "100 descriptors in $here/cache."
+never_says "files in $here/cache"
 cp report first_report
 for path in ./cache/ nowhere/../cache "$here//cache"; do
-  run 0 -s "$step_server" -w "$browse" --ignore "$path"
+  run 0 -s "$scripted_server" -w "$browse" --ignore "$path"
   cmp -s report first_report || fail "$path gives another report"
 done
 

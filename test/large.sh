@@ -7,14 +7,14 @@ set -e
 run 3 -s "exec python3 -S '$support/crowd.py'" -w true -n 20 --settle-timeout 300ms
 says "^Counted 20 rounds"
 says "^unjudged( +20,[01][0-9][0-9]){3} .* files in $here/data$"
-if grep -q "^Stopped early" report; then fail "the run was cut short"; fi
+never_says "^Stopped early"
 
 # The same with steps, where each descriptor is followed from count to count.
 rm -r data app.sock
 run 3 -s "exec python3 -S '$support/crowd.py'" --step a=true --step b=true -n 5 --settle-timeout 300ms
 says "^Counted 5 rounds"
 says "^unjudged( +20,[01][0-9][0-9]){3} .* files in $here/data$"
-if grep -q "^Stopped early" report; then fail "the run was cut short"; fi
+never_says "^Stopped early"
 
 # The same with a thousand ignored folders, of which the last has them all.
 rm -r data app.sock
@@ -23,4 +23,4 @@ run 3 -s "exec python3 -S '$support/crowd.py'" -w true -n 5 --settle-timeout 300
 says "^Counted 5 rounds"
 says "^Ignored 20,[01][0-9][0-9] descriptors in $here/data\.$"
 [ "$(grep -c "^Ignored 0 descriptors" report)" = 999 ] || fail "a folder has no line"
-if grep -q "files in $here/data$" report; then fail "an ignored folder has a row"; fi
+never_says "files in $here/data$"

@@ -6,7 +6,7 @@ set -e
 # One with 7 free is, and one with 8 isn't.
 run 3 -s "ulimit -n 64; $server holding 53" -w "$client" --settle 100ms
 says "is running out of descriptors \(57 open, of 64\)"
-if grep -q "largest growth" report; then fail "nothing grew"; fi
+never_says "largest growth"
 run 0 -s "ulimit -n 64; $server holding 52" -w "$client" --settle 100ms -n 30
 
 # A worker whose limit is 0 isn't, and what it has open is still counted.
@@ -20,4 +20,4 @@ says "^Its largest growth is files in $here/d, from 0 to 975\.$"
 
 run 3 -s "ulimit -n 1024; $server huge_pool" -w "$client"
 says "^Its largest growth is files in $here/pool, from 0 to 980\.$"
-if grep -qi "^leak" report; then fail "a pool was called a leak"; fi
+never_says "^[Ll]eak"

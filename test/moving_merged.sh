@@ -3,6 +3,5 @@
 set -e
 . "$(dirname "$0")/support/helpers.sh"
 
-run 0 -s "$step_server" -w "$ask 'move_pool(round, \"jobs/j{}\")'" --ignore jobs
-says "^Counted 400 rounds"
-says "^Ignored 0 descriptors in $here/jobs\.$"
+run 0 -s "$scripted_server" -w "$client 'move_pool(round, \"jobs/j{}\")'" --ignore jobs
+ignored_after 400 "0 descriptors in $here/jobs."

@@ -3,7 +3,7 @@
 set -e
 . "$(dirname "$0")/support/helpers.sh"
 
-run 1 -s "$step_server" --step "rotate=$ask 'move_pool(round)'" --step "upload=$ask 'keep(\"d/upload\")'"
+run 1 -s "$scripted_server" --step "rotate=$client 'move_pool(round)'" --step "upload=$client 'keep(\"d/upload\")'"
 says "^Counted 400 rounds"
 leaks_are "files in $here/d grow by 1 a round."
 says "has 604 open, and will hit its limit of 1,024 in about 420 rounds"

@@ -10,7 +10,7 @@ says "is running out of descriptors"
 run 3 -s "$server pool" -w "$client" -n 5
 says "^Too few rounds to judge"
 
-run 3 -s "$server crash" -w "$client" -n 40
+run 3 -s "$server crash=35" -w "$client" -n 40
 says "^Counted 34 rounds"
 says "the server died \(killed by SIGKILL\)"
 
@@ -21,7 +21,7 @@ run 3 -s "$server &" -w "$client"
 says "It has to stay in the foreground"
 
 # The exit code is cat's. This server did stay in the foreground.
-run 3 -s "${server#exec} killed_in_thirty | cat" -w "$client"
+run 3 -s "$child_server crash=30 | cat" -w "$client"
 says "^Stopped early: the server died \(exit code 0\)\.$"
 
 # The server dies while its client waits at a named pipe.

@@ -3,6 +3,6 @@
 set -e
 . "$(dirname "$0")/support/helpers.sh"
 
-run 3 -s "$server restarted killed_after_ten" -w "$client || { sleep 1; $client; }"
+run 3 -s "$server restarted crash_after=10" -w "$client || { sleep 1; $client; }"
 says "^Stopped early: the server died\.$"
-run 0 -s "$server supervised retired_after_ten" -w "$client" --settle 100ms
+run 0 -s "$server supervised retire_after=10" -w "$client" --settle 100ms

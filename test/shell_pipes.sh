@@ -19,6 +19,6 @@ run 0 -s "$fresh; exec 3<>in; sleep 0.5; cat <&3" -w "sleep 0.2; echo go >in" -n
 run 0 -s "$fresh; exec 3<>in; sleep 1 & (sleep 1 &); cat <&3" -w "echo go >in" --settle 100ms -n 30
 
 # Nor does the pipe of a server's log make its shell the server.
-run 3 -s "$fresh; while :; do ${server#exec} killed_after_ten 2<>in; done" \
+run 3 -s "$fresh; while :; do $child_server crash_after=10 2<>in; done" \
   -w "$client || { sleep 1; $client; }" --ready app.sock
 says "^Stopped early: the server died"

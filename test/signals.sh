@@ -51,7 +51,7 @@ done
 
 # SIGQUIT is handled too, and the rounds before it are reported.
 ulimit -c 0
-env --default-signal=QUIT "$PROGRAM" -s "$server stall_in_ten" -w "$client" >report 2>errors &
+env --default-signal=QUIT "$PROGRAM" -s "$server stall=10" -w "$client" >report 2>errors &
 program=$!
 within_20s test -e stalled
 kill -s QUIT $program

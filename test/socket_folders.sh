@@ -4,7 +4,6 @@ set -e
 . "$(dirname "$0")/support/helpers.sh"
 
 mkdir -p srv/cache
-client="$python '$support/client.py'"
 in_srv="rm -f srv/cache/app.sock; $odd_listener"
 srv_client="cd srv/cache && $client"
 
@@ -13,10 +12,10 @@ leaks_are "Unix sockets in $here/srv/cache grow by 1 a round."
 says "^Ignored 0 descriptors in $here/cache\.$"
 
 run 0 -s "$in_srv in_subfolder" -w "$srv_client" --ignore srv/cache
-ignored_are "101 descriptors in $here/srv/cache."
+ignored_after 100 "101 descriptors in $here/srv/cache."
 
 run 0 -s "exec 2>/dev/null; $odd_listener bare_name" -w "$client" --ignore .
-ignored_are "101 descriptors in $here."
+ignored_after 100 "101 descriptors in $here."
 
 # Its path now leads to a folder that it isn't in.
 mkdir cache

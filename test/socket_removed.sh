@@ -5,9 +5,9 @@ set -e
 
 mkdir run
 
-run 0 -s "$step_server" -w "$ask 'path = f\"$here/run/s{round}\"; bind(path); os.unlink(path)'" --ignore run
-ignored_are "100 descriptors in $here/run."
+run 0 -s "$scripted_server" -w "$client 'path = f\"$here/run/s{round}\"; bind(path); os.unlink(path)'" --ignore run
+ignored_after 100 "100 descriptors in $here/run."
 
-run 1 -s "$step_server" -w "$ask 'path = f\"run/s{round}\"; bind(path); os.unlink(path)'" --ignore run
+run 1 -s "$scripted_server" -w "$client 'path = f\"run/s{round}\"; bind(path); os.unlink(path)'" --ignore run
 leaks_are "Unix sockets grow by 1 a round."
-ignored_are "0 descriptors in $here/run."
+ignored_after 100 "0 descriptors in $here/run."

@@ -5,10 +5,10 @@ set -e
 
 # session CODE OPENED LEAKED
 session() {
-  run "$1" -s "$step_server" \
-    --step "login=$ask 'keep(\"d/session\", $2)'" \
-    --step "upload=$ask 'keep(\"d/upload\", $3)'" \
-    --step "logout=$ask 'close_oldest(\"d/session\", $2)'"
+  run "$1" -s "$scripted_server" \
+    --step "login=$client 'keep(\"d/session\", $2)'" \
+    --step "upload=$client 'keep(\"d/upload\", $3)'" \
+    --step "logout=$client 'close_oldest(\"d/session\", $2)'"
 }
 
 session 1 3 1
@@ -21,4 +21,4 @@ says "has 404 open after step upload, and will hit its limit of 1,024 in about 6
 shares_are "80 left open by step upload, such as $here/d/upload" "20 open since warm-up or before"
 
 session 0 3 0
-if grep -q "$here/d" report; then fail "the session's files have a row"; fi
+never_says "$here/d"

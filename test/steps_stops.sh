@@ -3,22 +3,22 @@
 set -e
 . "$(dirname "$0")/support/helpers.sh"
 
-check="check=$ask 'assert round != 61'"
+check="check=$client 'assert round != 61'"
 
-run 1 -s "$step_server" --step "upload=$ask 'keep(\"d/upload\")'" --step "$check"
+run 1 -s "$scripted_server" --step "upload=$client 'keep(\"d/upload\")'" --step "$check"
 says "^Counted 60 rounds"
 says "^Stopped early in step check: the workload failed \(exit code 1\)\.$"
 says "^leaking +0 +20 +60 "
 says "has 64 open, and"
 shares_are "40 left open by step upload, such as $here/d/upload" "20 open since warm-up or before"
 
-run 3 -s "$step_server" --step "upload=$ask pass" --step "$check"
+run 3 -s "$scripted_server" --step "upload=$client pass" --step "$check"
 says "^Counted 60 rounds"
 says "^Stopped early in step check: the workload failed \(exit code 1\)\.$"
 
-run 3 -s "$step_server" \
-  --step "login=$ask 'keep(\"d/session\", 980)'" \
-  --step "logout=touch logged-out; $ask 'close_oldest(\"d/session\", 980)'"
+run 3 -s "$scripted_server" \
+  --step "login=$client 'keep(\"d/session\", 980)'" \
+  --step "logout=touch logged-out; $client 'close_oldest(\"d/session\", 980)'"
 says "^Counted 0 rounds"
 says "^Stopped early in step login: .* \(984 open, of 1,024\)"
 says "^Its largest growth is files in $here/d, from 0 to 980\.$"
@@ -41,4 +41,4 @@ is_wrong --step a=true --step a=true
 is_wrong --step a=true -w true
 is_wrong
 
-run 0 -s "$step_server" --step 'a=X=1 true'
+run 0 -s "$scripted_server" --step 'a=X=1 true'

@@ -3,7 +3,7 @@
 set -e
 . "$(dirname "$0")/support/helpers.sh"
 
-doomed="${server#exec} supervised kill_parent"
+doomed="$child_server supervised kill_parent=50"
 printf 'run:\n\t%s\n' "$doomed" >Makefile
 printf '#!/bin/sh\n%s &\n' "$doomed" >start
 chmod +x start
@@ -14,4 +14,4 @@ for line in "timeout 600 $doomed | tee log" "make run | tee log" "./start; sleep
   says "^Stopped early: the server died"
 done
 
-run 0 -s "timeout 600 ${server#exec} supervised retired_after_ten | tee log" -w "$client" --settle 100ms -n 40
+run 0 -s "timeout 600 $child_server supervised retire_after=10 | tee log" -w "$client" --settle 100ms -n 40

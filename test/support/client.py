@@ -1,6 +1,12 @@
-"""Makes one request of server.py, and fails unless it's answered."""
-import socket
+"""Makes one request at ./app.sock, waits for the server to hang up, and fails unless it answered.
 
-client = socket.socket(socket.AF_UNIX)
+Usage: client.py [REQUEST]    Only scripted_server.py reads what a request says.
+"""
+import _socket  # This loads in a fraction of socket's time, and a run has hundreds of requests.
+import sys
+
+client = _socket.socket(_socket.AF_UNIX)
 client.connect("app.sock")
-raise SystemExit(client.recv(2) != b"ok")
+for request in sys.argv[1:]:
+    client.sendall(request.encode())
+raise SystemExit(client.recv(3, _socket.MSG_WAITALL) != b"ok")

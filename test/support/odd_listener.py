@@ -20,6 +20,7 @@ def answer(listener, keep):
         client = listener.accept()[0]
         client.sendall(b"ok")
         if keep:
+            client.shutdown(socket.SHUT_WR)
             held.append(client)
         else:
             client.close()

@@ -1,6 +1,7 @@
 """A server that mishandles descriptors in the ways that its arguments name.
 
 Usage: server.py HABIT...    It listens on ./app.sock, and runs each habit once for each request.
+Some habits take the number of the request that they act at, as in crash=35.
 """
 import os
 import random
@@ -90,51 +91,41 @@ def log(request):
     os.write(2, b"served\n")
 
 
-def crash(request):
-    if request == 35:
+def crash(request, at):
+    if request == at:
         os.kill(os.getpid(), signal.SIGKILL)
 
 
-def orphan(request):
+def orphan(request, at):
     """The first process dies, and leaves a worker to answer."""
-    if request == 5 and os.fork():
+    if request == at and os.fork():
         os.kill(os.getpid(), signal.SIGKILL)
 
 
-def kill_parent(request):
-    if request == 50:
+def kill_parent(request, at):
+    if request == at:
         os.kill(os.getppid(), signal.SIGKILL)
 
 
-def killed_in_thirty(request):
-    if request == 30:
-        os.kill(os.getpid(), signal.SIGKILL)
-
-
-def early_crash(request):
-    if request == 5:
-        os.kill(os.getpid(), signal.SIGKILL)
-
-
-def killed_after_ten(request):
-    if request == 10:
+def crash_after(request, at):
+    if request == at:
         after_answer.append(lambda: os.kill(os.getpid(), signal.SIGKILL))
 
 
-def retired_after_ten(request):
-    if request == 10:
+def retire_after(request, at):
+    if request == at:
         after_answer.append(sys.exit)
 
 
-def deaf_after_thirty(request):
+def deaf_after(request, at):
     """Closes its listening socket for good, and goes on running."""
-    if request == 30:
+    if request == at:
         after_answer.extend([listener.close, signal.pause])
 
 
-def stop_admin(request):
-    """Has the process in ./admin.pid exit during the 50th request."""
-    if request == 50:
+def stop_admin(request, at):
+    """Has the process in ./admin.pid exit during that request."""
+    if request == at:
         with open("admin.pid") as file:
             admin = os.pidfd_open(int(file.read()))
         signal.pidfd_send_signal(admin, signal.SIGUSR1)
@@ -142,8 +133,8 @@ def stop_admin(request):
         os.close(admin)
 
 
-def stall_in_ten(request):
-    if request == 10:
+def stall(request, at):
+    if request == at:
         open("stalled", "w").close()
         signal.pause()
 
@@ -152,7 +143,8 @@ def serve(listener, habits):
     for request in range(1, 1_000_000):
         with listener.accept()[0] as client:
             for habit in habits:
-                globals()[habit](request)
+                name, *numbers = habit.split("=")
+                globals()[name](request, *map(int, numbers))
             client.sendall(b"ok")
         for action in after_answer:
             action()

@@ -1,4 +1,4 @@
-"""A server on ./app.sock that runs each request as Python, so that a test can say what its steps do.
+"""A server on ./app.sock that runs each request as Python, so that a test can say what it does.
 
 In a request, `round` is how many times that same request has come.
 """
