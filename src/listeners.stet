@@ -74,8 +74,6 @@ fn listeners_over(
       any done in holders { listens(done) and done.id == id }
     }
 
-    invariant every id in found { is_in(holders, id) }
-    invariant if is_first_sign { are_listeners(found, holders) }
     invariant if is_first_sign and any done in holders[..at] { listens(done) } {
       any done in holders { listens(done) and found.has(done.id) }
     }

@@ -60,7 +60,8 @@ pub fn Surroundings.judge(self, row: Row, counts: [Size]) -> Trend {
   spec alone = trend.judge(counts[@warmup + 1..])
 
   // The rest of the server can only cast doubt on a leak.
-  claim result == alone or (alone is :leaking and result is :unclear)
+  claim result
+    == if alone is :leaking and @may_be_a_move(row, counts) { Trend.unclear } else { alone }
 
   // It always does if the table's total stays level, or the row only gains what others lose.
   claim if is_level(@table, @warmup) { result is not :leaking }

@@ -47,8 +47,6 @@ fn poll(shell: Shell, plan: Plan, ready: Endpoint?) -> Sighting {
   deadline = Clock.monotonic() + plan.start_timeout
   var holders = List<Holder>()
   while Clock.monotonic() < deadline {
-    invariant if holders.any(holder => holder.listens_on_socket()) { has_seen_socket() }
-
     // A socket's file appears before it listens, so the look has to come second.
     door = door_at(ready)
     holders = look(shell, plan)

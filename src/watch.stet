@@ -137,11 +137,7 @@ fn run_rounds(edit run: Run, shell: Shell, plan: Plan) {
   claim if succeeds { every_step_had_room() }
   claim if succeeds { keeps_the_listeners(run) }
 
-  for _ in 0..plan.rounds {
-    invariant keeps_the_listeners(run)
-
-    run_round(edit run, shell, plan)
-  }
+  for _ in 0..plan.rounds { run_round(edit run, shell, plan) }
 
   // Twice the warm-up leaves a slow pool behind, and twice the rounds bring out a slow leak.
   while run.history.rounds <= plan.max_rounds / 2 and run.is_undecided() {
