@@ -1,7 +1,7 @@
 # Notes
 
 ## Rules that must always hold
-README.md gives the limits of these, under "What can pass, and shouldn't" and "Moves".
+README.md gives the limits of these, under "Limits".
 
 1. A pool that's full after warm-up is never called a leak, even as it moves, whatever else grows and
    whichever folders are ignored. One whose folder is refilled as it moves isn't such a pool, since the
@@ -76,8 +76,6 @@ README.md gives the limits of these, under "What can pass, and shouldn't" and "M
 - A row doesn't pass while its floor sinks, or both falls and rises, over more than one level for
   every 25 judged rounds, unless it's level for the second half. So a noisy server takes more rounds,
   and so does one whose pool is still shrinking.
-- A growing row is unclear, and not leaking, while the total of all the rows gains less than half as much.
-  It's unclear too if it never rises when all the rows that ever fall are added to it, ignored or not.
 - A row is still shrinking if it falls in the last quarter of the judged rounds, and either never rises
   there or is mostly below the floor of the first quarter. For this, ignored folders are merged among
   themselves, as rows are.
@@ -92,7 +90,7 @@ README.md gives the limits of these, under "What can pass, and shouldn't" and "M
 
 ### Forecasts
 - A forecast uses the soft limit, and all the leaks in that process together. It's rounded to two
-  digits. There's none if the leak only grows because processes pile up. Ignored descriptors aren't in its pace.
+  digits. There's none if the leak only grows because processes pile up.
 - A forecast names the first to run out of the processes in which the row is leaking by itself. One
   in which it's only unclear is named just if there are none of those.
 - The "Sooner" line goes by the exact average of all that the process gained in the last 8 rounds. So 8
