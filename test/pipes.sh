@@ -16,5 +16,6 @@ for way in kept_open opened_late polled in_worker beside_busy_worker beside_idle
 done
 
 # What a server writes to a named pipe of its own isn't a request, though nobody reads it.
+# Without --ready, that pipe would make it look ready before its socket is there.
 mkfifo log
-run 0 -s "$server log 2<>log" -w "$client" -n 30
+run 0 -s "$server log 2<>log" -w "$client" -n 30 --ready app.sock
